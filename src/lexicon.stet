@@ -1,0 +1,133 @@
+// The twins' language. It is kept as nothing but its own history, so a word can't have a sound or
+// a meaning that no moment accounts for.
+import ./meaning { Meaning }
+import ./mood { Act, Mood }
+
+// A word is known by the position in the history of the step in which it was born.
+pub type WordId = Size
+
+pub data Memory {
+  age: Int,
+  mood: Mood,
+  act: Act?,  // what the player had done to bring that mood about
+  story: Text,
+}
+
+pub type Origin = coined | glued(head: Text, tail: Text)
+pub type Change = born(Origin) | mispronounced(was: Text) | stretched(was: Meaning)
+
+// `form` and `meaning` are how the word was said and what it meant once the step was taken.
+pub data Step { word: WordId, change: Change, form: Text, meaning: Meaning, memory: Memory }
+
+pub type Lexicon { pub readonly history: List<Step> = [] }
+  // Every step leads back to a birth.
+  claim every at, step in @history {
+    step.word <= at
+      and @history[step.word].change is :born(_)
+      and @history[step.word].word == step.word
+  }
+  // No two words have ever sounded the same.
+  claim every one in @history {
+    every other in @history {
+      if one.form == other.form { one.word == other.word }
+    }
+  }
+  // What has happened is never rewritten, which includes the mood of each birth.
+  claim every method { extends(@history, old @history) }
+
+pub spec fn extends(now: [Step], before: [Step]) -> Bool {
+  before.size <= now.size and every at, step in before { now[at] == step }
+}
+
+pub fn Lexicon.new() -> Lexicon { Lexicon {} }
+
+// Finds a word by any way that it has ever been said.
+pub fn Lexicon.find(self, form: Str) -> WordId? {
+  claim every step in @history {
+    if step.form == form { result == step.word }
+  }
+
+  claim if result is some(word) {
+    any step in @history { step.form == form and step.word == word }
+  }
+
+  @history.first_where(step => step.form == form)?.word
+}
+
+pub fn Lexicon.word_for(self, meaning: Meaning) -> WordId? {
+  @history.first_where(step => step.meaning == meaning)?.word
+}
+
+pub fn Lexicon.has(self, word: WordId) -> Bool {
+  word < @history.size and @history[word].word == word
+}
+
+pub fn Lexicon.words(self) -> List<WordId> {
+  @history.filter(step => step.change is :born(_)).map(step => step.word)
+}
+
+pub fn Lexicon.birth(self, word: WordId) -> read Step {
+  require @has(word)
+  claim result.change is :born(_) and result.word == word
+
+  @history[word]
+}
+
+pub fn Lexicon.mood(self, word: WordId) -> Mood { @birth(word).memory.mood }
+
+pub fn Lexicon.latest(self, word: WordId) -> read Step {
+  claim result.word == word and @history.has(result)
+
+  @history.last_where(step => step.word == word) else panic("a word's id comes from its birth")
+}
+
+// How the word is said now.
+pub fn Lexicon.form(self, word: WordId) -> Str { @latest(word).form }
+
+// All that the word means, oldest first. Stretching a word doesn't take its old meanings away.
+pub fn Lexicon.meanings(self, word: WordId) -> List<Meaning> {
+  var meanings = @history.filter(step => step.word == word).map(step => step.meaning)
+  meanings.dedup()
+  meanings
+}
+
+pub fn Lexicon.coin(
+  edit self,
+  origin: Origin,
+  form: Str,
+  meaning: Meaning,
+  memory: Memory,
+) -> Step {
+  require @find(form) is none
+  claim @history == old @history + [result]
+  claim result.form == form and result.meaning == meaning and result.memory == memory
+
+  step = Step { word: @history.size, change: :born(origin), form, meaning, memory }
+  @history.push(step)
+  step
+}
+
+pub fn Lexicon.mispronounce(edit self, word: WordId, form: Str, memory: Memory) -> Step {
+  require @has(word), @find(form) is none
+  claim @history == old @history + [result]
+
+  before = @latest(word)
+  step = Step { word, change: :mispronounced(before.form), form, meaning: before.meaning, memory }
+  @history.push(step)
+  step
+}
+
+pub fn Lexicon.stretch(edit self, word: WordId, meaning: Meaning, memory: Memory) -> Step {
+  require @has(word)
+  claim @history == old @history + [result]
+
+  before = @latest(word)
+  step = Step { word, change: :stretched(before.meaning), form: before.form, meaning, memory }
+  @history.push(step)
+  step
+}
+
+pub proof fn a_word_keeps_its_mood(before: Lexicon, now: Lexicon, word: WordId) {
+  require extends(now.history, before.history), before.has(word)
+  claim now.has(word) and now.mood(word) == before.mood(word)
+}

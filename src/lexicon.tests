@@ -1,0 +1,14 @@
+fn memory(mood: Mood) -> Memory { Memory { age: 3, mood, act: none, story: "A bath." } }
+
+test "a word drifts, and keeps its mood, its old sound and its old meaning" {
+  var lexicon = Lexicon()
+  word = lexicon.coin(:coined, "glug", :plughole, memory(:giddy)).word
+  expect lexicon.mispronounce(word, "gwug", memory(:cross)).change == :mispronounced("glug")
+  expect lexicon.stretch(word, :leaving, memory(:sad)).change == :stretched(:plughole)
+
+  expect lexicon.words() == [word]
+  expect lexicon.form(word) == "gwug" and lexicon.mood(word) == :giddy
+  expect lexicon.find("glug") == word and lexicon.find("gwug") == word
+  expect lexicon.meanings(word) == [:plughole, :leaving]
+  expect lexicon.word_for(:leaving) == word and lexicon.word_for(:soap) is none
+}
