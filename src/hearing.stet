@@ -1,0 +1,83 @@
+// Picks the private words out of what the player says.
+import ./intent
+import ./lexicon { Lexicon, WordId }
+import ./meaning { Meaning }
+import ./sounds
+
+pub data Heard {
+  words: List<WordId> = [],
+  slips: List<WordId> = [],     // those of the words that were only nearly right
+  english: List<Meaning> = [],  // what was said in English, though there's a word for it
+  strangers: Size = 0,          // how many tokens were neither private nor known English
+}
+
+pub fn hear(lexicon: Lexicon, tokens: [Text]) -> Heard {
+  var heard = Heard {}, at = 0
+  while at < tokens.size {
+    if longest_word(lexicon, tokens[at..]) is some((word, length)) {
+      heard.words.push(word)
+      at += length
+      continue
+    }
+
+    token = tokens[at]
+    at += 1
+    if meaning.from_english(token) is some(meant) {
+      if lexicon.word_for(meant) is not none { heard.english.push(meant) }
+    } else if intent.is_english(token) {
+      continue
+    } else if near_miss(lexicon, token) is some(word) {
+      heard.words.push(word)
+      heard.slips.push_unique(word)
+    } else {
+      heard.strangers += 1
+    }
+  }
+
+  heard
+}
+
+// A word may be typed in pieces, as in "glug glug". Returns the word and how many tokens it takes.
+fn longest_word(lexicon: Lexicon, tokens: [Text]) -> (WordId, Int)? {
+  matches = lexicon.history.filter_map(step => pieces(step.form, tokens).map(n => (step.word, n)))
+  matches.max_by(found => found.1)
+}
+
+fn pieces(form: Str, tokens: [Text]) -> Int? {
+  var rest = form
+  for at, token in tokens {
+    rest = try rest.strip_prefix(token)
+    if rest.is_empty() { return at + 1 }
+  }
+
+  none
+}
+
+// Any two very short words are one slip apart, so those have to be exact.
+fn near_miss(lexicon: Lexicon, token: Str) -> WordId? {
+  if token.char_count() < 3 { return none }
+  lexicon.history.last_where(step => sounds.is_one_slip(step.form, token))?.word
+}
+
+// What the player has offered as a name.
+pub type Offer = fresh(Text) | pair(WordId, WordId) | taken(WordId) | english
+
+pub fn offer(lexicon: Lexicon, tokens: [Text]) -> Offer {
+  name = without_lead_in(tokens)
+  form = name.join("")
+  if lexicon.find(form) is some(word) { return :taken(word) }
+  if name is [first, second]
+      and lexicon.find(first) is some(head)
+      and lexicon.find(second) is some(tail) {
+    return :pair(head, tail)
+  }
+
+  is_mostly_english = 2 * name.count(token => intent.is_english(token)) > name.size
+  if name.is_empty() or is_mostly_english or intent.is_english(form) { return :english }
+  :fresh(form)
+}
+
+// Drops the likes of "let's call it".
+fn without_lead_in(tokens: [Text]) -> [Text] {
+  tokens[tokens.find_where(token => not intent.is_small_word(token)) else tokens.size..]
+}

@@ -1,0 +1,33 @@
+import ./lexicon { Memory }
+
+// Word 0 is the soap, word 1 is the plughole, and word 2 is the rain.
+fn three_words() -> Lexicon {
+  var known = Lexicon()
+  memory = Memory { age: 3, mood: :calm, act: none, story: "A bath." }
+  _ = known.coin(:coined, "soop", :soap, memory)
+  _ = known.coin(:coined, "glug", :plughole, memory)
+  _ = known.coin(:coined, "glugglug", :rain, memory)
+  known
+}
+
+fn heard(line: Str) -> Heard { hear(three_words(), intent.tokens(line)) }
+fn offered(line: Str) -> Offer { offer(three_words(), intent.tokens(line)) }
+
+test "words are picked out of a sentence" {
+  expect heard("the soop is in the glug") == Heard { words: [0, 1] }
+  expect heard("glug glug glug") == Heard { words: [2, 1] }
+  expect heard("glog") == Heard { words: [1], slips: [1] }
+  expect heard("wibble") == Heard { strangers: 1 }
+}
+
+test "English is never mistaken for a near miss" {
+  expect heard("soap") == Heard { english: [:soap] }
+  expect heard("duck") == Heard {}
+}
+
+test "a name has to be new, and not English" {
+  expect offered("let's call it Rub-a-dub") == :fresh("rubadub")
+  expect offered("soop glug") == :pair(0, 1)
+  expect offered("glug glug") == :taken(2)
+  expect offered(each("duck", "it's a duck", "it is", "spl ash", "eat the soap")) == :english
+}

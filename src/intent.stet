@@ -1,0 +1,94 @@
+// Works out what kind of thing a typed line is, without knowing any private words.
+import unicode
+import ./meaning
+import ./mood { Act }
+
+pub data Speech { tokens: List<Text>, is_question: Bool = false }
+
+pub type Intent =
+  | say(Speech)
+  | act(Act)
+  | ask(List<Text>)
+  | point(List<Text>)
+  | forget
+  | wait
+  | look
+  | words
+  | help
+  | quit
+
+// The verbs count at the start of any line, and the rest only on a line of their own.
+table command(token: Str) -> Intent? {
+  "splash" or "soak"                  => :act(:splash)
+  "tease" or "tickle" or "poke"       => :act(:tease)
+  "comfort" or "hug" or "cuddle"      => :act(:comfort)
+  "hint" or "huh" or "what" or "ask"  => :forget
+  "wait" or "next" or "skip" or "out" => :wait
+  "look" or "point" or "again"        => :look
+  "words" or "dictionary"             => :words
+  "help"                              => :help
+  "quit" or "exit"                    => :quit
+  else                                => none
+}
+
+const asking = "ask what whats why remind remember"
+
+const forgetting = [
+  "forget", "forgot", "forgotten", "dunno", "no idea", "not sure", "dont know", "not know",
+  "dont remember", "cant remember", "cannot remember", "not remember", "dont understand",
+]
+
+const yielding = ["you pick", "you choose", "you decide", "get out", "go on", "carry on"]
+
+const small_words = """
+  a about all am an and are at be but call called can cant course did do does dont for from get give
+  good had has have he hello her here hey hi him his how i id if ill im in is isnt it its ive just
+  know lets like maybe me mean means meant miss my name now of off oh on one our please right say
+  see she should so thank thanks that thats the them then there they think this to too up us very
+  want was way we well were when where who will with wont word would wren you your youre
+  """
+
+pub fn is_small_word(token: Str) -> Bool { small_words.words().has(token) }
+
+// Whether the game would take this for ordinary English, so that it can't be a private word.
+pub fn is_english(token: Str) -> Bool {
+  is_small_word(token)
+    or command(token) is not none
+    or asking.words().has(token)
+    or forgetting.has(token)
+    or meaning.from_english(token) is not none
+}
+
+// The line's runs of letters, in lower case and without apostrophes.
+pub fn tokens(line: Str) -> List<Text> {
+  plain = unicode.nfc(unicode.lower(line).replace("'", "").replace("’", ""))
+  unicode
+    .split_where(plain, letter => not is_part_of_word(letter))
+    .filter(token => not token.is_empty())
+    .map(token => "{token}")
+}
+
+fn is_part_of_word(letter: Char) -> Bool {
+  if unicode.is_default_ignorable(letter) { return false }
+  unicode.is_letter(letter) or unicode.category(letter) is :nonspacing_mark | :spacing_mark
+}
+
+pub fn parse(line: Str) -> Intent {
+  all = tokens(line)
+  is_question = line.contains("?")
+  if all.is_empty() {
+    return if is_question { :forget } else { :wait }
+  }
+
+  sentence = " {all.join(" ")} "
+  if forgetting.any(phrase => sentence.contains(" {phrase} ")) { return :forget }
+  if yielding.any(phrase => sentence == " {phrase} ") { return :wait }
+
+  said = if all.size > 1 and all[0] == "i" { all[1..] } else { all[..] }
+  verb = said[0]
+  rest = copy said[1..]
+  if command(verb) is some(intent) and (rest.is_empty() or intent is :act(_)) { return intent }
+  if verb == "point" or verb == "look" { return :point(rest) }
+  if asking.words().has(verb) and not rest.is_empty() { return :ask(rest) }
+  :say(Speech { tokens: all, is_question })
+}

@@ -1,0 +1,21 @@
+test "commands are understood however they're dressed" {
+  expect parse(each("splash", " SPLASH! ", "I splash Wren")) == :act(:splash)
+  expect parse(each("", "  ", "...", "you pick")) == :wait
+  expect parse(each("?", "I forget", "I don’t know", "what?", "sorry, no idea")) == :forget
+  expect parse("ask glug") == :ask(["glug"])
+  expect parse("What's glug?") == :ask(["glug"])
+  expect parse("look at the spider") == :point(["at", "the", "spider"])
+}
+
+test "a sentence that only begins with a command is speech" {
+  expect parse("quit it") == :say(Speech { tokens: ["quit", "it"] })
+  expect parse("Glug-glug?") == :say(Speech { tokens: ["glug", "glug"], is_question: true })
+}
+
+expect tokens("Буль, CAFE\u{301} साबुन \u{1b}[0") == ["буль", "café", "साबुन"]
+
+test "whatever may be a private word can be said" (line: Text) {
+  for token in tokens(line) {
+    if not is_english(token) { expect parse(token) == :say(Speech { tokens: [token] }) }
+  }
+}
