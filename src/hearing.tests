@@ -3,7 +3,7 @@ import ./lexicon { Memory }
 // Word 0 is the soap, word 1 is the plughole, and word 2 is the rain.
 fn three_words() -> Lexicon {
   var known = Lexicon()
-  memory = Memory { age: 3, mood: :calm, act: none, story: "A bath." }
+  memory = Memory { age: 3, mood: :calm, act: none, scene: "A bath.", outcome: "A word." }
   _ = known.coin(:coined, "soop", :soap, memory)
   _ = known.coin(:coined, "glug", :plughole, memory)
   _ = known.coin(:coined, "glugglug", :rain, memory)

@@ -9,8 +9,9 @@ pub type WordId = Size
 pub data Memory {
   age: Int,
   mood: Mood,
-  act: Act?,  // what the player had done to bring that mood about
-  story: Text,
+  act: Act?,      // what the player had done to bring that mood about
+  scene: Text,    // what was going on
+  outcome: Text,  // what the twins made of it
 }
 
 pub type Origin = coined | glued(head: Text, tail: Text)

@@ -1,4 +1,6 @@
-fn memory(mood: Mood) -> Memory { Memory { age: 3, mood, act: none, story: "A bath." } }
+fn memory(mood: Mood) -> Memory {
+  Memory { age: 3, mood, act: none, scene: "A bath.", outcome: "A word." }
+}
 
 test "a word drifts, and keeps its mood, its old sound and its old meaning" {
   var lexicon = Lexicon()
