@@ -1,0 +1,119 @@
+// Plays the story's beats in order, stopping wherever one needs the player. It uses no ports: lines
+// come in through `respond`, and go out on the stage's transcript.
+part naming
+
+import random
+import ./hearing
+import ./intent { Intent, Speech }
+import ./lexicon { WordId }
+import ./meaning { Meaning }
+import ./mood { Act }
+import ./script { Beat, Naming }
+import ./sounds
+import ./stage { Stage }
+import ./story
+
+type Waiting = name(Naming) | nothing
+
+pub type Game {
+  pub readonly stage: Stage,
+  agenda: List<Beat>,  // the beats still to come, with the next one last
+  waiting: Waiting = :nothing,
+  rng: random.Rng,
+}
+
+const help = """
+  Type a word, or several, to say them. Or type:
+  splash, tease or comfort, to change the mood;
+  look, to see what Wren is waiting for;
+  nothing at all, to leave it to her;
+  help, or quit.
+  """
+
+pub fn Game.new(seed: Int) -> Game {
+  var game = Game {
+    stage: Stage(story.title, story.opening),
+    agenda: story.childhood().reversed(),
+    rng: random.new(seed),
+  }
+
+  game.stage.aside(help)
+  game.move_on()
+  game
+}
+
+pub fn Game.is_over(self) -> Bool { @waiting is :nothing }
+
+pub fn Game.respond(edit self, typed: Intent) {
+  match typed {
+    :say(speech) => @listen(speech)
+    :act(act) => @act(act)
+    :wait => @leave_it_to_wren()
+    :look | :ask(_) | :point(_) | :forget | :words => @prompt()
+    :help => @stage.aside(help)
+    :quit => {
+      @stage.narrate("Across the road, the sign goes on blinking.")
+      @waiting = :nothing
+    }
+  }
+}
+
+// Plays on until a beat needs the player, or the story ends.
+fn Game.move_on(edit self) {
+  @waiting = :nothing
+  while @waiting is :nothing {
+    beat = @agenda.pop() else return
+    @begin(beat)
+  }
+
+  @prompt()
+}
+
+fn Game.begin(edit self, beat: Beat) {
+  match beat {
+    :chapter(title, age, mood) => {
+      @stage.begin_chapter(title, age)
+      @stage.set_mood(mood)
+    }
+    :mood(mood) => @stage.set_mood(mood)
+    :tell(text) => @stage.perform(text)
+    :name(naming) => @begin_naming(naming)
+  }
+}
+
+fn Game.prompt(edit self) {
+  request = match @waiting {
+    :name(naming) => "Make up a word for {naming.meaning.quoted()}."
+    :nothing => return
+  }
+
+  @stage.aside("The mood is {@stage.mood.name}. {request}")
+}
+
+fn Game.listen(edit self, speech: Speech) {
+  match copy @waiting {
+    :name(naming) => @hear_name(naming, speech)
+    :nothing => {}
+  }
+}
+
+// Silence always moves the story on, so nobody can be stuck for want of a word.
+fn Game.leave_it_to_wren(edit self) {
+  match copy @waiting {
+    :name(naming) => @let_wren_name(naming)
+    :nothing => return
+  }
+
+  @move_on()
+}
+
+fn Game.act(edit self, act: Act) {
+  @stage.narrate(mood.in_the_tub(@stage.mood, act))
+  @stage.act(act)
+  @prompt()
+}
+
+fn Game.form(self, word: WordId) -> Text { @stage.lexicon.form(word) }
+
+// What the word was made for.
+fn Game.first_meaning(self, word: WordId) -> Meaning { @stage.lexicon.birth(word).meaning }

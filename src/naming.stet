@@ -1,0 +1,53 @@
+// Making up a word for what Wren points at.
+part of game
+
+fn Game.begin_naming(edit self, naming: Naming) {
+  @stage.set_scene(naming.scene)
+  @waiting = :name(naming)
+}
+
+fn Game.hear_name(edit self, naming: Naming, speech: Speech) {
+  match hearing.offer(@stage.lexicon, speech.tokens) {
+    :fresh(form) => {
+      outcome = "You say \"{form}\". Wren says it back {@stage.mood.manner}."
+      @stage.coin(:coined, form, naming.meaning, outcome)
+    }
+    :pair(head, tail) => {
+      outcome = "You push two old words together, and Wren says them {@stage.mood.manner}."
+      @glue(head, tail, naming.meaning, outcome)
+    }
+    :taken(word) => {
+      @stage.narrate("Wren shakes her head. That one is {@first_meaning(word).quoted()} already.")
+      return @prompt()
+    }
+    :english => {
+      @stage.narrate(
+        "Wren wrinkles her nose. Anybody could say that. She wants a noise of your own."
+      )
+      return @prompt()
+    }
+  }
+
+  @move_on()
+}
+
+fn Game.let_wren_name(edit self, naming: Naming) {
+  noise = @rng.choice(naming.noises) else panic("every naming has a noise")
+  form = @unused(noise)
+  outcome = "Wren thinks hard, and says \"{form}\" {@stage.mood.manner}. You say it too."
+  @stage.coin(:coined, form, naming.meaning, outcome)
+}
+
+fn Game.glue(edit self, head: WordId, tail: WordId, meaning: Meaning, outcome: Str) {
+  form = @unused(sounds.glue(@form(head), @form(tail)))
+  @stage.coin(:glued(@form(head), @form(tail)), form, meaning, outcome)
+}
+
+// Draws a sound out until it's neither English nor a word that the twins already have.
+fn Game.unused(self, sound: Str) -> Text {
+  claim @stage.lexicon.find(result) is none
+
+  var form: Text = sound
+  while @stage.lexicon.find(form) is not none or intent.is_english(form) { form.push('o') }
+  form
+}

@@ -1,0 +1,10 @@
+// The whole story, in order.
+import ./script { Beat }
+import ./story/three
+
+pub const title = "OUR WORD FOR TOWEL"
+
+pub const opening =
+  "You have a twin called Wren. She is eleven minutes younger than you, and has never accepted it."
+
+pub fn childhood() -> List<Beat> { three.beats }
