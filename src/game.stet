@@ -1,30 +1,35 @@
 // Plays the story's beats in order, stopping wherever one needs the player. It uses no ports: lines
 // come in through `respond`, and go out on the stage's transcript.
-part naming
+part naming, remembering
 
 import random
-import ./hearing
+import ./hearing { Heard }
 import ./intent { Intent, Speech }
 import ./lexicon { WordId }
 import ./meaning { Meaning }
 import ./mood { Act }
-import ./script { Beat, Naming }
+import ./script { Beat, Naming, Quiz }
 import ./sounds
 import ./stage { Stage }
 import ./story
 
-type Waiting = name(Naming) | nothing
+type Waiting = name(Naming) | quiz(Quiz) | nothing
+type Help = nothing | nudge | reminder
 
 pub type Game {
   pub readonly stage: Stage,
   agenda: List<Beat>,  // the beats still to come, with the next one last
   waiting: Waiting = :nothing,
+  help_given: Help = :nothing,  // with what Wren is waiting for now
   rng: random.Rng,
 }
 
 const help = """
   Type a word, or several, to say them. Or type:
   splash, tease or comfort, to change the mood;
+  ask WORD, to go back to where it came from;
+  words, to list them;
+  I forget, whenever you do;
   look, to see what Wren is waiting for;
   nothing at all, to leave it to her;
   help, or quit.
@@ -49,7 +54,13 @@ pub fn Game.respond(edit self, typed: Intent) {
     :say(speech) => @listen(speech)
     :act(act) => @act(act)
     :wait => @leave_it_to_wren()
-    :look | :ask(_) | :point(_) | :forget | :words => @prompt()
+    :ask(tokens) => @ask(tokens)
+    :forget => @help_out()
+    :words => {
+      @list_words()
+      @prompt()
+    }
+    :look | :point(_) => @prompt()
     :help => @stage.aside(help)
     :quit => {
       @stage.narrate("Across the road, the sign goes on blinking.")
@@ -61,6 +72,7 @@ pub fn Game.respond(edit self, typed: Intent) {
 // Plays on until a beat needs the player, or the story ends.
 fn Game.move_on(edit self) {
   @waiting = :nothing
+  @help_given = :nothing
   while @waiting is :nothing {
     beat = @agenda.pop() else return
     @begin(beat)
@@ -78,12 +90,17 @@ fn Game.begin(edit self, beat: Beat) {
     :mood(mood) => @stage.set_mood(mood)
     :tell(text) => @stage.perform(text)
     :name(naming) => @begin_naming(naming)
+    :quiz(quiz) => {
+      @stage.perform(quiz.cue)
+      @waiting = :quiz(quiz)
+    }
   }
 }
 
 fn Game.prompt(edit self) {
   request = match @waiting {
     :name(naming) => "Make up a word for {naming.meaning.quoted()}."
+    :quiz(quiz) => "Say your word for {quiz.meaning.quoted()}."
     :nothing => return
   }
 
@@ -91,8 +108,10 @@ fn Game.prompt(edit self) {
 }
 
 fn Game.listen(edit self, speech: Speech) {
+  heard = hearing.hear(@stage.lexicon, speech.tokens)
   match copy @waiting {
     :name(naming) => @hear_name(naming, speech)
+    :quiz(quiz) => @hear_quiz_answer(quiz, heard)
     :nothing => {}
   }
 }
@@ -101,6 +120,7 @@ fn Game.listen(edit self, speech: Speech) {
 fn Game.leave_it_to_wren(edit self) {
   match copy @waiting {
     :name(naming) => @let_wren_name(naming)
+    :quiz(quiz) => @answer_together(quiz)
     :nothing => return
   }
 
@@ -117,3 +137,10 @@ fn Game.form(self, word: WordId) -> Text { @stage.lexicon.form(word) }
 
 // What the word was made for.
 fn Game.first_meaning(self, word: WordId) -> Meaning { @stage.lexicon.birth(word).meaning }
+
+fn Game.word_for(self, meaning: Meaning) -> WordId {
+  @stage.lexicon.word_for(meaning) else panic("the story only uses a word after its birth")
+}
+
+// Wren says a word in the mood that it was born in, whatever the mood is now.
+fn Game.manner(self, word: WordId) -> Text { @stage.lexicon.mood(word).manner }

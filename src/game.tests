@@ -25,3 +25,39 @@ test "Wren's own words steer round the player's, and round English" {
   _ = game.type_line("glug")
   expect game.unused("glug") == "glugo" and game.unused("duck") == "ducko"
 }
+
+fn played(lines: [Str]) -> Game {
+  var game = Game(1)
+  for line in lines { _ = game.type_line(line) }
+  game
+}
+
+// Wren is asking for "blib", the soap.
+fn at_first_quiz() -> Game { played(["tease", "blib", "comfort", "zing", "glug"]) }
+
+test "asking about a word, in either language, brings back its moment" {
+  var game = at_first_quiz()
+  shown = game.type_line(each("ask blib", "what does blib mean?", "what's our word for soap"))
+  expect shown.contains("You are 3, and the mood is cheeky, because you have just teased her.")
+  expect shown.contains("Wren squeezes the soap") and shown.contains("You say \"blib\".")
+  expect game.waiting is :quiz(_)
+}
+
+test "`words` lists each word with its mood" {
+  var game = at_first_quiz()
+  expect game.type_line("words").contains("blib (cheeky): the soap\n    zing (tender): the pink")
+}
+
+test "a forgotten word gets a nudge, then a reminder, and then is said together" {
+  var game = at_first_quiz()
+  expect game.type_line("zing").contains("Wren: Bli...?")
+  expect game.type_line("blancmange").contains("blib (cheeky): the soap")
+  expect game.type_line("blancmange").contains("The words work.")
+  expect game.stage.mood == :tender
+}
+
+test "a near miss is good enough" {
+  var game = at_first_quiz()
+  shown = game.type_line("blub")
+  expect shown.contains("Near enough.") and shown.contains("The words work.")
+}

@@ -1,5 +1,5 @@
 // The first bath, in which the first things get their names.
-import /src/script { Beat, Naming }
+import /src/script { Beat, Naming, Quiz }
 
 pub const beats: List<Beat> = [
   :chapter("Three years old", 3, :calm),
@@ -7,6 +7,7 @@ pub const beats: List<Beat> = [
   :name(soap),
   :name(sign),
   :name(plughole),
+  :quiz(lost_soap),
   :name(towel),
 ]
 
@@ -42,6 +43,18 @@ const plughole = Naming {
       gargling, and does not come back up.
     Mum puts the plug in again without opening her eyes. Wren is still pointing.
     Wren: Where did it go? What's it called when it does that?
+    """,
+}
+
+const lost_soap = Quiz {
+  meaning: :soap,
+  cue: """
+    Wren pats the water all round her, more and more slowly. You are sitting on something slippery.
+    Wren: It went down the <plughole>! The jumpy thing! Call it, it knows its name.
+    """,
+  reward: """
+    It bobs up from under your leg. Wren looks at you with awe. The words work.
+    Wren: Bad <soap>. We were worried.
     """,
 }
 

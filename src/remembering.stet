@@ -1,0 +1,94 @@
+// Asking about words, being asked for them, and forgetting them.
+part of game
+
+// Returns the word that a question is about, which may be named in either language.
+fn Game.subject(self, tokens: [Text]) -> WordId? {
+  heard = hearing.hear(@stage.lexicon, tokens)
+  heard.words.first() else @word_for(try heard.english.last())
+}
+
+fn Game.ask(edit self, tokens: [Text]) {
+  if @subject(tokens) is some(word) {
+    @bring_back(word)
+  } else {
+    @stage.aside("No moment comes back for that. Try `ask` with one of your `words`.")
+  }
+
+  @prompt()
+}
+
+fn Game.bring_back(edit self, word: WordId) {
+  @stage.narrate("Wren says \"{@form(word)}\" {@manner(word)}, and you are back there.")
+  @stage.recollect(word)
+}
+
+fn Game.list_words(edit self) {
+  words = @stage.lexicon.words()
+  if words.is_empty() { @stage.aside("There are no words yet.") }
+  for word in words { @stage.define(word) }
+}
+
+const kindnesses = [
+  "Wren doesn't mind. She likes being the one who knows.",
+  "Wren leans over and posts it into your ear, a bit wet.",
+  "Things get dropped in a bath. Wren feels about, and hands it back.",
+  "That is what there are two of you for.",
+]
+
+fn Game.remind(edit self, words: [WordId]) {
+  @stage.narrate(@rng.choice(kindnesses) else panic("there is always a kindness"))
+  for word in words { @stage.define(word) }
+  @help_given = :reminder
+}
+
+// The player has said that they've forgotten, or don't know.
+fn Game.help_out(edit self) {
+  match copy @waiting {
+    :name(naming) => @stage.aside("Any noise will do, such as \"{naming.noises[0]}\".")
+    :quiz(quiz) => @remind([@word_for(quiz.meaning)])
+    :nothing => {}
+  }
+
+  @prompt()
+}
+
+// Help comes a little at a time, so that the player has the pleasure of remembering.
+fn Game.hear_quiz_answer(edit self, quiz: Quiz, heard: Heard) {
+  word = @word_for(quiz.meaning)
+  if heard.words.has(word) {
+    @forgive_slips(heard)
+    @stage.perform(quiz.reward)
+    return @move_on()
+  }
+
+  match @help_given {
+    :nothing => @nudge(word, heard)
+    :nudge => @remind([word])
+    :reminder => return @leave_it_to_wren()
+  }
+
+  @prompt()
+}
+
+fn Game.nudge(edit self, word: WordId, heard: Heard) {
+  credit = match heard.words.first() {
+    some(other) => "That's a good one too, but it's {@first_meaning(other).quoted()}."
+    none => "It's in there somewhere."
+  }
+
+  @stage.narrate("{credit} Wren gives you a run-up.")
+  @stage.wren_says("{sounds.beginning(@form(word))}...?")
+  @help_given = :nudge
+}
+
+fn Game.answer_together(edit self, quiz: Quiz) {
+  form = @form(@word_for(quiz.meaning))
+  @stage.narrate("Wren starts it off, and you get to the end of it together: \"{form}\".")
+  @stage.perform(quiz.reward)
+}
+
+fn Game.forgive_slips(edit self, heard: Heard) {
+  for word in heard.slips {
+    @stage.narrate("Near enough. Wren knows you mean \"{@form(word)}\".")
+  }
+}
