@@ -1,6 +1,6 @@
 // Plays the story's beats in order, stopping wherever one needs the player. It uses no ports: lines
 // come in through `respond`, and go out on the stage's transcript.
-part naming, remembering
+part naming, drifting, remembering
 
 import random
 import ./hearing { Heard }
@@ -8,12 +8,13 @@ import ./intent { Intent, Speech }
 import ./lexicon { WordId }
 import ./meaning { Meaning }
 import ./mood { Act }
-import ./script { Beat, Naming, Quiz }
+import ./passage
+import ./script { Beat, Naming, Quiz, Slip, Stretching }
 import ./sounds
 import ./stage { Stage }
 import ./story
 
-type Waiting = name(Naming) | quiz(Quiz) | nothing
+type Waiting = name(Naming) | slip(Attempt) | stretch(Proposal) | quiz(Quiz) | nothing
 type Help = nothing | nudge | reminder
 
 pub type Game {
@@ -90,6 +91,8 @@ fn Game.begin(edit self, beat: Beat) {
     :mood(mood) => @stage.set_mood(mood)
     :tell(text) => @stage.perform(text)
     :name(naming) => @begin_naming(naming)
+    :slip(slip) => @begin_slip(slip)
+    :stretch(stretching) => @begin_stretch(stretching)
     :quiz(quiz) => {
       @stage.perform(quiz.cue)
       @waiting = :quiz(quiz)
@@ -100,6 +103,11 @@ fn Game.begin(edit self, beat: Beat) {
 fn Game.prompt(edit self) {
   request = match @waiting {
     :name(naming) => "Make up a word for {naming.meaning.quoted()}."
+    :slip(attempt) => "Say it her way, or stick to \"{@form(attempt.word)}\"."
+    :stretch(proposal) => {
+      feeling = proposal.stretching.feeling.quoted()
+      "Say \"{@form(proposal.word)}\" to let it mean {feeling}, or offer another thing's word."
+    }
     :quiz(quiz) => "Say your word for {quiz.meaning.quoted()}."
     :nothing => return
   }
@@ -111,6 +119,8 @@ fn Game.listen(edit self, speech: Speech) {
   heard = hearing.hear(@stage.lexicon, speech.tokens)
   match copy @waiting {
     :name(naming) => @hear_name(naming, speech)
+    :slip(attempt) => @hear_correction(attempt, speech, heard)
+    :stretch(proposal) => @hear_stretch(proposal, speech, heard)
     :quiz(quiz) => @hear_quiz_answer(quiz, heard)
     :nothing => {}
   }
@@ -120,6 +130,8 @@ fn Game.listen(edit self, speech: Speech) {
 fn Game.leave_it_to_wren(edit self) {
   match copy @waiting {
     :name(naming) => @let_wren_name(naming)
+    :slip(attempt) => @adopt(attempt, "You let it go, and by bedtime you are saying it too.")
+    :stretch(proposal) => @stretch(proposal.word, proposal.stretching)
     :quiz(quiz) => @answer_together(quiz)
     :nothing => return
   }
@@ -130,7 +142,7 @@ fn Game.leave_it_to_wren(edit self) {
 fn Game.act(edit self, act: Act) {
   @stage.narrate(mood.in_the_tub(@stage.mood, act))
   @stage.act(act)
-  @prompt()
+  if @waiting is :slip(attempt) { @settle_slip(attempt, act) } else { @prompt() }
 }
 
 fn Game.form(self, word: WordId) -> Text { @stage.lexicon.form(word) }

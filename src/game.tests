@@ -33,7 +33,7 @@ fn played(lines: [Str]) -> Game {
 }
 
 // Wren is asking for "blib", the soap.
-fn at_first_quiz() -> Game { played(["tease", "blib", "comfort", "zing", "glug"]) }
+fn at_first_quiz() -> Game { played(["tease", "blib", "comfort", "zing", "blib", "glug"]) }
 
 test "asking about a word, in either language, brings back its moment" {
   var game = at_first_quiz()
@@ -60,4 +60,45 @@ test "a near miss is good enough" {
   var game = at_first_quiz()
   shown = game.type_line("blub")
   expect shown.contains("Near enough.") and shown.contains("The words work.")
+}
+
+fn Game.said_for(self, meaning: Meaning) -> Text { @form(@word_for(meaning)) }
+
+test "a mispronunciation sticks unless Wren is helped" {
+  taken_up = played(["blib", "zing", each("bwib", "tease", "splash", "")])
+  expect taken_up.said_for(:soap) == "bwib"
+  helped = played(["blib", "zing", each("no, blib", "comfort")])
+  expect helped.said_for(:soap) == "blib" and helped.waiting is :name(_)
+}
+
+test "the old way of saying a word is still understood" {
+  var game = played(["slippy", "zing", "wippy", "glug"])
+  expect game.type_line("slippy").contains("The words work.")
+}
+
+fn Game.skip_to_stretch(edit self, feeling: Meaning) {
+  while not (@waiting is :stretch(proposal) and proposal.stretching.feeling == feeling) {
+    expect not @is_over()
+    @respond(:wait)
+  }
+}
+
+test "Wren stretches a word that was born in the mood she's in" {
+  var calm = played(["blib", "zing", "blib", "glug"])
+  calm.skip_to_stretch(:no)
+  expect calm.type_line("ok").contains("\"blib\" has stretched from the soap to 'no'")
+
+  var cross = played(["blib", "zing", "blib", "tease", "tease", "glug"])
+  cross.skip_to_stretch(:no)
+  expect cross.type_line("").contains("\"glug\" has stretched from the draining water to 'no'")
+}
+
+test "the player can offer another word, but not one that has a feeling already" {
+  var game = played(["blib", "zing", "blib", "glug"])
+  game.skip_to_stretch(:no)
+  _ = game.type_line("zing")
+  game.skip_to_stretch(:yes)
+  expect game.type_line("zing").contains("some room left in it")
+  expect game.type_line("zing, glug").contains("Nobody else would see")
+  expect game.said_for(:no) == "zing" and game.said_for(:yes) == "glug"
 }

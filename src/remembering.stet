@@ -45,6 +45,8 @@ fn Game.remind(edit self, words: [WordId]) {
 fn Game.help_out(edit self) {
   match copy @waiting {
     :name(naming) => @stage.aside("Any noise will do, such as \"{naming.noises[0]}\".")
+    :slip(attempt) => @remind([attempt.word])
+    :stretch(_) => @remind(@spare_words())
     :quiz(quiz) => @remind([@word_for(quiz.meaning)])
     :nothing => {}
   }

@@ -1,16 +1,26 @@
 // The kinds of beat that the story is made of. Each Text that the player sees is a passage.
 import ./meaning { Meaning }
 import ./mood { Mood }
+import ./sounds { Impediment }
 
 pub type Beat =
   | chapter(title: Text, age: Int, mood: Mood)
   | mood(Mood)
   | tell(Text)
   | name(Naming)
+  | slip(Slip)
+  | stretch(Stretching)
   | quiz(Quiz)
 
 // Wren points, and the player makes up a word. Left to herself, she uses one of the `noises`.
 pub data Naming { meaning: Meaning, noises: List<Text>, scene: Text }
+
+// Wren mispronounces the word for this meaning.
+pub data Slip { meaning: Meaning, impediment: Impediment, scene: Text }
+
+// Wren has a feeling with no word, and reaches for an old one. Each likeness is a thing, and why
+// its word fits.
+pub data Stretching { feeling: Meaning, scene: Text, likenesses: List<(Meaning, Text)> }
 
 // Wren wants one particular word. The `reward` follows however much help it took.
 pub data Quiz { meaning: Meaning, cue: Text, reward: Text }

@@ -1,11 +1,12 @@
 // The first bath, in which the first things get their names.
-import /src/script { Beat, Naming, Quiz }
+import /src/script { Beat, Naming, Quiz, Slip }
 
 pub const beats: List<Beat> = [
   :chapter("Three years old", 3, :calm),
   :tell(opening),
   :name(soap),
   :name(sign),
+  :slip(small_mouth),
   :name(plughole),
   :quiz(lost_soap),
   :name(towel),
@@ -32,6 +33,15 @@ const sign = Naming {
     The whole bath turns pink. Then it doesn't. Then it does. Through the rainy window, the sign over
       the chip shop has started blinking, and Wren's mouth falls open.
     Wren: Look! What is it? It's all over the <soap>!
+    """,
+}
+
+const small_mouth = Slip {
+  meaning: :soap,
+  impediment: :toddler,
+  scene: """
+    Wren holds the <soap> up to the window so that it can see the <sign>, and tries to introduce them.
+      Her mouth is not quite big enough yet.
     """,
 }
 

@@ -1,0 +1,102 @@
+// Wren mispronounces a word, or stretches it to fit a feeling, and the player has a say.
+part of game
+
+// A change that Wren has tried out, which isn't part of the language until it's settled.
+data Attempt { word: WordId, form: Text }
+data Proposal { word: WordId, stretching: Stretching }
+
+fn Game.begin_slip(edit self, slip: Slip) {
+  word = @word_for(slip.meaning)
+  form = @unused(sounds.mispronounce(@form(word), slip.impediment))
+  @stage.set_scene(slip.scene)
+  @stage.wren_says("{form}!")
+  @waiting = :slip(Attempt { word, form })
+}
+
+fn Game.hear_correction(edit self, attempt: Attempt, speech: Speech, heard: Heard) {
+  if speech.tokens.has(attempt.form) or speech.tokens.join("") == attempt.form {
+    @adopt(attempt, "You say it her way, and she glows. It was always better like that.")
+  } else if heard.words.has(attempt.word) {
+    @stage.narrate("You say it slowly. Wren watches your mouth, and gets it on the third go.")
+  } else {
+    return @prompt()
+  }
+
+  @move_on()
+}
+
+fn Game.settle_slip(edit self, attempt: Attempt, act: Act) {
+  match act {
+    :splash => @adopt(attempt, "By the time the water settles, you are both shouting it her way.")
+    :tease => @adopt(attempt, "Because you teased her, she will now say it that way for ever.")
+    :comfort =>
+      @stage.narrate("With nobody hurrying her, it comes out right: \"{@form(attempt.word)}\".")
+  }
+
+  @move_on()
+}
+
+fn Game.adopt(edit self, attempt: Attempt, outcome: Str) {
+  @stage.mispronounce(attempt.word, attempt.form, outcome)
+}
+
+// A thing's word can take on one feeling, or "yes" and "no" might be the same word. The towel is
+// kept for the power cut.
+fn Game.can_stretch(self, word: WordId) -> Bool {
+  @stage.lexicon.meanings(word) is [only] and only.kind == :thing and only != :towel
+}
+
+fn Game.spare_words(self) -> List<WordId> {
+  @stage.lexicon.words().filter(word => @can_stretch(word))
+}
+
+// Of the things that are like the feeling, Wren prefers one whose word was born in this mood.
+fn Game.word_to_stretch(self, stretching: Stretching) -> WordId {
+  alike = stretching.likenesses.map(like => @word_for(like.0)).filter(word => @can_stretch(word))
+  in_mood = alike.filter(word => @stage.lexicon.mood(word) == @stage.mood)
+  (in_mood + alike + @spare_words()).first()
+    else panic("the story names more things than it stretches")
+}
+
+fn Game.begin_stretch(edit self, stretching: Stretching) {
+  word = @word_to_stretch(stretching)
+  @stage.set_scene(stretching.scene)
+  @stage.wren_says("It's... it's {@form(word)}. Isn't it?")
+  @waiting = :stretch(Proposal { word, stretching })
+}
+
+fn Game.hear_stretch(edit self, proposal: Proposal, speech: Speech, heard: Heard) {
+  // The last one counts, so that "no, this one" works in either language.
+  if heard.words.last_where(word => @can_stretch(word)) is some(word) {
+    @stretch(word, proposal.stretching)
+  } else if @agrees(speech, heard) {
+    @stretch(proposal.word, proposal.stretching)
+  } else {
+    @stage.narrate("Wren tries it for size. It has to be an old word with some room left in it.")
+    for word in @spare_words() { @stage.define(word) }
+    return @prompt()
+  }
+
+  @move_on()
+}
+
+fn Game.agrees(self, speech: Speech, heard: Heard) -> Bool {
+  speech.tokens.any(token => meaning.from_english(token) == :yes)
+    or heard.words.any(word => @stage.lexicon.word_for(:yes) == word)
+}
+
+fn Game.stretch(edit self, word: WordId, stretching: Stretching) {
+  thing = @first_meaning(word)
+  outcome = match stretching.likenesses.first_where(like => like.0 == thing) {
+    some((_, reason)) => @told(reason)
+    none => "Nobody else would see what it has to do with {thing.gloss}. You both see it at once."
+  }
+
+  @stage.stretch(word, stretching.feeling, outcome)
+}
+
+// A passage of one paragraph, as the player will read it.
+fn Game.told(self, text: Str) -> Text {
+  [paragraph] = passage.paragraphs(text) else panic("an outcome is one paragraph")
+  passage.fill(paragraph.text, @stage.lexicon)
+}
