@@ -1,6 +1,6 @@
 // Plays the story's beats in order, stopping wherever one needs the player. It uses no ports: lines
 // come in through `respond`, and go out on the stage's transcript.
-part naming, drifting, remembering
+part naming, drifting, remembering, playing
 
 import random
 import ./hearing { Heard }
@@ -13,8 +13,10 @@ import ./script { Beat, Naming, Quiz, Slip, Stretching }
 import ./sounds
 import ./stage { Stage }
 import ./story
+import ./story/extras
+import ./story/remarks
 
-type Waiting = name(Naming) | slip(Attempt) | stretch(Proposal) | quiz(Quiz) | nothing
+type Waiting = name(Naming) | slip(Attempt) | stretch(Proposal) | quiz(Quiz) | play | nothing
 type Help = nothing | nudge | reminder
 
 pub type Game {
@@ -22,6 +24,7 @@ pub type Game {
   agenda: List<Beat>,  // the beats still to come, with the next one last
   waiting: Waiting = :nothing,
   help_given: Help = :nothing,  // with what Wren is waiting for now
+  remarks_made: Map<Text, Int> = Map(),
   rng: random.Rng,
 }
 
@@ -61,7 +64,8 @@ pub fn Game.respond(edit self, typed: Intent) {
       @list_words()
       @prompt()
     }
-    :look | :point(_) => @prompt()
+    :point(tokens) => @point(tokens)
+    :look => @prompt()
     :help => @stage.aside(help)
     :quit => {
       @stage.narrate("Across the road, the sign goes on blinking.")
@@ -97,6 +101,7 @@ fn Game.begin(edit self, beat: Beat) {
       @stage.perform(quiz.cue)
       @waiting = :quiz(quiz)
     }
+    :play => @waiting = :play
   }
 }
 
@@ -109,6 +114,7 @@ fn Game.prompt(edit self) {
       "Say \"{@form(proposal.word)}\" to let it mean {feeling}, or offer another thing's word."
     }
     :quiz(quiz) => "Say your word for {quiz.meaning.quoted()}."
+    :play => @invitation_to_play()
     :nothing => return
   }
 
@@ -122,6 +128,7 @@ fn Game.listen(edit self, speech: Speech) {
     :slip(attempt) => @hear_correction(attempt, speech, heard)
     :stretch(proposal) => @hear_stretch(proposal, speech, heard)
     :quiz(quiz) => @hear_quiz_answer(quiz, heard)
+    :play => @hear_play(speech, heard)
     :nothing => {}
   }
 }
@@ -133,6 +140,8 @@ fn Game.leave_it_to_wren(edit self) {
     :slip(attempt) => @adopt(attempt, "You let it go, and by bedtime you are saying it too.")
     :stretch(proposal) => @stretch(proposal.word, proposal.stretching)
     :quiz(quiz) => @answer_together(quiz)
+    :play =>
+      @stage.perform("The water is getting cold, so Wren says it for you both.\nWren: <towel>!")
     :nothing => return
   }
 
@@ -152,6 +161,10 @@ fn Game.first_meaning(self, word: WordId) -> Meaning { @stage.lexicon.birth(word
 
 fn Game.word_for(self, meaning: Meaning) -> WordId {
   @stage.lexicon.word_for(meaning) else panic("the story only uses a word after its birth")
+}
+
+fn Game.words_for(self, meanings: [Meaning]) -> List<WordId> {
+  Set.of(meanings.map(meant => @word_for(meant))).keys()
 }
 
 // Wren says a word in the mood that it was born in, whatever the mood is now.

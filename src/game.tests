@@ -102,3 +102,32 @@ test "the player can offer another word, but not one that has a feeling already"
   expect game.type_line("zing, glug").contains("Nobody else would see")
   expect game.said_for(:no) == "zing" and game.said_for(:yes) == "glug"
 }
+
+// The soap is "blib", the sign "zing", the plughole "glug" and the towel "woof".
+fn at_first_play() -> Game {
+  played(["tease", "blib", "comfort", "zing", "blib", "glug", "blib", "woof"])
+}
+
+test "Wren chats back without repeating herself, until the towel is asked for" {
+  var game = at_first_play()
+  expect game.type_line("glug") != game.type_line("glug")
+  expect game.type_line("blib glug").contains("Not the blib down the glug!")
+  expect game.type_line("towel").contains("woof (tender): the towel")
+  expect game.type_line("woof?").contains("you are back there")
+  expect game.type_line("woof").contains("Four years old")
+}
+
+test "a word by itself brings its mood back" {
+  var game = at_first_play()
+  expect game.stage.mood == :tender
+  _ = game.type_line("blib")
+  expect game.stage.mood == :cheeky
+}
+
+test "the player can point at something, and name it from old words" {
+  var game = at_first_play()
+  expect game.type_line("point at the spider").contains("Make up a word for the spider.")
+  expect game.type_line("zing").contains("That one is the pink sign already.")
+  expect game.type_line("zing glug").contains("\"zingglug\" (zing + glug) means the spider")
+  expect game.waiting is :play and not game.type_line("look").contains("spider")
+}

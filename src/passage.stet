@@ -45,10 +45,15 @@ pub fn can_be_said(passage: Str, lexicon: Lexicon) -> Bool {
   slots(passage).all(meaning => lexicon.word_for(meaning) is not none)
 }
 
-pub fn english_word_count(text: Str) -> Int {
-  text.words()
-    .list()
-    .count(token => not token.contains("<") and token.bytes.any(b => b.is_letter()))
+// The words that Wren speaks in a passage, with each slot as one of them.
+pub fn wrens_words(passage: Str) -> List<Text> {
+  paragraphs(passage)
+    .filter(paragraph => paragraph.speaker == :wren)
+    .flat_map(paragraph => paragraph.text.words().map(word => "{word}"))
+}
+
+pub fn has_wren_speak_english(passage: Str) -> Bool {
+  wrens_words(passage).any(word => not word.contains("<"))
 }
 
 pub fn fill(text: Str, lexicon: Lexicon) -> Text {
@@ -87,4 +92,5 @@ test "a passage is cut into narration and speech" {
 }
 
 expect slots("<no> more <soap>.") == [:no, :soap]
-expect english_word_count("<no> more ... <soap>.") == 1
+expect has_wren_speak_english("Wren: <no> more <soap>.")
+expect not has_wren_speak_english("She frowns.\nWren: <no> <soap>.\nMum: What?")

@@ -11,6 +11,7 @@ pub type Beat =
   | slip(Slip)
   | stretch(Stretching)
   | quiz(Quiz)
+  | play  // until the player asks for the towel
 
 // Wren points, and the player makes up a word. Left to herself, she uses one of the `noises`.
 pub data Naming { meaning: Meaning, noises: List<Text>, scene: Text }

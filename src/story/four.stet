@@ -12,6 +12,8 @@ pub const beats: List<Beat> = [
   :name(bubbles),
   :stretch(yes),
   :name(cat),
+  :play,
+  :tell(closing),
 ]
 
 const sign_comes_on = Quiz {
@@ -92,3 +94,10 @@ const cat = Naming {
       He leaves with a blob on his head, and nobody tells him.
     """,
 }
+
+const closing = """
+  Mum rubs two heads with one <towel>, so that your voices shake.
+  Mum: Bed now.
+  Wren: <no>.
+  Mum: That's nice, love.
+  """

@@ -10,6 +10,8 @@ pub const beats: List<Beat> = [
   :name(plughole),
   :quiz(lost_soap),
   :name(towel),
+  :play,
+  :tell(closing),
 ]
 
 const opening = """
@@ -77,3 +79,9 @@ const towel = Naming {
     Wren: That one's the best one. Give it a good name.
     """,
 }
+
+const closing = """
+  Mum: What's that? Is that this? Well, why didn't you say so.
+  Up you go, and round it goes, twice. Behind you the bath says <plughole>. It has always said that,
+    but tonight is the first time anyone has understood.
+  """
