@@ -1,6 +1,6 @@
 // Plays the story's beats in order, stopping wherever one needs the player. It uses no ports: lines
 // come in through `respond`, and go out on the stage's transcript.
-part naming, drifting, remembering, playing
+part naming, drifting, remembering, talking, playing
 
 import random
 import ./hearing { Heard }
@@ -9,14 +9,22 @@ import ./lexicon { WordId }
 import ./meaning { Meaning }
 import ./mood { Act }
 import ./passage
-import ./script { Beat, Naming, Quiz, Slip, Stretching }
+import ./script { Beat, Naming, Quiz, Slip, Stretching, Talk }
 import ./sounds
 import ./stage { Stage }
 import ./story
 import ./story/extras
 import ./story/remarks
 
-type Waiting = name(Naming) | slip(Attempt) | stretch(Proposal) | quiz(Quiz) | play | nothing
+type Waiting =
+  | name(Naming)
+  | slip(Attempt)
+  | stretch(Proposal)
+  | quiz(Quiz)
+  | talk(Talk)
+  | play
+  | nothing
+
 type Help = nothing | nudge | reminder
 
 pub type Game {
@@ -101,6 +109,10 @@ fn Game.begin(edit self, beat: Beat) {
       @stage.perform(quiz.cue)
       @waiting = :quiz(quiz)
     }
+    :talk(talk) => {
+      @stage.perform(talk.cue)
+      @waiting = :talk(talk)
+    }
     :play => @waiting = :play
   }
 }
@@ -114,6 +126,7 @@ fn Game.prompt(edit self) {
       "Say \"{@form(proposal.word)}\" to let it mean {feeling}, or offer another thing's word."
     }
     :quiz(quiz) => "Say your word for {quiz.meaning.quoted()}."
+    :talk(_) => "Answer her."
     :play => @invitation_to_play()
     :nothing => return
   }
@@ -128,6 +141,7 @@ fn Game.listen(edit self, speech: Speech) {
     :slip(attempt) => @hear_correction(attempt, speech, heard)
     :stretch(proposal) => @hear_stretch(proposal, speech, heard)
     :quiz(quiz) => @hear_quiz_answer(quiz, heard)
+    :talk(talk) => @hear_reply(talk, speech, heard)
     :play => @hear_play(speech, heard)
     :nothing => {}
   }
@@ -140,6 +154,7 @@ fn Game.leave_it_to_wren(edit self) {
     :slip(attempt) => @adopt(attempt, "You let it go, and by bedtime you are saying it too.")
     :stretch(proposal) => @stretch(proposal.word, proposal.stretching)
     :quiz(quiz) => @answer_together(quiz)
+    :talk(talk) => @stage.perform(talk.otherwise)
     :play =>
       @stage.perform("The water is getting cold, so Wren says it for you both.\nWren: <towel>!")
     :nothing => return

@@ -131,3 +131,34 @@ test "the player can point at something, and name it from old words" {
   expect game.type_line("zing glug").contains("\"zingglug\" (zing + glug) means the spider")
   expect game.waiting is :play and not game.type_line("look").contains("spider")
 }
+
+// Wren is asking whether Dad will really come back.
+fn at_first_talk() -> Game {
+  var game = at_first_play()
+  while game.waiting is not :talk(_) { game.respond(:wait) }
+  game
+}
+
+test "the word for the draining water comes to mean anyone leaving" {
+  var game = at_first_talk()
+  shown = game.type_line("glug?")
+  expect shown.contains("Wren's heel catches the chain.") and shown.contains("the suitcase")
+  expect shown.contains("\"glug\" has stretched from the draining water to 'anyone leaving'.")
+  expect game.waiting is :talk(_)
+}
+
+test "Wren answers what was meant, in either language" {
+  var game = at_first_talk()
+  expect game.type_line(each("zing", "Dad zing!", "he's coming back")).contains("the timetable")
+}
+
+test "a no in front turns an answer round" {
+  var game = at_first_talk()
+  expect game.type_line("blib zing").contains("the one who needs telling")
+}
+
+test "an answer that can't be made out gets the words, and never holds things up" {
+  var game = at_first_talk()
+  expect game.type_line("wibble").contains("zing (tender): the pink sign; coming back")
+  expect game.type_line("wibble").contains("she answers it herself")
+}

@@ -48,6 +48,7 @@ fn Game.help_out(edit self) {
     :slip(attempt) => @remind([attempt.word])
     :stretch(_) => @remind(@spare_words())
     :quiz(quiz) => @remind([@word_for(quiz.meaning)])
+    :talk(talk) => @remind(@words_at_stake(talk))
     :play => @remind(@stage.lexicon.words())
     :nothing => {}
   }

@@ -11,6 +11,7 @@ pub type Beat =
   | slip(Slip)
   | stretch(Stretching)
   | quiz(Quiz)
+  | talk(Talk)
   | play  // until the player asks for the towel
 
 // Wren points, and the player makes up a word. Left to herself, she uses one of the `noises`.
@@ -25,3 +26,16 @@ pub data Stretching { feeling: Meaning, scene: Text, likenesses: List<(Meaning, 
 
 // Wren wants one particular word. The `reward` follows however much help it took.
 pub data Quiz { meaning: Meaning, cue: Text, reward: Text }
+
+// Wren says something, and has a reply for each meaning that she might hear. `otherwise` follows
+// anything else, including silence.
+pub data Talk { cue: Text, replies: List<(Meaning, Text)>, otherwise: Text }
+
+// The first meaning with a reply decides, so a line that starts with "no" is taken as a no.
+pub fn Talk.reply_to(self, meanings: [Meaning]) -> (Meaning, Text)? {
+  for meant in meanings {
+    if @replies.first_where(reply => reply.0 == meant) is some(reply) { return reply }
+  }
+
+  none
+}
