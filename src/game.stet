@@ -105,6 +105,14 @@ fn Game.begin(edit self, beat: Beat) {
     :name(naming) => @begin_naming(naming)
     :slip(slip) => @begin_slip(slip)
     :stretch(stretching) => @begin_stretch(stretching)
+    :deepen(deepening) => {
+      @stage.set_scene(deepening.scene)
+      @stage.stretch(@word_for(deepening.from), deepening.to, @told(deepening.outcome))
+    }
+    :glue(gluing) => {
+      @stage.set_scene(gluing.scene)
+      @glue(@word_for(gluing.head), @word_for(gluing.tail), gluing.meaning, @told(gluing.outcome))
+    }
     :quiz(quiz) => {
       @stage.perform(quiz.cue)
       @waiting = :quiz(quiz)

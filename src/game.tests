@@ -162,3 +162,11 @@ test "an answer that can't be made out gets the words, and never holds things up
   expect game.type_line("wibble").contains("zing (tender): the pink sign; coming back")
   expect game.type_line("wibble").contains("she answers it herself")
 }
+
+test "in the power cut, two words are glued and the towel comes to mean more" {
+  var game = at_first_talk()
+  while game.stage.age < 7 { game.respond(:wait) }
+  expect game.said_for(:safe) == "woof"
+  shown = game.type_line("ask blib glug")
+  expect shown.contains("\"blibglug\" (blib + glug) means 'don't go'. It was born scared.")
+}

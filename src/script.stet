@@ -10,6 +10,8 @@ pub type Beat =
   | name(Naming)
   | slip(Slip)
   | stretch(Stretching)
+  | deepen(Deepening)
+  | glue(Gluing)
   | quiz(Quiz)
   | talk(Talk)
   | play  // until the player asks for the towel
@@ -23,6 +25,12 @@ pub data Slip { meaning: Meaning, impediment: Impediment, scene: Text }
 // Wren has a feeling with no word, and reaches for an old one. Each likeness is a thing, and why
 // its word fits.
 pub data Stretching { feeling: Meaning, scene: Text, likenesses: List<(Meaning, Text)> }
+
+// A word is stretched by what happens, without either twin choosing it.
+pub data Deepening { from: Meaning, to: Meaning, scene: Text, outcome: Text }
+
+// Wren makes a new word out of the words for `head` and `tail`.
+pub data Gluing { head: Meaning, tail: Meaning, meaning: Meaning, scene: Text, outcome: Text }
 
 // Wren wants one particular word. The `reward` follows however much help it took.
 pub data Quiz { meaning: Meaning, cue: Text, reward: Text }
