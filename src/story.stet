@@ -1,16 +1,26 @@
 // The whole story, in order.
 import ./script { Beat }
-import ./story/three
-import ./story/four
+import ./story/eight
 import ./story/five
-import ./story/six
+import ./story/four
+import ./story/nine
 import ./story/seven
+import ./story/six
+import ./story/three
 
 pub const title = "OUR WORD FOR TOWEL"
 
 pub const opening =
   "You have a twin called Wren. She is eleven minutes younger than you, and has never accepted it."
 
-pub fn childhood() -> List<Beat> {
-  three.beats + four.beats + five.beats + six.beats + seven.beats
-}
+const baths: List<List<Beat>> = [
+  three.beats,
+  four.beats,
+  five.beats,
+  six.beats,
+  seven.beats,
+  eight.beats,
+  nine.beats,
+]
+
+pub fn childhood() -> List<Beat> { baths.flat_map(bath => bath) }

@@ -65,6 +65,7 @@ pub const all: List<(List<Meaning>, Text)> = [
   ([:sad], "She studies your face, and sends the duck over.\nWren: <sad>? <duck>."),
   ([:scared], "She moves up to your end without being asked.\nWren: <scared>? <safe>."),
   ([:us], "She puts her forehead on yours until you have one eye each.\nWren: <us>."),
+  ([:safe], "She wraps both arms round your head, which is how it's done.\nWren: <safe>."),
   ([:stay], "She takes hold of both handles of the bath.\nWren: <stay>. <us> <stay>."),
   (
     [:sorry],
