@@ -1,0 +1,76 @@
+// Who still has each word after forty years.
+import ./lexicon { WordId }
+
+pub table Keeper | heading: Str {
+  both           | "You both still had:"
+  you            | "You kept these for her:"
+  wren           | "She kept these for you:"
+  together       | "You found these together:"
+  the_bath       | "And these were in the bath all along, quite safe:"
+}
+
+// Wren keeps a word for life if the player said it to her this often when they were small.
+const lasting_practice = 2
+
+pub type Tally {
+  practice: Map<WordId, Int> = Map(),
+  yours: Set<WordId> = Set(),
+  hers: Set<WordId> = Set(),
+  helped: Set<WordId> = Set(),
+}
+
+pub fn Tally.new() -> Tally { Tally {} }
+
+pub fn Tally.practise(edit self, word: WordId) { @practice.increment(word) }
+
+pub fn Tally.has_lasted(self, word: WordId) -> Bool {
+  (@practice.get(word) else 0) >= lasting_practice
+}
+
+pub fn Tally.you_remember(edit self, word: WordId) {
+  if @helped.has(word) { return }
+  @yours.add(word)
+  if @has_lasted(word) { @hers.add(word) }
+}
+
+// Repeating a word that has just come up isn't remembering it.
+pub fn Tally.wren_says(edit self, word: WordId) {
+  if not @has_come_up(word) { @hers.add(word) }
+}
+
+pub fn Tally.help_with(edit self, word: WordId) {
+  // Asking for help takes no credit away from anyone.
+  claim every other: WordId {
+    if (old self).has_come_up(other) { @keeper(other) == (old self).keeper(other) }
+  }
+
+  @helped.add(word)
+}
+
+pub fn Tally.keeper(self, word: WordId) -> Keeper {
+  match (@yours.has(word), @hers.has(word)) {
+    (true, true) => :both
+    (true, false) => :you
+    (false, true) => :wren
+    (false, false) => if @helped.has(word) { :together } else { :the_bath }
+  }
+}
+
+pub fn Tally.has_come_up(self, word: WordId) -> Bool { @keeper(word) != :the_bath }
+
+test "a word that was used in childhood is kept by both" {
+  var tally = Tally()
+  for word in [0, 0, 1] { tally.practise(word) }
+  tally.you_remember(0)
+  tally.you_remember(1)
+  tally.wren_says(1)
+  expect tally.keeper(0) == :both and tally.keeper(1) == :you and tally.keeper(2) == :the_bath
+}
+
+test "a word that's said after a reminder was found together" {
+  var tally = Tally()
+  tally.help_with(0)
+  tally.you_remember(0)
+  tally.wren_says(0)
+  expect tally.keeper(0) == :together
+}
