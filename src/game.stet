@@ -1,6 +1,6 @@
 // Plays the story's beats in order, stopping wherever one needs the player. It uses no ports: lines
 // come in through `respond`, and go out on the stage's transcript.
-part naming, drifting, remembering, talking, playing
+part naming, drifting, remembering, talking, playing, telephone
 
 import random
 import ./hearing { Heard }
@@ -13,8 +13,11 @@ import ./script { Beat, Naming, Quiz, Slip, Stretching, Talk }
 import ./sounds
 import ./stage { Stage }
 import ./story
+import ./story/call
 import ./story/extras
+import ./story/reasons
 import ./story/remarks
+import ./tally { Tally }
 
 type Waiting =
   | name(Naming)
@@ -33,6 +36,7 @@ pub type Game {
   waiting: Waiting = :nothing,
   help_given: Help = :nothing,  // with what Wren is waiting for now
   remarks_made: Map<Text, Int> = Map(),
+  tally: Tally = Tally(),
   rng: random.Rng,
 }
 
@@ -48,10 +52,12 @@ const help = """
   """
 
 pub fn Game.new(seed: Int) -> Game {
+  var rng = random.new(seed)
+  reason = rng.choice(reasons.all) else panic("there is always a reason to ring")
   var game = Game {
     stage: Stage(story.title, story.opening),
-    agenda: story.childhood().reversed(),
-    rng: random.new(seed),
+    agenda: story.whole(reason).reversed(),
+    rng,
   }
 
   game.stage.aside(help)
@@ -101,7 +107,7 @@ fn Game.begin(edit self, beat: Beat) {
       @stage.set_mood(mood)
     }
     :mood(mood) => @stage.set_mood(mood)
-    :tell(text) => @stage.perform(text)
+    :tell(text) => @perform(text)
     :name(naming) => @begin_naming(naming)
     :slip(slip) => @begin_slip(slip)
     :stretch(stretching) => @begin_stretch(stretching)
@@ -113,15 +119,14 @@ fn Game.begin(edit self, beat: Beat) {
       @stage.set_scene(gluing.scene)
       @glue(@word_for(gluing.head), @word_for(gluing.tail), gluing.meaning, @told(gluing.outcome))
     }
-    :quiz(quiz) => {
-      @stage.perform(quiz.cue)
-      @waiting = :quiz(quiz)
-    }
+    :quiz(quiz) => @begin_quiz(quiz)
     :talk(talk) => {
-      @stage.perform(talk.cue)
+      @perform(talk.cue)
       @waiting = :talk(talk)
     }
     :play => @waiting = :play
+    :last_word(found, lost) =>
+      @begin_quiz(if @tally.has_come_up(@word_for(:towel)) { found } else { lost })
   }
 }
 
@@ -144,6 +149,7 @@ fn Game.prompt(edit self) {
 
 fn Game.listen(edit self, speech: Speech) {
   heard = hearing.hear(@stage.lexicon, speech.tokens)
+  if @waiting is not :name(_) { @note_spoken(heard.words) }
   match copy @waiting {
     :name(naming) => @hear_name(naming, speech)
     :slip(attempt) => @hear_correction(attempt, speech, heard)
@@ -162,9 +168,8 @@ fn Game.leave_it_to_wren(edit self) {
     :slip(attempt) => @adopt(attempt, "You let it go, and by bedtime you are saying it too.")
     :stretch(proposal) => @stretch(proposal.word, proposal.stretching)
     :quiz(quiz) => @answer_together(quiz)
-    :talk(talk) => @stage.perform(talk.otherwise)
-    :play =>
-      @stage.perform("The water is getting cold, so Wren says it for you both.\nWren: <towel>!")
+    :talk(talk) => @perform(talk.otherwise)
+    :play => @perform("The water is getting cold, so Wren says it for you both.\nWren: <towel>!")
     :nothing => return
   }
 
@@ -172,8 +177,15 @@ fn Game.leave_it_to_wren(edit self) {
 }
 
 fn Game.act(edit self, act: Act) {
-  @stage.narrate(mood.in_the_tub(@stage.mood, act))
+  before = @stage.mood
   @stage.act(act)
+  reaction = if @is_on_the_phone() {
+    mood.on_the_phone(@stage.mood, act)
+  } else {
+    mood.in_the_tub(before, act)
+  }
+
+  @stage.narrate(reaction)
   if @waiting is :slip(attempt) { @settle_slip(attempt, act) } else { @prompt() }
 }
 

@@ -170,3 +170,49 @@ test "in the power cut, two words are glued and the towel comes to mean more" {
   shown = game.type_line("ask blib glug")
   expect shown.contains("\"blibglug\" (blib + glug) means 'don't go'. It was born scared.")
 }
+
+// Wren has just tried an old word. The words are those of `at_first_play`, and her own.
+fn at_the_call(seed: Int) -> Game {
+  var game = Game(seed)
+  for line in ["blib", "zing", "blib", "glug", "blib", "woof"] { _ = game.type_line(line) }
+  while not game.is_on_the_phone() { game.respond(:wait) }
+  game
+}
+
+fn Game.wait_to_the_end(edit self) -> Text {
+  var shown = ""
+  while not @is_over() { shown.add(@type_line("")) }
+  shown
+}
+
+test "there are three reasons to ring, and each begins with one old word" {
+  var tried = Set<List<Meaning>>()
+  for seed in 0..12 {
+    :talk(talk) = at_the_call(seed).waiting else panic("the call opens with talk")
+    tried.add(passage.slots(talk.cue))
+  }
+
+  expect tried.size == 3 and tried.has([:leaving]) and tried.has([:scared]) and tried.has([:sorry])
+}
+
+test "Wren asks for the towel, unless the player has already said it" {
+  var silent = at_the_call(each(0..6))
+  var comforting = copy silent
+  expect not silent.type_line("I forget").contains("woof")
+  expect silent.wait_to_the_end().contains("What was our word for towel?")
+  expect comforting.type_line("woof").contains("since the power cut")
+  expect comforting.wait_to_the_end().contains("Say it once more?")
+}
+
+test "not knowing her word is met kindly" {
+  var game = at_the_call(each(0..6))
+  shown = game.type_line(each("", "what's wrong?", "Wren, talk to me"))
+  expect shown.contains("It's all right. It's been forty years.")
+}
+
+test "on the telephone there's no list to look at, but asking still works" {
+  var game = at_the_call(1)
+  expect not game.type_line("words").contains("the soap")
+  expect game.type_line("ask soap").contains("Wren squeezes the soap")
+  expect game.type_line("words").contains("blib (calm): the soap; no")
+}

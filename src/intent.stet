@@ -46,6 +46,7 @@ const small_words = """
   know lets like maybe me mean means meant miss my name now of off oh on one our please right say
   see she should so thank thanks that thats the them then there they think this to too up us very
   want was way we well were when where who will with wont word would wren you your youre
+  happened matter wrong
   """
 
 pub fn is_small_word(token: Str) -> Bool { small_words.words().has(token) }

@@ -38,7 +38,7 @@ fn Game.remark(edit self, words: [WordId]) {
   match fitting.min_by(((topics, text)) => (-topics.size, @remarks_made.get(text) else 0)) {
     some((_, text)) => {
       @remarks_made.increment(text)
-      @stage.perform(text)
+      @perform(text)
     }
     none => @stage.wren_says("{@form(words[0])}?")
   }
@@ -51,6 +51,11 @@ fn Game.fits(self, topics: [Meaning], text: Str, words: [WordId]) -> Bool {
 }
 
 fn Game.point(edit self, tokens: [Text]) {
+  if @is_on_the_phone() {
+    @stage.narrate("You catch yourself pointing, alone in your kitchen.")
+    return @prompt()
+  }
+
   if @waiting is not :play {
     @stage.narrate("Wren has hold of your arm. There will be time for pointing before you get out.")
     return @prompt()

@@ -10,6 +10,9 @@ fn Game.subject(self, tokens: [Text]) -> WordId? {
 fn Game.ask(edit self, tokens: [Text]) {
   if @subject(tokens) is some(word) {
     @bring_back(word)
+  } else if @waiting is :talk(_) and tokens.all(token => intent.is_english(token)) {
+    // "What's wrong?" is a question for Wren, and not about a word.
+    return @listen(Speech { tokens, is_question: true })
   } else {
     @stage.aside("No moment comes back for that. Try `ask` with one of your `words`.")
   }
@@ -20,24 +23,49 @@ fn Game.ask(edit self, tokens: [Text]) {
 fn Game.bring_back(edit self, word: WordId) {
   @stage.narrate("Wren says \"{@form(word)}\" {@manner(word)}, and you are back there.")
   @stage.recollect(word)
+  @note_help(word)
 }
 
 fn Game.list_words(edit self) {
-  words = @stage.lexicon.words()
+  var words = @stage.lexicon.words()
   if words.is_empty() { @stage.aside("There are no words yet.") }
-  for word in words { @stage.define(word) }
+  if @is_on_the_phone() {
+    @stage.aside("Nobody ever wrote them down. These have come back so far.")
+    words.retain(word => @tally.has_come_up(word))
+  }
+
+  @define(words)
 }
 
-const kindnesses = [
+fn Game.define(edit self, words: [WordId]) {
+  for word in words {
+    @stage.define(word)
+    @note_help(word)
+  }
+}
+
+const kindnesses_in_the_tub = [
   "Wren doesn't mind. She likes being the one who knows.",
   "Wren leans over and posts it into your ear, a bit wet.",
   "Things get dropped in a bath. Wren feels about, and hands it back.",
   "That is what there are two of you for.",
 ]
 
+const kindnesses_on_the_phone = [
+  "Wren says it's a wonder that either of you has any. You feel about for it together.",
+  "Wren says she went upstairs for her glasses twice today. Between you, you piece it together.",
+  "There's no hurry. It was only ever put down somewhere, and you both go and look.",
+]
+
 fn Game.remind(edit self, words: [WordId]) {
+  kindnesses = if @is_on_the_phone() {
+    kindnesses_on_the_phone[..]
+  } else {
+    kindnesses_in_the_tub[..]
+  }
+
   @stage.narrate(@rng.choice(kindnesses) else panic("there is always a kindness"))
-  for word in words { @stage.define(word) }
+  @define(words)
   @help_given = :reminder
 }
 
@@ -56,12 +84,17 @@ fn Game.help_out(edit self) {
   @prompt()
 }
 
+fn Game.begin_quiz(edit self, quiz: Quiz) {
+  @perform(quiz.cue)
+  @waiting = :quiz(quiz)
+}
+
 // Help comes a little at a time, so that the player has the pleasure of remembering.
 fn Game.hear_quiz_answer(edit self, quiz: Quiz, heard: Heard) {
   word = @word_for(quiz.meaning)
   if heard.words.has(word) {
     @forgive_slips(heard)
-    @stage.perform(quiz.reward)
+    @perform(quiz.reward)
     return @move_on()
   }
 
@@ -80,15 +113,22 @@ fn Game.nudge(edit self, word: WordId, heard: Heard) {
     none => "It's in there somewhere."
   }
 
-  @stage.narrate("{credit} Wren gives you a run-up.")
+  offer = if @is_on_the_phone() {
+    "thinks she has the front end of it"
+  } else {
+    "gives you a run-up"
+  }
+
+  @stage.narrate("{credit} Wren {offer}.")
   @stage.wren_says("{sounds.beginning(@form(word))}...?")
   @help_given = :nudge
 }
 
 fn Game.answer_together(edit self, quiz: Quiz) {
-  form = @form(@word_for(quiz.meaning))
-  @stage.narrate("Wren starts it off, and you get to the end of it together: \"{form}\".")
-  @stage.perform(quiz.reward)
+  word = @word_for(quiz.meaning)
+  @stage.narrate("Wren starts it off, and you get to the end of it together: \"{@form(word)}\".")
+  @note_help(word)
+  @perform(quiz.reward)
 }
 
 fn Game.forgive_slips(edit self, heard: Heard) {

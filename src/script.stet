@@ -14,7 +14,8 @@ pub type Beat =
   | glue(Gluing)
   | quiz(Quiz)
   | talk(Talk)
-  | play  // until the player asks for the towel
+  | play                                      // until the player asks for the towel
+  | last_word(if_found: Quiz, if_lost: Quiz)  // by whether the towel has come up in the call
 
 // Wren points, and the player makes up a word. Left to herself, she uses one of the `noises`.
 pub data Naming { meaning: Meaning, noises: List<Text>, scene: Text }

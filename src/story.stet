@@ -1,5 +1,6 @@
 // The whole story, in order.
 import ./script { Beat }
+import ./story/call
 import ./story/eight
 import ./story/five
 import ./story/four
@@ -23,4 +24,6 @@ const baths: List<List<Beat>> = [
   nine.beats,
 ]
 
-pub fn childhood() -> List<Beat> { baths.flat_map(bath => bath) }
+pub fn whole(reason_for_call: [Beat]) -> List<Beat> {
+  baths.flat_map(bath => bath) + call.opening + reason_for_call + call.ending
+}

@@ -1,6 +1,7 @@
 // These tests read every branch of the story, without playing it.
 import ./meaning { Meaning }
 import ./passage
+import ./story/reasons
 import ./story/remarks
 
 fn passages(beat: Beat) -> List<Text> {
@@ -14,6 +15,7 @@ fn passages(beat: Beat) -> List<Text> {
     :glue(gluing) => [gluing.scene, gluing.outcome]
     :quiz(quiz) => [quiz.cue, quiz.reward]
     :talk(talk) => talk.replies.map(reply => reply.1) + [talk.cue, talk.otherwise]
+    :last_word(found, lost) => [found.cue, found.reward, lost.cue, lost.reward]
   }
 }
 
@@ -45,7 +47,7 @@ fn gives(beat: Beat) -> Meaning? {
 
 test "no word is used before its moment, and no meaning gets two" {
   var known = List<Meaning>()
-  for beat in childhood() {
+  for beat in whole(each(reasons.all)) {
     expect needs(beat).filter(needed => not known.has(needed)) == []
     given = gives(beat) else continue
     expect not known.has(given)

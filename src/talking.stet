@@ -14,27 +14,36 @@ fn Game.hear_reply(edit self, talk: Talk, speech: Speech, heard: Heard) {
   apart = speech.tokens.filter_map(token => @stage.lexicon.find(token))
   meant = (heard.words + apart).flat_map(word => @stage.lexicon.meanings(word).reversed())
   if talk.reply_to(meant) is some((_, reply)) {
-    @stage.perform(reply)
+    @perform(reply)
   } else if talk.reply_to(heard.english) is some((topic, reply)) {
-    @stage.narrate(
-      "Wren knows what you mean. She mouths it for you: \"{@form(@word_for(topic))}\"."
-    )
-    @stage.perform(reply)
-  } else if not heard.words.is_empty() {
-    @remark(heard.words)
-    @stage.perform(talk.otherwise)
-  } else if @help_given == :nothing {
+    if not @is_on_the_phone() { @prompt_with(@word_for(topic)) }
+    @perform(reply)
+  } else if heard.words is [first, ..] {
+    if @is_on_the_phone() { @recognize(first) } else { @remark(heard.words) }
+    @perform(talk.otherwise)
+  } else if @help_given == :nothing and @is_groping(speech, heard) {
     return @help_out()
   } else {
-    @stage.perform(talk.otherwise)
+    @perform(talk.otherwise)
   }
 
   @move_on()
 }
 
+fn Game.prompt_with(edit self, word: WordId) {
+  @stage.narrate("Wren knows what you mean. She mouths it for you: \"{@form(word)}\".")
+}
+
+// Whether a line with no private word in it was a try at one. Grown-ups may just speak English.
+fn Game.is_groping(self, speech: Speech, heard: Heard) -> Bool {
+  not @is_on_the_phone() or heard.strangers == speech.tokens.size
+}
+
 fn Game.words_in(self, text: Str) -> List<WordId> { @words_for(passage.slots(text)) }
 
-// The words that Wren used, and those that she's listening for.
+// The words that Wren used, and those that she's listening for. On the telephone she can't offer
+// the towel, since it's the one that she has lost.
 fn Game.words_at_stake(self, talk: Talk) -> List<WordId> {
-  @words_for(passage.slots(talk.cue) + talk.replies.map(reply => reply.0))
+  words = @words_for(passage.slots(talk.cue) + talk.replies.map(reply => reply.0))
+  words.filter(word => not @is_on_the_phone() or word != @word_for(:towel))
 }
