@@ -9,7 +9,7 @@ import ./lexicon { WordId }
 import ./meaning { Meaning }
 import ./mood { Act }
 import ./passage
-import ./script { Beat, Naming, Quiz, Slip, Stretching, Talk }
+import ./script { Beat, Naming, Quiz, Reminiscence, Slip, Stretching, Talk }
 import ./sounds
 import ./stage { Stage }
 import ./story
@@ -17,7 +17,7 @@ import ./story/call
 import ./story/extras
 import ./story/reasons
 import ./story/remarks
-import ./tally { Tally }
+import ./tally { Keeper, Tally }
 
 type Waiting =
   | name(Naming)
@@ -26,6 +26,9 @@ type Waiting =
   | quiz(Quiz)
   | talk(Talk)
   | play
+  | translation(Reminiscence)
+  | rummage
+  | afterward
   | nothing
 
 type Help = nothing | nudge | reminder
@@ -82,7 +85,7 @@ pub fn Game.respond(edit self, typed: Intent) {
     :look => @prompt()
     :help => @stage.aside(help)
     :quit => {
-      @stage.narrate("Across the road, the sign goes on blinking.")
+      @stage.narrate(story.farewell)
       @waiting = :nothing
     }
   }
@@ -125,6 +128,9 @@ fn Game.begin(edit self, beat: Beat) {
       @waiting = :talk(talk)
     }
     :play => @waiting = :play
+    :reminisce(reminiscence) => @reminisce(reminiscence)
+    :rummage => @waiting = :rummage
+    :reckoning => @reckon()
     :last_word(found, lost) =>
       @begin_quiz(if @tally.has_come_up(@word_for(:towel)) { found } else { lost })
   }
@@ -141,6 +147,9 @@ fn Game.prompt(edit self) {
     :quiz(quiz) => "Say your word for {quiz.meaning.quoted()}."
     :talk(_) => "Answer her."
     :play => @invitation_to_play()
+    :translation(_) => "Tell her what it meant, in English."
+    :rummage => "Try any others that you still have. An empty line goes on."
+    :afterward => "You can still `ask` about any of them. An empty line ends the story."
     :nothing => return
   }
 
@@ -149,7 +158,7 @@ fn Game.prompt(edit self) {
 
 fn Game.listen(edit self, speech: Speech) {
   heard = hearing.hear(@stage.lexicon, speech.tokens)
-  if @waiting is not :name(_) { @note_spoken(heard.words) }
+  if @waiting is not :name(_) | :translation(_) { @note_spoken(heard.words) }
   match copy @waiting {
     :name(naming) => @hear_name(naming, speech)
     :slip(attempt) => @hear_correction(attempt, speech, heard)
@@ -157,6 +166,9 @@ fn Game.listen(edit self, speech: Speech) {
     :quiz(quiz) => @hear_quiz_answer(quiz, heard)
     :talk(talk) => @hear_reply(talk, speech, heard)
     :play => @hear_play(speech, heard)
+    :translation(reminiscence) => @hear_translation(reminiscence, heard)
+    :rummage => @hear_rummaging(heard)
+    :afterward => @ask(speech.tokens)
     :nothing => {}
   }
 }
@@ -170,6 +182,9 @@ fn Game.leave_it_to_wren(edit self) {
     :quiz(quiz) => @answer_together(quiz)
     :talk(talk) => @perform(talk.otherwise)
     :play => @perform("The water is getting cold, so Wren says it for you both.\nWren: <towel>!")
+    :translation(reminiscence) => @translate_together(reminiscence)
+    :rummage => {}
+    :afterward => @stage.narrate(story.farewell)
     :nothing => return
   }
 

@@ -216,3 +216,24 @@ test "on the telephone there's no list to look at, but asking still works" {
   expect game.type_line("ask soap").contains("Wren squeezes the soap")
   expect game.type_line("words").contains("blib (calm): the soap; no")
 }
+
+test "Wren keeps a word that was said to her often, and asks what it meant" {
+  var game = at_the_call(1)
+  while game.waiting is not :translation(_) { game.respond(:wait) }
+  var forgetful = copy game
+  soap = game.word_for(:soap)
+
+  expect game.type_line("was it the soap?").contains("saying it in meetings")
+  expect game.tally.keeper(soap) == :both
+  expect forgetful.type_line("a kind of fish").contains("Wren squeezes the soap")
+  expect forgetful.tally.keeper(soap) == :wren
+}
+
+test "the ending says who kept each word" {
+  var game = at_the_call(1)
+  while game.waiting is not :rummage { game.respond(:wait) }
+  expect game.type_line("woof").contains("She had lost that one.")
+  (_, some(reckoning)) = game.wait_to_the_end().cut_text("What was kept") else panic("no ending")
+  expect reckoning.contains("You kept these for her:\n\n    woof (calm): the towel; I've got you")
+  for word in game.stage.lexicon.words() { expect reckoning.count(" {game.form(word)} (") == 1 }
+}

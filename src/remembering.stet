@@ -78,6 +78,8 @@ fn Game.help_out(edit self) {
     :quiz(quiz) => @remind([@word_for(quiz.meaning)])
     :talk(talk) => @remind(@words_at_stake(talk))
     :play => @remind(@stage.lexicon.words())
+    :translation(reminiscence) => @remind([@word_for(reminiscence.meaning)])
+    :rummage | :afterward => @find_another()
     :nothing => {}
   }
 

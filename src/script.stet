@@ -14,7 +14,10 @@ pub type Beat =
   | glue(Gluing)
   | quiz(Quiz)
   | talk(Talk)
-  | play                                      // until the player asks for the towel
+  | play  // until the player asks for the towel
+  | reminisce(Reminiscence)
+  | rummage                                   // the player tries whatever words are left
+  | reckoning                                 // who kept what
   | last_word(if_found: Quiz, if_lost: Quiz)  // by whether the towel has come up in the call
 
 // Wren points, and the player makes up a word. Left to herself, she uses one of the `noises`.
@@ -48,3 +51,6 @@ pub fn Talk.reply_to(self, meanings: [Meaning]) -> (Meaning, Text)? {
 
   none
 }
+
+// Wren goes looking for a word on the telephone. `question` is for when she has lost it.
+pub data Reminiscence { meaning: Meaning, question: Text, reward: Text }

@@ -14,6 +14,8 @@ pub const title = "OUR WORD FOR TOWEL"
 pub const opening =
   "You have a twin called Wren. She is eleven minutes younger than you, and has never accepted it."
 
+pub const farewell = "Across the road, the sign goes on blinking."
+
 const baths: List<List<Beat>> = [
   three.beats,
   four.beats,
@@ -25,5 +27,5 @@ const baths: List<List<Beat>> = [
 ]
 
 pub fn whole(reason_for_call: [Beat]) -> List<Beat> {
-  baths.flat_map(bath => bath) + call.opening + reason_for_call + call.ending
+  baths.flat_map(bath => bath) + call.opening + reason_for_call + call.looking_back + call.ending
 }

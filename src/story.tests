@@ -6,7 +6,8 @@ import ./story/remarks
 
 fn passages(beat: Beat) -> List<Text> {
   match beat {
-    :chapter(_, _, _) | :mood(_) | :play => []
+    :chapter(_, _, _) | :mood(_) | :play | :rummage | :reckoning => []
+    :reminisce(reminiscence) => [reminiscence.question, reminiscence.reward]
     :tell(text) => [text]
     :name(naming) => [naming.scene]
     :slip(slip) => [slip.scene]
@@ -21,6 +22,11 @@ fn passages(beat: Beat) -> List<Text> {
 
 // The meanings that must have words before the beat.
 fn needs(beat: Beat) -> List<Meaning> {
+  // A reminiscence is left out if its own word was never made.
+  if beat is :reminisce(reminiscence) {
+    return passage.slots(passages(beat).join("\n")).filter(slot => slot != reminiscence.meaning)
+  }
+
   named: List<Meaning> = match beat {
     :slip(slip) => [slip.meaning]
     :stretch(stretching) => stretching.likenesses.map(like => like.0)

@@ -33,3 +33,72 @@ fn Game.recognize(edit self, word: WordId) {
     "{kept} She says \"{@form(word)}\" {@manner(word)}, just as she did the first time."
   )
 }
+
+// If Wren has the word, she says it and asks what it meant. If not, she asks the player for it.
+fn Game.reminisce(edit self, reminiscence: Reminiscence) {
+  word = @stage.lexicon.word_for(reminiscence.meaning) else return
+  keeper = @tally.keeper(word)
+  if keeper is :both | :you | :together { return }
+  if keeper == :the_bath and not @tally.has_lasted(word) {
+    return @begin_quiz(Quiz {
+      meaning: reminiscence.meaning,
+      cue: reminiscence.question,
+      reward: reminiscence.reward,
+    })
+  }
+
+  @stage.narrate("Wren is turning one over. It comes out {@manner(word)}, as it always did.")
+  @stage.wren_says("{@form(word)}. Do you know what that was, to begin with?")
+  @tally.wren_says(word)
+  @waiting = :translation(reminiscence)
+}
+
+fn Game.hear_translation(edit self, reminiscence: Reminiscence, heard: Heard) {
+  word = @word_for(reminiscence.meaning)
+  if @words_for(heard.english).has(word) {
+    @tally.you_remember(word)
+    @perform(reminiscence.reward)
+  } else {
+    @translate_together(reminiscence)
+  }
+
+  @move_on()
+}
+
+fn Game.translate_together(edit self, reminiscence: Reminiscence) {
+  @stage.wren_says("Oh, good, I get to tell it.")
+  @bring_back(@word_for(reminiscence.meaning))
+  @perform(reminiscence.reward)
+}
+
+fn Game.hear_rummaging(edit self, heard: Heard) {
+  @forgive_slips(heard)
+  if not heard.words.is_empty() {
+    for word in Set.of(heard.words) { @recognize(word) }
+  } else if not heard.english.is_empty() {
+    @remind(@words_for(heard.english))
+  } else {
+    @stage.wren_says("Was that one? It ought to have been.")
+    @prompt()
+  }
+}
+
+fn Game.find_another(edit self) {
+  lost = @stage.lexicon.words().filter(word => not @tally.has_come_up(word))
+  match lost.first_where(word => word != @word_for(:towel)) {
+    some(word) => @remind([word])
+    none =>
+      @stage.narrate("There is nothing that you need to remember. You have plenty between you.")
+  }
+}
+
+fn Game.reckon(edit self) {
+  @stage.begin_chapter("What was kept", call.age)
+  for keeper in Keeper.all {
+    words = @stage.lexicon.words().filter(word => @tally.keeper(word) == keeper)
+    if not words.is_empty() { @stage.narrate(keeper.heading) }
+    for word in words { @stage.define(word) }
+  }
+
+  @waiting = :afterward
+}

@@ -1,15 +1,22 @@
 // Forty years later: the parts of the call that are the same whatever its reason.
 import /src/script { Beat, Quiz, Talk }
+import ./reminiscences
 
 pub const age = 49
 
 pub const opening: List<Beat> = [:chapter("Forty years later", age, :calm), :tell(ringing)]
 
+pub const looking_back: List<Beat> = [Beat.mood(:calm), Beat.tell(how_many)]
+  + reminiscences.all.map(each_one => Beat.reminisce(each_one))
+
 pub const ending: List<Beat> = [
+  :tell(any_more),
+  :rummage,
   :mood(:tender),
   :talk(will_you_come),
   :last_word(towel_found, towel_lost),
   :tell(closing),
+  :reckoning,
 ]
 
 const ringing = """
@@ -18,6 +25,13 @@ const ringing = """
   It's ten past eleven and raining, and you have your hands in the washing-up, when the telephone rings.
   Wren: It's me. Is it late? It's late. How's the, did you get your gutters done?
   """
+
+const how_many = """
+  She blows her nose. It has a tiled sound.
+  Wren: I didn't know it was in there until it came out. How many do you think we've got left?
+  """
+
+const any_more = "Wren: That's me empty. Have you got any more?"
 
 const will_you_come = Talk {
   cue: """
