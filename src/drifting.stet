@@ -58,10 +58,17 @@ fn Game.word_to_stretch(self, stretching: Stretching) -> WordId {
     else panic("the story names more things than it stretches")
 }
 
+const searches = [
+  "She goes through the words you've got, and holds one up against it.",
+  "Her lips move. Then her eyebrows go up.",
+  "It reminds her of something.",
+]
+
 fn Game.begin_stretch(edit self, stretching: Stretching) {
   word = @word_to_stretch(stretching)
   @stage.set_scene(stretching.scene)
-  @stage.wren_says("It's... it's {@form(word)}. Isn't it?")
+  @stage.narrate(searches[@stage.lexicon.history.size % searches.size])
+  @stage.wren_says("{@form(word)}?")
   @waiting = :stretch(Proposal { word, stretching })
 }
 

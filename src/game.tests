@@ -38,7 +38,7 @@ fn at_first_quiz() -> Game { played(["tease", "blib", "comfort", "zing", "blib",
 test "asking about a word, in either language, brings back its moment" {
   var game = at_first_quiz()
   shown = game.type_line(each("ask blib", "what does blib mean?", "what's our word for soap"))
-  expect shown.contains("You are 3, and the mood is cheeky, because you have just teased her.")
+  expect shown.contains("You are 3, and the mood is cheeky, because you teased her.")
   expect shown.contains("Wren squeezes the soap") and shown.contains("You say \"blib\".")
   expect game.waiting is :quiz(_)
 }

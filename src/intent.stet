@@ -41,7 +41,7 @@ const forgetting = [
 const yielding = ["you pick", "you choose", "you decide", "get out", "go on", "carry on"]
 
 const small_words = """
-  a about all am an and are at be but call called can cant course did do does dont for from get give
+  a about all am an and are at be but call called can cant did do does dont for from get give
   good had has have he hello her here hey hi him his how i id if ill im in is isnt it its ive just
   know lets like maybe me mean means meant miss my name now of off oh on one our please right say
   see she should so thank thanks that thats the them then there they think this to too up us very

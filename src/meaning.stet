@@ -22,7 +22,7 @@ pub table Meaning | kind: Kind | gloss: Str           | english: Str {
   dad             | :someone   | "Dad"                | "dad daddy father"
   cat             | :someone   | "the cat"            | "cat"
   no              | :feeling   | "no"                 | "no nope not never"
-  yes             | :feeling   | "yes"                | "yes yeah yep ok okay sure"
+  yes             | :feeling   | "yes"                | "yes yeah yep ok okay sure course"
   leaving         | :feeling   | "anyone leaving"     | "leaving leave left going go goodbye bye away"
   returning       | :feeling   | "coming back"        | "back return returning coming come"
   sad             | :feeling   | "being sad"          | "sad cry crying tears"

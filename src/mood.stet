@@ -3,7 +3,7 @@
 pub table Mood | is_upset: Bool | manner: Str {
   calm         | false          | "slowly, like someone floating"
   giddy        | false          | "with a giggle coming up through it"
-  cheeky       | false          | "out of the side of her mouth"
+  cheeky       | false          | "as if it were rude"
   tender       | false          | "softly, and close"
   cross        | true           | "with a scowl in it"
   sad          | true           | "with a wobble in the middle"

@@ -4,7 +4,7 @@ import unicode/wrapping
 import ./lexicon { Memory, Step }
 import ./stage { Line }
 
-// Each paragraph has a blank line before it, but a run of speech or of entries is kept together.
+// Each paragraph has a blank line before it, but an exchange or a run of entries is kept together.
 pub fn render(lines: [Line], width: Int) -> List<Text> {
   var rows = List<Text>()
   for at, line in lines {
@@ -16,7 +16,7 @@ pub fn render(lines: [Line], width: Int) -> List<Text> {
 }
 
 fn runs_on(previous: Line, line: Line) -> Bool {
-  (previous is :speech(_, _) and line is :speech(_, _))
+  (previous is :speech(one, _) and line is :speech(other, _) and one != other)
     or (previous is :entry(_, _, _) and line is :entry(_, _, _))
 }
 
@@ -50,7 +50,7 @@ fn describe(step: Step) -> Text {
 }
 
 fn relive(memory: Memory) -> Text {
-  cause = if memory.act is some(act) { ", because you have just {act.past} her" } else { "" }
+  cause = if memory.act is some(act) { ", because you {act.past} her" } else { "" }
   "You are {memory.age}, and the mood is {memory.mood.name}{cause}. {memory.scene} {memory.outcome}"
 }
 

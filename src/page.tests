@@ -22,8 +22,8 @@ test "a word is born, used and brought back" {
       Wren: Glug! Bye, glug.
       Mum:  What?
 
-      | You are 3, and the mood is giddy, because you have
-      | just splashed her. The water goes down. You say it.
+      | You are 3, and the mood is giddy, because you
+      | splashed her. The water goes down. You say it.
       | "glug" means the draining water. It was born giddy.
     """
 }

@@ -17,7 +17,7 @@ pub const beats: List<Beat> = [
 const missing_duck = Talk {
   cue: """
     Knees, mostly. Some water.
-    Wren: <duck> <leaving>! <no> <duck>, <no> <soap>. <sad>, <sad>. <plughole>? <secret>?
+    Wren: <duck> <leaving>! <bubbles>, <bubbles>, <no> <duck>. <sad>, <sad>. <plughole>? <secret>?
     """,
   replies: [
     (
@@ -43,8 +43,8 @@ const gossip = Talk {
   replies: [
     (:no, "Wren: <no>. <no> <scared>. <duck> <scared>."),
     (:yes, "Wren: <yes>. <us> <scared>. <safe>."),
-    (:scared, "Wren: <remembering> <dark>? <sign> <returning>. <safe>."),
-    (:safe, "Wren: <safe>. <us> <home>."),
+    (:scared, "Wren: <scared>? <us> <stay>. <safe>."),
+    (:safe, "Wren: <safe>. <us>, <duck>, <home>."),
   ],
   otherwise: "Wren: <mum> <returning>! <secret>, <secret>!",
 }
@@ -58,7 +58,7 @@ const too_big = Talk {
   replies: [
     (:no, "Wren: <no> <gone>. <no> <gone>. <leaving>... <returning>."),
     (:stay, "Wren: <stay>, <stay>. <toes>, <no> <stay>. <sorry>."),
-    (:returning, "Wren: <returning>. <dad> <returning>, <sign> <returning>, <us> <returning>."),
+    (:returning, "Wren: <returning>. <dad> <returning>, <duck> <returning>, <us> <returning>."),
     (:yes, "Wren: <leaving>, <yes>. <gone>, <no>. <no>, <no>."),
     (:sad, "Wren: <sad>. <us> <sad>. <duck> <sad>."),
     (:safe, "Wren: <safe>. <safe>, <safe>."),
@@ -72,7 +72,7 @@ const growing = Deepening {
   scene: """
     Wren tries to prove that you still fit. She slides down, and her knees go up like a bridge, and a
       good deal of the bath goes on the floor. She lies there looking at her own long legs.
-    Wren: <us> <home>... <us> <leaving>.
+    Wren: <home>, <home>... <leaving>.
     """,
   outcome: "So it can be done without going anywhere. You have both been <leaving> all along, a bit each night.",
 }

@@ -107,7 +107,7 @@ const safe = Deepening {
   to: :safe,
   scene: """
     You pull it over both your heads, right there in the water, and hold it shut. Inside, the <dark> is
-      small and smells of home-washed hair, and you are in charge of it.
+      small and smells of wet hair, and you are in charge of it.
     """,
   outcome: """
     <towel>, you keep telling her. <towel>, <towel>. It is sopping wet and no use for drying anybody, and
@@ -118,7 +118,7 @@ const safe = Deepening {
 const were_you_scared = Talk {
   cue: """
     A buzz. A stutter. The inside of the <towel> turns pink.
-    Wren: <sign> <returning>! Were you <scared> too?
+    Wren: <returning>! Were you <scared> too?
     """,
   replies: [
     (:yes, "She is delighted. She had thought it was only her.\nWren: <us> <scared>. <safe>."),
