@@ -71,6 +71,11 @@ pub fn Game.new(seed: Int) -> Game {
 pub fn Game.is_over(self) -> Bool { @waiting is :nothing }
 
 pub fn Game.respond(edit self, typed: Intent) {
+  // Owning up to forgetting changes neither the mood nor the language.
+  claim if typed is :forget {
+    @stage.mood == old @stage.mood and @stage.lexicon.history == old @stage.lexicon.history
+  }
+
   match typed {
     :say(speech) => @listen(speech)
     :act(act) => @act(act)

@@ -237,3 +237,127 @@ test "the ending says who kept each word" {
   expect reckoning.contains("You kept these for her:\n\n    woof (calm): the towel; I've got you")
   for word in game.stage.lexicon.words() { expect reckoning.count(" {game.form(word)} (") == 1 }
 }
+
+// Names that collide with each other, with Wren's own, and with what she makes of them.
+table Noise | text: Str {
+  a         | "b"
+  b         | "bb"
+  c         | "bo"
+  d         | "glug"
+  e         | "gwug"
+  f         | "glug glug"
+  g         | "n"
+  h         | "o"
+  i         | "буль"
+}
+
+type Move =
+  | wait(u8)
+  | act(Act)
+  | make_up(Noise)
+  | say(u8)
+  | say_two(u8, u8)
+  | english(Meaning)
+  | ask(u8)
+  | point(Meaning)
+  | forget
+  | list
+  | anything(Text)
+
+fn Game.some_word(self, choice: u8) -> Text {
+  history = @stage.lexicon.history
+  if history.is_empty() { "first" } else { history[Int(choice) % history.size].form }
+}
+
+fn Game.lines_for(self, move: Move) -> List<Text> {
+  match move {
+    :wait(times) => List.filled(1 + Int(times) % 12, "")
+    :act(act) => [act.name]
+    :make_up(noise) => [noise.text]
+    :say(choice) => [@some_word(choice)]
+    :say_two(one, other) => ["{@some_word(one)} {@some_word(other)}"]
+    :english(meant) => [meant.gloss]
+    :ask(choice) => ["ask {@some_word(choice)}"]
+    :point(thing) => ["point at {thing.gloss}"]
+    :forget => ["I forget"]
+    :list => ["words"]
+    :anything(line) => [line]
+  }
+}
+
+fn expect_every_word_has_its_moments(edit game: Game) {
+  for step in copy game.stage.lexicon.history {
+    shown = game.stage.transcript.size
+    game.respond(intent.parse("ask {step.form}"))
+    expect game.stage.transcript[shown..].has(:recalled(step))
+  }
+}
+
+test "however it's played, the story ends, and asking brings every step back" (
+  seed: u8,
+  moves: List<Move>,
+) {
+  var game = Game(seed)
+  for move in moves {
+    for line in game.lines_for(move) { game.respond(intent.parse(line)) }
+  }
+
+  for _ in 0..100 { game.respond(:wait) }
+  expect game.is_over()
+  expect_every_word_has_its_moments(edit game)
+}
+
+test "a restless player gets through the whole story" {
+  seed = each(0..30)
+  var game = Game(seed), rng = random.new(seed)
+  while not game.is_over() {
+    (one, other) = (u8(rng.below(256)), u8(rng.below(256)))
+    meant = Meaning.all[rng.below(Meaning.all.size)]
+    moves: List<Move> = [
+      :wait(0),
+      :act(Act.all[rng.below(3)]),
+      :make_up(Noise.all[rng.below(Noise.all.size)]),
+      :say(one),
+      :say_two(one, other),
+      :english(meant),
+      :ask(one),
+      :point(meant),
+      :forget,
+      :list,
+    ]
+    for line in game.lines_for(moves[rng.below(moves.size)]) { game.respond(intent.parse(line)) }
+  }
+
+  expect game.stage.transcript.has(:heading("What was kept"))
+  expect_every_word_has_its_moments(edit game)
+  expect_no_english_in_the_last_bath(game)
+}
+
+// All that Wren says there is private words, or the beginning of one as a hint.
+fn expect_no_english_in_the_last_bath(game: Game) {
+  var is_last_bath = false
+  for line in game.stage.transcript {
+    if line is :heading(title) { is_last_bath = title == "Nine years old" }
+    if is_last_bath and line is :speech(:wren, text) {
+      for token in intent.tokens(text) {
+        expect game.stage.lexicon.history.any(step => step.form.starts_with(token))
+      }
+    }
+  }
+}
+
+test "wherever a word is wanted, forgetting it gets it back and leaves the mood alone" {
+  var game = Game(each(0..3))
+  lines = each(["I forget", "look"], ["xyzzy", "xyzzy"])
+  while not game.is_over() {
+    if game.waiting is :quiz(quiz) {
+      var forgetful = copy game
+      shown = forgetful.type_line(lines[0]) + forgetful.type_line(lines[1])
+      expect shown.contains("{game.said_for(quiz.meaning)} (")
+      expect forgetful.stage.mood == game.stage.mood
+      expect forgetful.stage.lexicon.history == game.stage.lexicon.history
+    }
+
+    game.respond(:wait)
+  }
+}

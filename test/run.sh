@@ -9,5 +9,21 @@ expect_text() {
 printf 'splash\nblib\nquit\n' | "$PROGRAM" > out
 expect_text '"blib" means the soap. It was born giddy.'
 
+# A player who only ever presses Enter still gets the whole story, on a page of 78 columns.
+yes '' | head -n 100 | "$PROGRAM" --seed 2 > out
+expect_text "from the draining water to 'anyone leaving'"
+expect_text 'What was our word for towel?'
+expect_text 'What was kept'
+if grep -n '[<>]\|.\{79\}' out; then echo 'a slot is unfilled, or a line is too long'; exit 1; fi
+
+# There's no limit on the length of a word or a line.
+{
+  yes blub | head -n 25000 | tr -d '\n'
+  yes '' | head -n 6
+  yes 'blub glug' | head -n 10000 | tr '\n' ' '
+  yes '' | head -n 100
+} | "$PROGRAM" --seed 2 > out
+expect_text 'What was kept'
+
 "$PROGRAM" --help > out
 expect_text usage
