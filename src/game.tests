@@ -126,7 +126,8 @@ test "a word by itself brings its mood back" {
 
 test "the player can point at something, and name it from old words" {
   var game = at_first_play()
-  expect game.type_line("point at the spider").contains("Make up a word for the spider.")
+  expect game.type_line(each("point at the spider", "spider"))
+    .contains("Make up a word for the spider.")
   expect game.type_line("zing").contains("That one is the pink sign already.")
   expect game.type_line("zing glug").contains("\"zingglug\" (zing + glug) means the spider")
   expect game.waiting is :play and not game.type_line("look").contains("spider")
@@ -233,6 +234,7 @@ test "the ending says who kept each word" {
   var game = at_the_call(1)
   while game.waiting is not :rummage { game.respond(:wait) }
   expect game.type_line("woof").contains("She had lost that one.")
+  expect game.type_line("no, that's all").contains("There's a train")
   (_, some(reckoning)) = game.wait_to_the_end().cut_text("What was kept") else panic("no ending")
   expect reckoning.contains("You kept these for her:\n\n    woof (calm): the towel; I've got you")
   for word in game.stage.lexicon.words() { expect reckoning.count(" {game.form(word)} (") == 1 }

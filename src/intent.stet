@@ -77,8 +77,9 @@ fn is_part_of_word(letter: Char) -> Bool {
 pub fn parse(line: Str) -> Intent {
   all = tokens(line)
   is_question = line.contains("?")
+  if line.replace(".", "").is_blank() { return :wait }
   if all.is_empty() {
-    return if is_question { :forget } else { :wait }
+    return if is_question { :forget } else { :look }
   }
 
   sentence = " {all.join(" ")} "

@@ -2,6 +2,7 @@ test "commands are understood however they're dressed" {
   expect parse(each("splash", " SPLASH! ", "I splash Wren")) == :act(:splash)
   expect parse(each("", "  ", "...", "you pick")) == :wait
   expect parse(each("?", "I forget", "I don’t know", "what?", "sorry, no idea")) == :forget
+  expect parse(each("123", "🛁", "!")) == :look
   expect parse("ask glug") == :ask(["glug"])
   expect parse("What's glug?") == :ask(["glug"])
   expect parse("look at the spider") == :point(["at", "the", "spider"])

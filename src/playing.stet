@@ -12,6 +12,8 @@ fn Game.hear_play(edit self, speech: Speech, heard: Heard) {
   if not heard.words.is_empty() {
     @remark(heard.words)
     if heard.words is [word] and heard.slips.is_empty() { @catch_mood(word) }
+  } else if @nameless_in(speech.tokens) is not none {
+    @point(speech.tokens)
   } else if not heard.english.is_empty() {
     @remind(@words_for(heard.english))
   } else {
@@ -61,8 +63,7 @@ fn Game.point(edit self, tokens: [Text]) {
     return @prompt()
   }
 
-  pointed_at = tokens.filter_map(token => meaning.from_english(token))
-  if @nameless().first_where(naming => pointed_at.has(naming.meaning)) is some(naming) {
+  if @nameless_in(tokens) is some(naming) {
     @agenda.extend([:play, :name(naming)])
     @move_on()
   } else if @subject(tokens) is some(word) {
@@ -74,6 +75,11 @@ fn Game.point(edit self, tokens: [Text]) {
 
 fn Game.nameless(self) -> List<Naming> {
   extras.all.filter(naming => @stage.lexicon.word_for(naming.meaning) is none)
+}
+
+fn Game.nameless_in(self, tokens: [Text]) -> Naming? {
+  mentioned = tokens.filter_map(token => meaning.from_english(token))
+  @nameless().first_where(naming => mentioned.has(naming.meaning))
 }
 
 fn Game.invitation_to_play(self) -> Text {

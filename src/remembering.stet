@@ -29,7 +29,7 @@ fn Game.bring_back(edit self, word: WordId) {
 fn Game.list_words(edit self) {
   var words = @stage.lexicon.words()
   if words.is_empty() { @stage.aside("There are no words yet.") }
-  if @is_on_the_phone() {
+  if @is_on_the_phone() and @waiting is not :afterward {
     @stage.aside("Nobody ever wrote them down. These have come back so far.")
     words.retain(word => @tally.has_come_up(word))
   }

@@ -75,6 +75,8 @@ fn Game.hear_rummaging(edit self, heard: Heard) {
   @forgive_slips(heard)
   if not heard.words.is_empty() {
     for word in Set.of(heard.words) { @recognize(word) }
+  } else if heard.english == [:no] {
+    @move_on()
   } else if not heard.english.is_empty() {
     @remind(@words_for(heard.english))
   } else {
