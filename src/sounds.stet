@@ -57,6 +57,9 @@ pub fn glue(head: Str, tail: Str) -> Text {
 
 // Whether the two differ by just one letter added, dropped, changed or swapped with the next.
 pub fn is_one_slip(a: Str, b: Str) -> Bool {
+  // A letter takes at most four bytes, so a very long word needn't be read to rule it out.
+  if (a.size - b.size).abs() > 4 { return false }
+
   left = a.char_list()
   right = b.char_list()
   shorter = min(left.size, right.size)
