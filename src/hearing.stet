@@ -1,6 +1,6 @@
 // Picks the private words out of what the player says.
 import ./intent
-import ./lexicon { Lexicon, WordId }
+import ./lexicon { Lexicon, Step, WordId }
 import ./meaning { Meaning }
 import ./sounds
 
@@ -39,8 +39,17 @@ pub fn hear(lexicon: Lexicon, tokens: [Text]) -> Heard {
 
 // A word may be typed in pieces, as in "glug glug". Returns the word and how many tokens it takes.
 fn longest_word(lexicon: Lexicon, tokens: [Text]) -> (WordId, Int)? {
-  matches = lexicon.history.filter_map(step => pieces(step.form, tokens).map(n => (step.word, n)))
-  matches.max_by(found => found.1)
+  as_said = lexicon.history.filter_map(step => pieces(step.form, tokens).map(n => (step.word, n)))
+  in_full = lexicon.history.filter_map(step => parts(step, tokens).map(n => (step.word, n)))
+
+  // The sort is stable, so in a tie a word's own form wins.
+  (as_said + in_full).sorted_by(found => -found.1).first()
+}
+
+// A compound that has been worn down can still be said as its two parts.
+fn parts(step: Step, tokens: [Text]) -> Int? {
+  :born(:glued(head, tail)) = step.change else return none
+  pieces(head + tail, tokens)
 }
 
 fn pieces(form: Str, tokens: [Text]) -> Int? {

@@ -31,3 +31,9 @@ test "a name has to be new, and not English" {
   expect offered("glug glug") == :taken(2)
   expect offered(each("duck", "it's a duck", "it is", "spl ash", "eat the soap")) == :english
 }
+
+test "a worn-down compound is understood when it's said in full" {
+  var known = three_words()
+  _ = known.coin(:glued("soop", "glug"), "sooglug", :stay, known.birth(0).memory)
+  expect hear(known, intent.tokens(each("sooglug", "soopglug", "soop glug"))).words == [3]
+}
