@@ -2,6 +2,9 @@
 
 ## Open questions
 - The spec doesn't mention saving. A childhood is played in one sitting, and nothing is saved.
+- It doesn't say who the twin is. She is always a sister called Wren.
+- "The English thins out" is taken to be about what the twins say. The narration, the prompts and the
+  parents stay in English, and the player's English is still understood.
 
 ## Rules that must always hold
 1. Every word of ours comes from something we did, and asking about it brings that moment back.
@@ -11,3 +14,23 @@
 5. Forgetting a word never upsets my twin, costs me a word or leaves me stuck.
 6. No two of our words sound the same, and a way I once said a word is always understood.
 7. The English thins out bath by bath, until my twin speaks none in the last one.
+
+## Other rules that a player would notice
+- A word is letters of any script, in lower case. Spaces and hyphens in a new word are closed up.
+- A new word can't be a command, or English that the game knows. Two old words make a compound.
+- If Wren's own word is taken, she adds an "o" until it isn't.
+- A try of three letters or more that's one slip from a word counts as that word.
+- A mispronunciation sticks if you repeat it, tease, splash or say nothing. It doesn't if you say the
+  word properly or comfort her.
+- To name a feeling, Wren picks a thing that's like it, and prefers a word born in the present mood. You
+  may offer any other thing's word that has no feeling yet, apart from the towel's.
+- A stretched word keeps its old meanings.
+- Each bath, and some events in it, set the mood. In free play, a word that's said by itself brings back
+  the mood it was born in, even an upset one.
+- When Wren wants a word, a first miss gets its beginning, a second gets the word, and at the third you
+  say it together.
+- The seed picks one of three reasons for the call: Mum's death, an operation or an apology.
+- Wren keeps a word for life if you said it to her twice after it was made. She also has those that she
+  needs for her news, but never offers the towel's.
+- On the telephone, a word counts as yours if you say it or translate it before you're shown its meaning.
+- The end of the input is the same as `quit`.
