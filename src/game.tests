@@ -240,6 +240,43 @@ test "the ending says who kept each word" {
   for word in game.stage.lexicon.words() { expect reckoning.count(" {game.form(word)} (") == 1 }
 }
 
+fn Game.skip_until(edit self, is_there: fn(Game) -> Bool) {
+  while not is_there(self) {
+    expect not @is_over()
+    @respond(:wait)
+  }
+}
+
+// Both lines print the same, and leave the rest of the story to go the same way.
+fn Game.expect_alike(self, line: Str, plain: Str) {
+  var one = copy self, other = copy self
+  expect (line, one.type_line(line)) == (line, other.type_line(plain))
+  expect (line, one.tally) == (line, other.tally)
+  expect one.waiting == other.waiting and one.help_given == other.help_given
+}
+
+// Returns the heading that the ending puts a word under, if the player says only this line.
+fn Game.ending_for(self, line: Str, form: Str) -> Text {
+  var game = copy self
+  _ = game.type_line(line)
+  (_, some(ending)) = game.wait_to_the_end().cut_text("What was kept") else panic("no ending")
+  (above, some(_)) = ending.cut_text(" {form} (") else panic("the ending has every word")
+  above.lines().last_where(row => row.ends_with(":")) else panic("no heading")
+}
+
+// Wren is asking what "blib" was to begin with. It has also come to mean 'no'.
+fn at_first_translation() -> Game {
+  var game = at_the_call(2)
+  game.skip_until(now => now.waiting is :translation(_))
+  game
+}
+
+test "a plain no isn't a translation, even of the word that came to mean 'no'" {
+  game = at_first_translation()
+  expect game.ending_for("no", "blib") == "She kept these for you:"
+  game.expect_alike("no", "")
+}
+
 // Names that collide with each other, with Wren's own, and with what she makes of them.
 table Noise | text: Str {
   a         | "b"
