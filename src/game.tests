@@ -250,8 +250,8 @@ fn Game.skip_until(edit self, is_there: fn(Game) -> Bool) {
 // Both lines print the same, and leave the rest of the story to go the same way.
 fn Game.expect_alike(self, line: Str, plain: Str) {
   var one = copy self, other = copy self
-  expect (line, one.type_line(line)) == (line, other.type_line(plain))
-  expect (line, one.tally) == (line, other.tally)
+  expect "{line}: {one.type_line(line)}" == "{line}: {other.type_line(plain)}"
+  expect one.tally == other.tally
   expect one.waiting == other.waiting and one.help_given == other.help_given
 }
 
@@ -275,6 +275,37 @@ test "a plain no isn't a translation, even of the word that came to mean 'no'" {
   game = at_first_translation()
   expect game.ending_for("no", "blib") == "She kept these for you:"
   game.expect_alike("no", "")
+}
+
+// The game as it is at each prompt that's wanted, for a player who names the spider and the
+// wrinkles and leaves the rest to Wren. If they were `talkative`, she keeps every word for life.
+fn prompts(seed: Int, talkative: Bool, is_wanted: fn(Game) -> Bool) -> List<Game> {
+  var game = Game(seed), found = List<Game>()
+  lines = ["blib", "zing", "blib", "glug", "blib", "woof", "spider", "", "fingers", ""]
+  var typed = 0
+  while not game.is_over() {
+    if is_wanted(game) { found.push(game) }
+    if talkative and not game.is_on_the_phone() { game.note_spoken(game.stage.lexicon.words()) }
+    game.respond(intent.parse(lines.get(typed) else ""))
+    typed += 1
+  }
+
+  expect not found.is_empty()
+  found
+}
+
+test "of all the English there is, only what a word was made for translates it" {
+  for game in prompts(2, true, now => now.waiting is :translation(_)) {
+    :translation(reminiscence) = game.waiting else panic("she wants a translation")
+    word = game.word_for(reminiscence.meaning)
+    credited = Meaning.all.flat_map(meant => meant.english.words().list()).filter(english => {
+      var answered = copy game
+      answered.respond(intent.parse("it was {english}"))
+      answered.tally.keeper(word) != :wren
+    })
+
+    expect credited == reminiscence.meaning.english.words().list()
+  }
 }
 
 // Names that collide with each other, with Wren's own, and with what she makes of them.
