@@ -1,10 +1,7 @@
 # Notes
 
 ## Open questions
-- The spec doesn't mention saving. A childhood is played in one sitting, and nothing is saved.
-- It doesn't say who the twin is. She is always a sister called Wren.
-- "The English thins out" is taken to be about what the twins say. The narration, the prompts and the
-  parents stay in English, and the player's English is still understood.
+None.
 
 ## Rules that must always hold
 1. Every word of ours comes from something we did, and asking about it brings that moment back.
@@ -16,6 +13,8 @@
 7. The English thins out bath by bath, until my twin speaks none in the last one.
 
 ## Other rules that a player would notice
+- Only the twins' speech thins out. The narration, the prompts and the parents stay in English, and
+  the player's English is still understood.
 - A word is letters of any script, in lower case. Spaces and hyphens in a new word are closed up.
 - A new word can't be a command, or English that the game knows. Two old words make a compound.
 - If Wren's own word is taken, she adds an "o" until it isn't.
@@ -33,4 +32,6 @@
 - Wren keeps a word for life if you said it to her twice after it was made. She also has those that she
   needs for her news, but never offers the towel's.
 - On the telephone, a word counts as yours if you say it or translate it before you're shown its meaning.
+- A translation is right only if it names what the word was first made for. After a wrong one, she
+  tells it, as after an empty line.
 - The end of the input is the same as `quit`.

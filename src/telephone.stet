@@ -53,9 +53,14 @@ fn Game.reminisce(edit self, reminiscence: Reminiscence) {
   @waiting = :translation(reminiscence)
 }
 
+// A meaning that the word took on later isn't what she asked for.
+fn Game.translates(self, word: WordId, heard: Heard) -> Bool {
+  heard.english.has(@first_meaning(word))
+}
+
 fn Game.hear_translation(edit self, reminiscence: Reminiscence, heard: Heard) {
   word = @word_for(reminiscence.meaning)
-  if @words_for(heard.english).has(word) {
+  if @translates(word, heard) {
     @tally.you_remember(word)
     @perform(reminiscence.reward)
   } else {
