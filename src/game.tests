@@ -308,6 +308,29 @@ test "of all the English there is, only what a word was made for translates it" 
   }
 }
 
+test "an unsure player who has the towel's word has kept it" {
+  var game = at_the_call(2)
+  game.skip_until(now => now.waiting is :quiz(quiz) and quiz.meaning == :towel)
+  expect game.ending_for("I'm not sure, is it woof?", "woof") == "You kept these for her:"
+  game.expect_alike("I'm not sure, is it woof?", "woof")
+}
+
+test "an unsure translation is a translation" {
+  at_first_translation().expect_alike("I'm not sure, was it the soap?", "soap")
+}
+
+test "\"I remember\" offers a word when she asks for any others" {
+  var game = at_the_call(2)
+  game.skip_until(now => now.waiting is :rummage)
+  game.expect_alike("I remember woof!", "woof")
+}
+
+test "in the bath, an unsure wrong answer gets help, and an unsure right one is right" {
+  var game = at_first_quiz()
+  expect game.type_line("I'm not sure, is it zing?").contains("blib (cheeky): the soap")
+  game.expect_alike("I'm not sure, is it blib?", "blib")
+}
+
 // Names that collide with each other, with Wren's own, and with what she makes of them.
 table Noise | text: Str {
   a         | "b"
