@@ -331,6 +331,78 @@ test "in the bath, an unsure wrong answer gets help, and an unsure right one is 
   game.expect_alike("I'm not sure, is it blib?", "blib")
 }
 
+const doubts = [
+  "I forget", "I forgot", "I've forgotten", "dunno", "I have no idea", "I'm not sure",
+  "I don't know", "I do not know", "I don't remember", "I can't remember", "I cannot remember",
+  "I do not remember", "I don't understand",
+]
+
+// The plain answer to what Wren is asking for, if she's asking for a word or a translation.
+fn Game.plain_answer(self) -> Text? {
+  match @waiting {
+    :quiz(quiz) => @said_for(quiz.meaning)
+    :translation(reminiscence) => reminiscence.meaning.english.words().first()
+    :rummage => @said_for(:towel)
+    else => none
+  }
+}
+
+fn questions(talkative: Bool) -> List<Game> {
+  prompts(2, talkative, now => now.plain_answer() is not none)
+}
+
+test "whatever she asks for, the right answer counts however it's put" {
+  for game in questions(each(false, true)) {
+    answer = game.plain_answer() else panic("she is asking")
+    for doubt in doubts {
+      game.expect_alike("{doubt}, is it {answer}?", answer)
+      game.expect_alike("{answer}, but {doubt}", answer)
+    }
+
+    for lead_in in ["I remember", "I remember! It was the", "look, it's"] {
+      game.expect_alike("{lead_in} {answer}", answer)
+    }
+  }
+}
+
+test "whatever she asks for, doubt without the right answer gets help, and a question asks" {
+  for game in questions(each(false, true)) {
+    for doubt in doubts { game.expect_alike("{doubt}, is it the flannel?", "hint") }
+    if game.waiting is not :rummage { game.expect_alike("I'm not sure, is it glug?", "hint") }
+
+    answer = game.plain_answer() else panic("she is asking")
+    for question in ["ask {answer}", "what does {answer} mean?", "remember {answer}?"] {
+      var asking = copy game
+      expect asking.type_line(question).contains("you are back there")
+      expect asking.waiting == game.waiting
+    }
+  }
+}
+
+test "not knowing never makes a word mine, even one that sounds like not knowing" {
+  towel = each("idea", "noidea", "understand", "forgit", "dunna", "cannon", "ido", "ihave")
+  var game = played(["blib", "zing", "blib", "glug", "blib", towel])
+  expect game.said_for(:towel) == towel
+  while not game.is_over() {
+    if game.is_on_the_phone() and game.plain_answer() is not none {
+      for doubt in doubts {
+        var lost = copy game
+        lost.respond(intent.parse(doubt))
+        expect lost.stage.lexicon.words().all(word => lost.tally.keeper(word) is not :you | :both)
+      }
+    }
+
+    game.respond(:wait)
+  }
+}
+
+test "\"I remember\" and one of our words says it, wherever we are" {
+  for game in prompts(2, false, now => now.stage.age > 3) {
+    game.expect_alike("I remember glug", "glug")
+    game.expect_alike("I remember glug?", "glug?")
+  }
+}
+
 // Names that collide with each other, with Wren's own, and with what she makes of them.
 table Noise | text: Str {
   a         | "b"
