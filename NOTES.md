@@ -11,6 +11,8 @@ None.
 5. Forgetting a word never upsets my twin, costs me a word or leaves me stuck.
 6. No two of our words sound the same, and a way I once said a word is always understood.
 7. The English thins out bath by bath, until my twin speaks none in the last one.
+8. On the telephone, a word is mine if I give the right answer before I'm shown it, however unsure I
+   sound, and saying that I don't know never makes it mine.
 
 ## Other rules that a player would notice
 - Only the twins' speech thins out. The narration, the prompts and the parents stay in English, and
@@ -26,6 +28,12 @@ None.
 - A stretched word keeps its old meanings.
 - Each bath, and some events in it, set the mood. In free play, a word that's said by itself brings back
   the mood it was born in, even an upset one.
+- When Wren asks for a word or a translation, a line that holds the right answer is that answer, even
+  if it also says that you're unsure or have forgotten. When she asks for any others, every word is a
+  right answer. A question such as `what does woof mean?` still asks, and a line that starts with a
+  splash, a tease or a comfort still does that.
+- "I remember" with one of your words after it says that word. With anything else it asks, unless
+  that's the translation that she wants.
 - When Wren wants a word, a first miss gets its beginning, a second gets the word, and at the third you
   say it together.
 - The seed picks one of three reasons for the call: Mum's death, an operation or an apology.

@@ -71,8 +71,9 @@ pub fn Game.new(seed: Int) -> Game {
 pub fn Game.is_over(self) -> Bool { @waiting is :nothing }
 
 pub fn Game.respond(edit self, typed: Intent) {
-  // Owning up to forgetting changes neither the mood nor the language.
-  claim if typed is :forget {
+  // Owning up to forgetting changes neither the mood nor the language, unless the rest of the line
+  // is the answer after all.
+  claim if typed is :forget(rest) and (rest.is_empty() or not (old self).holds_answer(rest)) {
     @stage.mood == old @stage.mood and @stage.lexicon.history == old @stage.lexicon.history
   }
 
@@ -81,7 +82,9 @@ pub fn Game.respond(edit self, typed: Intent) {
     :act(act) => @act(act)
     :wait => @leave_it_to_wren()
     :ask(tokens) => @ask(tokens)
-    :forget => @help_out()
+    :recall(speech) => @hear_recalling(speech)
+    :forget(tokens) | :point(tokens) if @holds_answer(tokens) => @listen(Speech { tokens })
+    :forget(_) => @help_out()
     :words => {
       @list_words()
       @prompt()

@@ -258,8 +258,8 @@ fn Game.expect_alike(self, line: Str, plain: Str) {
 // Returns the heading that the ending puts a word under, if the player says only this line.
 fn Game.ending_for(self, line: Str, form: Str) -> Text {
   var game = copy self
-  _ = game.type_line(line)
-  (_, some(ending)) = game.wait_to_the_end().cut_text("What was kept") else panic("no ending")
+  shown = game.type_line(line) + game.wait_to_the_end()
+  (_, some(ending)) = shown.cut_text("What was kept") else panic("no ending")
   (above, some(_)) = ending.cut_text(" {form} (") else panic("the ending has every word")
   above.lines().last_where(row => row.ends_with(":")) else panic("no heading")
 }

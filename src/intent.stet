@@ -10,7 +10,8 @@ pub type Intent =
   | act(Act)
   | ask(List<Text>)
   | point(List<Text>)
-  | forget
+  | recall(Speech)      // what follows "I remember"
+  | forget(List<Text>)  // with the rest of the line, which may hold a guess
   | wait
   | look
   | words
@@ -22,7 +23,7 @@ table command(token: Str) -> Intent? {
   "splash" or "soak"                  => :act(:splash)
   "tease" or "tickle" or "poke"       => :act(:tease)
   "comfort" or "hug" or "cuddle"      => :act(:comfort)
-  "hint" or "huh" or "what" or "ask"  => :forget
+  "hint" or "huh" or "what" or "ask"  => :forget([])
   "wait" or "next" or "skip" or "out" => :wait
   "look" or "point" or "again"        => :look
   "words" or "dictionary"             => :words
@@ -74,17 +75,40 @@ fn is_part_of_word(letter: Char) -> Bool {
   unicode.is_letter(letter) or unicode.category(letter) is :nonspacing_mark | :spacing_mark
 }
 
+// If the player says that they've forgotten or aren't sure, returns whatever else they say.
+fn besides_forgetting(said: [Text]) -> List<Text>? {
+  var rest = List<Text>(), at = 0
+  while at < said.size {
+    if forgetting.filter_map(phrase => opening_size(said[at..], phrase)).first() is some(size) {
+      // The "I do" of "I do not know" goes too, or it could be heard as a word "ido".
+      while rest.last() is some(token) and is_small_word(token) { _ = rest.pop() }
+      at += size
+    } else {
+      rest.push(said[at])
+      at += 1
+    }
+  }
+
+  if rest.size < said.size { rest } else { none }
+}
+
+// How many tokens the phrase takes, if they open with it.
+fn opening_size(said: [Text], phrase: Str) -> Int? {
+  size = phrase.words().count()
+  if said.first_items(size).join(" ") == phrase { size } else { none }
+}
+
 pub fn parse(line: Str) -> Intent {
   all = tokens(line)
   is_question = line.contains("?")
   if line.replace(".", "").is_blank() { return :wait }
   if all.is_empty() {
-    return if is_question { :forget } else { :look }
+    return if is_question { :forget([]) } else { :look }
   }
 
-  sentence = " {all.join(" ")} "
-  if forgetting.any(phrase => sentence.contains(" {phrase} ")) { return :forget }
-  if yielding.any(phrase => sentence == " {phrase} ") { return :wait }
+  if besides_forgetting(all) is some(guess) { return :forget(guess) }
+  if yielding.has(all.join(" ")) { return :wait }
+  if all is ["i", "remember", _, ..] { return :recall(Speech { tokens: all[2..], is_question }) }
 
   said = if all.size > 1 and all[0] == "i" { all[1..] } else { all[..] }
   verb = said[0]

@@ -1,7 +1,10 @@
 test "commands are understood however they're dressed" {
   expect parse(each("splash", " SPLASH! ", "I splash Wren")) == :act(:splash)
   expect parse(each("", "  ", "...", "you pick")) == :wait
-  expect parse(each("?", "I forget", "I don’t know", "what?", "sorry, no idea")) == :forget
+  expect parse(each("?", "I forget", "I don’t know", "what?")) == :forget([])
+  expect parse("sorry, no idea") == :forget(["sorry"])
+  expect parse("Glug? I'm not sure. Is it?") == :forget(["glug", "is", "it"])
+  expect parse("I remember glug!") == :recall(Speech { tokens: ["glug"] })
   expect parse(each("123", "🛁", "!")) == :look
   expect parse("ask glug") == :ask(["glug"])
   expect parse("What's glug?") == :ask(["glug"])

@@ -20,6 +20,23 @@ fn Game.ask(edit self, tokens: [Text]) {
   @prompt()
 }
 
+// Whether Wren is asking for a word or a translation, and this has the right one in it.
+fn Game.holds_answer(self, tokens: [Text]) -> Bool {
+  heard = hearing.hear(@stage.lexicon, tokens)
+  match @waiting {
+    :quiz(quiz) => heard.words.has(@word_for(quiz.meaning))
+    :translation(reminiscence) => @translates(@word_for(reminiscence.meaning), heard)
+    :rummage => not heard.words.is_empty()
+    else => false
+  }
+}
+
+// "I remember" offers one of the twins' words, or an answer. With anything else, it asks.
+fn Game.hear_recalling(edit self, speech: Speech) {
+  has_word = not hearing.hear(@stage.lexicon, speech.tokens).words.is_empty()
+  if has_word or @holds_answer(speech.tokens) { @listen(speech) } else { @ask(speech.tokens) }
+}
+
 fn Game.bring_back(edit self, word: WordId) {
   @stage.narrate("Wren says \"{@form(word)}\" {@manner(word)}, and you are back there.")
   @stage.recollect(word)
