@@ -403,6 +403,27 @@ test "\"I remember\" and one of our words says it, wherever we are" {
   }
 }
 
+// Wren has just said "Bwib!".
+fn at_first_slip() -> Game { played(["blib", "zing"]) }
+
+// Wren is offering "blib" for 'no'.
+fn at_first_stretch() -> Game {
+  var game = played(["blib", "zing", "blib", "glug", "blib", "woof"])
+  game.skip_to_stretch(:no)
+  game
+}
+
+test "a mispronunciation that's refused by name doesn't stick" {
+  game = at_first_slip()
+  game.expect_alike(each("not bwib, blib", "blib, not bwib"), "blib")
+  game.expect_alike("not blib, bwib", "bwib")
+  game.expect_alike("not bwib", "no")
+}
+
+test "a word that's refused by name isn't stretched" {
+  at_first_stretch().expect_alike("not blib", "no")
+}
+
 // Names that collide with each other, with Wren's own, and with what she makes of them.
 table Noise | text: Str {
   a         | "b"
