@@ -424,6 +424,54 @@ test "a word that's refused by name isn't stretched" {
   at_first_stretch().expect_alike("not blib", "no")
 }
 
+// How Wren has said the word that she wants to change, and some other word that could be chosen.
+fn Game.hers_and_other(self) -> (Text, Text)? {
+  match @waiting {
+    :slip(attempt) => (attempt.form, @form(attempt.word))
+    :stretch(proposal) => {
+      other = @spare_words().last_where(word => word != proposal.word) else panic("no other")
+      (@form(proposal.word), @form(other))
+    }
+    else => none
+  }
+}
+
+fn choices() -> List<Game> { prompts(2, false, now => now.hers_and_other() is not none) }
+
+test "wherever there's a choice, the rest of the line decides it" {
+  for game in choices() {
+    (hers, other) = game.hers_and_other() else panic("there's a choice")
+    for (refused, chosen) in [(hers, other), (other, hers)] {
+      game.expect_alike("not {refused}, {chosen}", chosen)
+      game.expect_alike("{chosen}, not {refused}", chosen)
+      game.expect_alike("not {refused}", "no")
+      game.expect_alike("not {refused} and not {chosen}", "no")
+    }
+
+    game.expect_alike("not {other}, ok", "ok")
+    game.expect_alike("not ok", "no")
+  }
+}
+
+test "whatever else is in the line, a word never changes in a way that it refuses" {
+  is_in_pieces = each(false, true)
+  for game in choices() {
+    (hers, other) = game.hers_and_other() else panic("there's a choice")
+    yes = if game.stage.lexicon.word_for(:yes) is some(word) { game.form(word) } else { "yes" }
+    asides: List<Text> = ["", hers, "{hers}x", other, yes, "ok", "not", "tease", "I remember"]
+    refusal = if is_in_pieces { "not {hers[..2]}-{hers[2..]}" } else { "not {hers}" }
+    lines = asides.flat_map(before => asides.map(after => "{before}, {refusal}, {after}"))
+    expect lines.filter(line => game.would_change(line, hers)) == []
+  }
+}
+
+// Whether the line leads to a step that leaves a word sounding like this.
+fn Game.would_change(self, line: Str, form: Str) -> Bool {
+  var game = copy self
+  game.respond(intent.parse(line))
+  game.stage.lexicon.history[@stage.lexicon.history.size..].any(step => step.form == form)
+}
+
 // Names that collide with each other, with Wren's own, and with what she makes of them.
 table Noise | text: Str {
   a         | "b"
