@@ -1,7 +1,8 @@
 # Notes
 
 ## Open questions
-None.
+- Does a refusal outlast its line? It's taken not to, since the ticket has Wren "still waiting, as
+  after `no`". So after `not bwib`, an empty line still leaves it to her, and the word changes.
 
 ## Rules that must always hold
 1. Every word of ours comes from something we did, and asking about it brings that moment back.
@@ -13,6 +14,7 @@ None.
 7. The English thins out bath by bath, until my twin speaks none in the last one.
 8. On the telephone, a word is mine if I give the right answer before I'm shown it, however unsure I
    sound, and saying that I don't know never makes it mine.
+9. A word never changes in a way that I've just refused by name.
 
 ## Other rules that a player would notice
 - Only the twins' speech thins out. The narration, the prompts and the parents stay in English, and
@@ -25,6 +27,9 @@ None.
   word properly or comfort her.
 - To name a feeling, Wren picks a thing that's like it, and prefers a word born in the present mood. You
   may offer any other thing's word that has no feeling yet, apart from the towel's.
+- When Wren mispronounces a word or offers to stretch one, a word straight after "not" is refused, and
+  doesn't count as said to her. The rest of the line decides. If it chooses nothing, she's still waiting.
+  Nothing else in the line, such as an "ok" or a tease, makes the change that it refuses.
 - A stretched word keeps its old meanings.
 - Each bath, and some events in it, set the mood. In free play, a word that's said by itself brings back
   the mood it was born in, even an upset one.

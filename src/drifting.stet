@@ -5,6 +5,15 @@ part of game
 data Attempt { word: WordId, form: Text }
 data Proposal { word: WordId, stretching: Stretching }
 
+// Only a change that Wren is waiting on can be refused. Anywhere else, the whole line is heard.
+fn Game.choice_in(self, tokens: [Text]) -> Choice {
+  match @waiting {
+    :slip(attempt) => hearing.choice(@stage.lexicon, attempt.form, tokens)
+    :stretch(proposal) => hearing.choice(@stage.lexicon, @form(proposal.word), tokens)
+    else => Choice { rest: tokens }
+  }
+}
+
 fn Game.begin_slip(edit self, slip: Slip) {
   word = @word_for(slip.meaning)
   form = @unused(sounds.mispronounce(@form(word), slip.impediment))
@@ -13,8 +22,9 @@ fn Game.begin_slip(edit self, slip: Slip) {
   @waiting = :slip(Attempt { word, form })
 }
 
-fn Game.hear_correction(edit self, attempt: Attempt, speech: Speech, heard: Heard) {
-  if speech.tokens.has(attempt.form) or speech.tokens.join("") == attempt.form {
+fn Game.hear_correction(edit self, attempt: Attempt, choice: Choice, heard: Heard) {
+  is_her_way = choice.rest.has(attempt.form) or choice.rest.join("") == attempt.form
+  if is_her_way and not choice.refused.has(attempt.form) {
     @adopt(attempt, "You say it her way, and she glows. It was always better like that.")
   } else if heard.words.has(attempt.word) {
     @stage.narrate("You say it slowly. Wren watches your mouth, and gets it on the third go.")
@@ -25,8 +35,9 @@ fn Game.hear_correction(edit self, attempt: Attempt, speech: Speech, heard: Hear
   @move_on()
 }
 
-fn Game.settle_slip(edit self, attempt: Attempt, act: Act) {
+fn Game.settle_slip(edit self, attempt: Attempt, act: Act, choice: Choice) {
   match act {
+    :splash | :tease if choice.refused.has(attempt.form) => return @prompt()
     :splash => @adopt(attempt, "By the time the water settles, you are both shouting it her way.")
     :tease => @adopt(attempt, "Because you teased her, she will now say it that way for ever.")
     :comfort =>
@@ -72,11 +83,13 @@ fn Game.begin_stretch(edit self, stretching: Stretching) {
   @waiting = :stretch(Proposal { word, stretching })
 }
 
-fn Game.hear_stretch(edit self, proposal: Proposal, speech: Speech, heard: Heard) {
+fn Game.hear_stretch(edit self, proposal: Proposal, choice: Choice, heard: Heard) {
+  refused = choice.refused_words(@stage.lexicon)
+
   // The last one counts, so that "no, this one" works in either language.
-  if heard.words.last_where(word => @can_stretch(word)) is some(word) {
+  if heard.words.last_where(word => @can_stretch(word) and not refused.has(word)) is some(word) {
     @stretch(word, proposal.stretching)
-  } else if @agrees(speech, heard) {
+  } else if @agrees(choice.rest, heard) and not refused.has(proposal.word) {
     @stretch(proposal.word, proposal.stretching)
   } else {
     @stage.narrate("Wren tries it for size. It has to be an old word with some room left in it.")
@@ -87,8 +100,8 @@ fn Game.hear_stretch(edit self, proposal: Proposal, speech: Speech, heard: Heard
   @move_on()
 }
 
-fn Game.agrees(self, speech: Speech, heard: Heard) -> Bool {
-  speech.tokens.any(token => meaning.from_english(token) == :yes)
+fn Game.agrees(self, tokens: [Text], heard: Heard) -> Bool {
+  tokens.any(token => meaning.from_english(token) == :yes)
     or heard.words.any(word => @stage.lexicon.word_for(:yes) == word)
 }
 

@@ -3,7 +3,7 @@
 part naming, drifting, remembering, talking, playing, telephone
 
 import random
-import ./hearing { Heard }
+import ./hearing { Choice, Heard }
 import ./intent { Intent, Speech }
 import ./lexicon { WordId }
 import ./meaning { Meaning }
@@ -79,7 +79,7 @@ pub fn Game.respond(edit self, typed: Intent) {
 
   match typed {
     :say(speech) => @listen(speech)
-    :act(act) => @act(act)
+    :act(act, tokens) => @act(act, tokens)
     :wait => @leave_it_to_wren()
     :ask(tokens) => @ask(tokens)
     :recall(speech) => @hear_recalling(speech)
@@ -165,12 +165,13 @@ fn Game.prompt(edit self) {
 }
 
 fn Game.listen(edit self, speech: Speech) {
-  heard = hearing.hear(@stage.lexicon, speech.tokens)
+  choice = @choice_in(speech.tokens)
+  heard = hearing.hear(@stage.lexicon, choice.rest)
   if @waiting is not :name(_) | :translation(_) { @note_spoken(heard.words) }
   match copy @waiting {
     :name(naming) => @hear_name(naming, speech)
-    :slip(attempt) => @hear_correction(attempt, speech, heard)
-    :stretch(proposal) => @hear_stretch(proposal, speech, heard)
+    :slip(attempt) => @hear_correction(attempt, choice, heard)
+    :stretch(proposal) => @hear_stretch(proposal, choice, heard)
     :quiz(quiz) => @hear_quiz_answer(quiz, heard)
     :talk(talk) => @hear_reply(talk, speech, heard)
     :play => @hear_play(speech, heard)
@@ -199,7 +200,7 @@ fn Game.leave_it_to_wren(edit self) {
   @move_on()
 }
 
-fn Game.act(edit self, act: Act) {
+fn Game.act(edit self, act: Act, tokens: [Text]) {
   before = @stage.mood
   @stage.act(act)
   reaction = if @is_on_the_phone() {
@@ -209,7 +210,11 @@ fn Game.act(edit self, act: Act) {
   }
 
   @stage.narrate(reaction)
-  if @waiting is :slip(attempt) { @settle_slip(attempt, act) } else { @prompt() }
+  if @waiting is :slip(attempt) {
+    @settle_slip(attempt, act, @choice_in(tokens))
+  } else {
+    @prompt()
+  }
 }
 
 fn Game.form(self, word: WordId) -> Text { @stage.lexicon.form(word) }

@@ -68,6 +68,38 @@ fn near_miss(lexicon: Lexicon, token: Str) -> WordId? {
   lexicon.history.last_where(step => sounds.is_one_slip(step.form, token))?.word
 }
 
+// A line in which the player has a say: the forms that came straight after a "not", and the rest.
+pub data Choice { rest: List<Text> = [], refused: Set<Text> = Set() }
+
+// `hers` is what Wren has just said, which may not be in the lexicon yet.
+pub fn choice(lexicon: Lexicon, hers: Str, tokens: [Text]) -> Choice {
+  var found = Choice {}, at = 0
+  while at < tokens.size {
+    said = first_word(lexicon, hers, tokens[at..])
+    if said != ["not"] and (at == 0 or tokens[at - 1] != "not") { found.rest.extend(said) }
+    at += said.size
+  }
+
+  // Two words side by side look like their compound, so both it and the first are refused.
+  for after in 1..tokens.size {
+    if tokens[after - 1] == "not" {
+      found.refused.extend([tokens[after], first_word(lexicon, hers, tokens[after..]).join("")])
+    }
+  }
+
+  found
+}
+
+// The first token, or as many as are the pieces of one word.
+fn first_word(lexicon: Lexicon, hers: Str, tokens: [Text]) -> [Text] {
+  known = longest_word(lexicon, tokens)?.1 else 1
+  tokens[..max(known, pieces(hers, tokens) else 1)]
+}
+
+pub fn Choice.refused_words(self, lexicon: Lexicon) -> List<WordId> {
+  @refused.keys().flat_map(form => hear(lexicon, [form]).words)
+}
+
 // What the player has offered as a name.
 pub type Offer = fresh(Text) | pair(WordId, WordId) | taken(WordId) | english
 

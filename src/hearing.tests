@@ -37,3 +37,18 @@ test "a worn-down compound is understood when it's said in full" {
   _ = known.coin(:glued("soop", "glug"), "sooglug", :stay, known.birth(0).memory)
   expect hear(known, intent.tokens(each("sooglug", "soopglug", "soop glug"))).words == [3]
 }
+
+fn chosen(known: Lexicon, line: Str) -> Choice { choice(known, "thoop", intent.tokens(line)) }
+
+test "a refused word is taken out whole, even if it's typed in pieces" {
+  expect chosen(three_words(), "not th-oop, soop").rest == ["soop"]
+  expect chosen(three_words(), "soop, not glug glug").rest == ["soop"]
+  expect chosen(three_words(), "glug, not") == Choice { rest: ["glug"] }
+  expect chosen(three_words(), "not glog").refused_words(three_words()) == [1]
+}
+
+test "a word that has a \"not\" in it can still be said" {
+  var known = three_words()
+  _ = known.coin(:coined, "notwib", :duck, known.birth(0).memory)
+  expect chosen(known, "not wib").rest == ["not", "wib"]
+}

@@ -7,7 +7,7 @@ pub data Speech { tokens: List<Text>, is_question: Bool = false }
 
 pub type Intent =
   | say(Speech)
-  | act(Act)
+  | act(Act, List<Text>)  // with the rest of the line
   | ask(List<Text>)
   | point(List<Text>)
   | recall(Speech)      // what follows "I remember"
@@ -20,9 +20,9 @@ pub type Intent =
 
 // The verbs count at the start of any line, and the rest only on a line of their own.
 table command(token: Str) -> Intent? {
-  "splash" or "soak"                  => :act(:splash)
-  "tease" or "tickle" or "poke"       => :act(:tease)
-  "comfort" or "hug" or "cuddle"      => :act(:comfort)
+  "splash" or "soak"                  => :act(:splash, [])
+  "tease" or "tickle" or "poke"       => :act(:tease, [])
+  "comfort" or "hug" or "cuddle"      => :act(:comfort, [])
   "hint" or "huh" or "what" or "ask"  => :forget([])
   "wait" or "next" or "skip" or "out" => :wait
   "look" or "point" or "again"        => :look
@@ -113,7 +113,8 @@ pub fn parse(line: Str) -> Intent {
   said = if all.size > 1 and all[0] == "i" { all[1..] } else { all[..] }
   verb = said[0]
   rest = copy said[1..]
-  if command(verb) is some(intent) and (rest.is_empty() or intent is :act(_)) { return intent }
+  if command(verb) is some(:act(act, _)) { return :act(act, rest) }
+  if command(verb) is some(intent) and rest.is_empty() { return intent }
   if verb == "point" or verb == "look" { return :point(rest) }
   if asking.words().has(verb) and not rest.is_empty() { return :ask(rest) }
   :say(Speech { tokens: all, is_question })

@@ -1,5 +1,6 @@
 test "commands are understood however they're dressed" {
-  expect parse(each("splash", " SPLASH! ", "I splash Wren")) == :act(:splash)
+  expect parse(each("splash", " SPLASH! ")) == :act(:splash, [])
+  expect parse("I splash Wren") == :act(:splash, ["wren"])
   expect parse(each("", "  ", "...", "you pick")) == :wait
   expect parse(each("?", "I forget", "I don’t know", "what?")) == :forget([])
   expect parse("sorry, no idea") == :forget(["sorry"])
