@@ -472,6 +472,31 @@ fn Game.would_change(self, line: Str, form: Str) -> Bool {
   game.stage.lexicon.history[@stage.lexicon.history.size..].any(step => step.form == form)
 }
 
+// Wren is asking the player to come home.
+fn at_last_talk() -> Game {
+  var game = at_the_call(2)
+  game.skip_until(now => now.waiting is :rummage)
+  game.respond(:wait)
+  game
+}
+
+test "\"I can't come\" is a no" {
+  var game = at_last_talk()
+  game.expect_alike("I can't come", "no")
+  expect game.type_line("I can't come").contains("Then I'll ring tomorrow")
+}
+
+test "\"he isn't coming back\" is no promise that he will" {
+  at_first_talk().expect_alike(each("he isn't coming back", "he won't come back"), "no")
+}
+
+test "\"can't\" is no refusal before anything else" {
+  game = at_last_talk()
+  game.expect_alike("I can't wait", "")
+  game.expect_alike("I can't wait to come", "come")
+  game.expect_alike("I can't remember", "I forget")
+}
+
 // Names that collide with each other, with Wren's own, and with what she makes of them.
 table Noise | text: Str {
   a         | "b"
