@@ -497,6 +497,30 @@ test "\"can't\" is no refusal before anything else" {
   game.expect_alike("I can't remember", "I forget")
 }
 
+test "in every conversation, each contraction is \"not\" before just the English that she answers" {
+  contractions = ["can't", "cannot", "won't", "isn't", "aren't", "don't", "doesn't"]
+  for game in prompts(each(0..3), false, now => now.waiting is :talk(_)) {
+    :talk(talk) = game.waiting else panic("it's a conversation")
+    for (topic, _) in talk.replies {
+      for english in topic.english.words() {
+        for word in contractions { game.expect_alike("we {word} {english}", "we not {english}") }
+      }
+
+      game.expect_alike("we can't wait to {topic.name}", "we wait to {topic.name}")
+      game.expect_alike("we can't {game.said_for(topic)}", "we {game.said_for(topic)}")
+    }
+
+    game.expect_alike("it isn't the mirror", "it is the mirror")
+    game.expect_alike("it isn't raining", "it is raining")
+  }
+}
+
+test "a private word that looks like a contraction is still that word" {
+  var game = played(["blib", "zing", "blib", "glug", "blib", "cannot"])
+  game.skip_until(now => now.is_on_the_phone())
+  expect game.type_line("cannot, no").contains("since the power cut")
+}
+
 // Names that collide with each other, with Wren's own, and with what she makes of them.
 table Noise | text: Str {
   a         | "b"
