@@ -33,6 +33,9 @@
 - A stretched word keeps its old meanings.
 - Each bath, and some events in it, set the mood. In free play, a word that's said by itself brings back
   the mood it was born in, even an upset one.
+- In a conversation, "can't", "cannot", "won't", "isn't", "aren't", "don't" or "doesn't", straight before
+  an English word that Wren has a reply to, is heard as "not" would be. So `we aren't sure` gets help,
+  as `not sure` does, where she has a reply to a yes.
 - When Wren asks for a word or a translation, a line that holds the right answer is that answer, even
   if it also says that you're unsure or have forgotten. When she asks for any others, every word is a
   right answer. A question such as `what does woof mean?` still asks, and a line that starts with a

@@ -164,7 +164,14 @@ fn Game.prompt(edit self) {
   @stage.aside("The mood is {@stage.mood.name}. {request}")
 }
 
-fn Game.listen(edit self, speech: Speech) {
+fn Game.listen(edit self, take speech: Speech) {
+  if @waiting is :talk(talk) {
+    speech.tokens = hearing.with_nots(@stage.lexicon, talk.topics(), speech.tokens)
+
+    // "We aren't sure" has just become "not sure".
+    if intent.besides_forgetting(speech.tokens) is not none { return @help_out() }
+  }
+
   choice = @choice_in(speech.tokens)
   heard = hearing.hear(@stage.lexicon, choice.rest)
   if @waiting is not :name(_) | :translation(_) { @note_spoken(heard.words) }

@@ -68,6 +68,23 @@ fn near_miss(lexicon: Lexicon, token: Str) -> WordId? {
   lexicon.history.last_where(step => sounds.is_one_slip(step.form, token))?.word
 }
 
+const contractions = "cant cannot wont isnt arent dont doesnt"
+
+// Turns the likes of "can't" into "not", where it comes straight before English for a topic.
+pub fn with_nots(lexicon: Lexicon, topics: [Meaning], tokens: [Text]) -> List<Text> {
+  var plain = copy tokens
+  for at in 0..tokens.size - 1 {
+    if contractions.words().has(tokens[at])
+        and meaning.from_english(tokens[at + 1]) is some(meant)
+        and topics.has(meant)
+        and longest_word(lexicon, tokens[at..]) is none {
+      plain[at] = "not"
+    }
+  }
+
+  plain
+}
+
 // A line in which the player has a say: the forms that came straight after a "not", and the rest.
 pub data Choice { rest: List<Text> = [], refused: Set<Text> = Set() }
 

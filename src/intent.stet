@@ -76,7 +76,7 @@ fn is_part_of_word(letter: Char) -> Bool {
 }
 
 // If the player says that they've forgotten or aren't sure, returns whatever else they say.
-fn besides_forgetting(said: [Text]) -> List<Text>? {
+pub fn besides_forgetting(said: [Text]) -> List<Text>? {
   var rest = List<Text>(), at = 0
   while at < said.size {
     if forgetting.filter_map(phrase => opening_size(said[at..], phrase)).first() is some(size) {

@@ -43,6 +43,8 @@ pub data Quiz { meaning: Meaning, cue: Text, reward: Text }
 // anything else, including silence.
 pub data Talk { cue: Text, replies: List<(Meaning, Text)>, otherwise: Text }
 
+pub fn Talk.topics(self) -> List<Meaning> { @replies.map(reply => reply.0) }
+
 // The first meaning with a reply decides, so a line that starts with "no" is taken as a no.
 pub fn Talk.reply_to(self, meanings: [Meaning]) -> (Meaning, Text)? {
   for meant in meanings {

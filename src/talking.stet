@@ -44,6 +44,6 @@ fn Game.words_in(self, text: Str) -> List<WordId> { @words_for(passage.slots(tex
 // The words that Wren used, and those that she's listening for. On the telephone she can't offer
 // the towel, since it's the one that she has lost.
 fn Game.words_at_stake(self, talk: Talk) -> List<WordId> {
-  words = @words_for(passage.slots(talk.cue) + talk.replies.map(reply => reply.0))
+  words = @words_for(passage.slots(talk.cue) + talk.topics())
   words.filter(word => not @is_on_the_phone() or word != @word_for(:towel))
 }
