@@ -7,11 +7,11 @@ pub data Speech { tokens: List<Text>, is_question: Bool = false }
 
 pub type Intent =
   | say(Speech)
-  | act(Act, List<Text>)  // with the rest of the line
+  | act(Act, rest: List<Text>)
   | ask(List<Text>)
   | point(List<Text>)
-  | recall(Speech)      // what follows "I remember"
-  | forget(List<Text>)  // with the rest of the line, which may hold a guess
+  | recall(Speech)            // what follows "I remember"
+  | forget(rest: List<Text>)  // the rest of the line may hold a guess
   | wait
   | look
   | words
@@ -94,8 +94,13 @@ pub fn besides_forgetting(said: [Text]) -> List<Text>? {
 
 // How many tokens the phrase takes, if they open with it.
 fn opening_size(said: [Text], phrase: Str) -> Int? {
-  size = phrase.words().count()
-  if said.first_items(size).join(" ") == phrase { size } else { none }
+  var size = 0
+  for word in phrase.words() {
+    if size == said.size or said[size] != word { return none }
+    size += 1
+  }
+
+  size
 }
 
 pub fn parse(line: Str) -> Intent {

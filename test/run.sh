@@ -25,5 +25,15 @@ if grep -n '[<>]\|.\{79\}' out; then echo 'a slot is unfilled, or a line is too 
 } | "$PROGRAM" --seed 2 > out
 expect_text 'What was kept'
 
+# Nor on one that refuses, or sounds unsure.
+{
+  printf 'blib\nzing\n'
+  yes 'not bwib, blib,' | head -n 10000 | tr '\n' ' '
+  printf '\nglug\n'
+  yes "I'm not sure, is it blib?" | head -n 10000 | tr '\n' ' '
+} | "$PROGRAM" --seed 2 > out
+expect_text 'gets it on the third go'
+expect_text 'The words work.'
+
 "$PROGRAM" --help > out
 expect_text usage
