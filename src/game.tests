@@ -521,6 +521,11 @@ test "a private word that looks like a contraction is still that word" {
   expect game.type_line("cannot, no").contains("since the power cut")
 }
 
+test "a word can be asked about after its accented letter is mispronounced" {
+  var game = played(["b\u{301}", "zing", ""])
+  expect game.type_line("ask m\u{301}").contains("Wren squeezes the soap")
+}
+
 // Names that collide with each other, with Wren's own, and with what she makes of them.
 table Noise | text: Str {
   a         | "b"
