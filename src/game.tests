@@ -526,6 +526,15 @@ test "a word can be asked about after its accented letter is mispronounced" {
   expect game.type_line("ask m\u{301}").contains("Wren squeezes the soap")
 }
 
+test "wherever an accent ends up, every word is read back as it's written" {
+  letter = Char(u8(each(97..=122)))
+  accent = each("\u{301}", "\u{323}")
+  soap = each("{letter}{accent}", "{letter} {accent}", "{letter}{letter}a")
+  var game = played([soap, "{accent}{letter}", "", "{accent}o"])
+  while not game.is_on_the_phone() { game.respond(:wait) }
+  for step in game.stage.lexicon.history { expect intent.tokens(step.form) == [step.form] }
+}
+
 // Names that collide with each other, with Wren's own, and with what she makes of them.
 table Noise | text: Str {
   a         | "b"
