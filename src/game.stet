@@ -3,6 +3,7 @@
 part naming, drifting, remembering, talking, playing, telephone
 
 import random
+import unicode
 import ./hearing { Choice, Heard }
 import ./intent { Intent, Speech }
 import ./lexicon { WordId }

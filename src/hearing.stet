@@ -1,4 +1,5 @@
 // Picks the private words out of what the player says.
+import unicode
 import ./intent
 import ./lexicon { Lexicon, Step, WordId }
 import ./meaning { Meaning }
@@ -122,7 +123,7 @@ pub type Offer = fresh(Text) | pair(WordId, WordId) | taken(WordId) | english
 
 pub fn offer(lexicon: Lexicon, tokens: [Text]) -> Offer {
   name = without_lead_in(tokens)
-  form = name.join("")
+  form = unicode.nfc(name.join(""))
   if lexicon.find(form) is some(word) { return :taken(word) }
   if name is [first, second]
       and lexicon.find(first) is some(head)

@@ -47,7 +47,8 @@ fn Game.glue(edit self, head: WordId, tail: WordId, meaning: Meaning, outcome: S
 fn Game.unused(self, sound: Str) -> Text {
   claim @stage.lexicon.find(result) is none
 
-  var form: Text = sound
+  // Typed lines are composed, so an accent that has moved to another letter has to be too.
+  var form = unicode.nfc(sound)
   while @stage.lexicon.find(form) is not none or intent.is_english(form) { form.push('o') }
   form
 }
