@@ -21,6 +21,7 @@
   the player's English is still understood.
 - A word is letters of any script, in lower case. Spaces and hyphens in a new word are closed up.
 - A new word can't be a command, or English that the game knows. Two old words make a compound.
+- A compound that has been worn down can still be said in full, so that sound is taken too.
 - If Wren's own word is taken, she adds an "o" until it isn't.
 - A try of three letters or more that's one slip from a word counts as that word.
 - A mispronunciation sticks if you repeat it, tease, splash or say nothing. It doesn't if you say the

@@ -133,6 +133,29 @@ test "the player can point at something, and name it from old words" {
   expect game.waiting is :play and not game.type_line("look").contains("spider")
 }
 
+// The spider is "blibberty zingaling", worn down to "blizingaling".
+fn with_a_long_compound() -> Game {
+  played([
+    "blibberty",
+    "zingaling",
+    "blibberty",
+    "glug",
+    "blibberty",
+    "woof",
+    "spider",
+    "blibberty zingaling",
+  ])
+}
+
+test "a worn-down compound, said in full, can't be given to something else" {
+  var game = with_a_long_compound()
+  in_full = each("blibbertyzingaling", "blibberty zingaling")
+  _ = game.type_line("tap")
+  expect game.type_line(in_full).contains("That one is the spider already.")
+  expect game.type_line("ask {in_full}").contains("You point at the spider")
+  expect game.unused("blibbertyzingaling") == "blibbertyzingalingo"
+}
+
 // Wren is asking whether Dad will really come back.
 fn at_first_talk() -> Game {
   var game = at_first_play()

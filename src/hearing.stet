@@ -40,11 +40,13 @@ pub fn hear(lexicon: Lexicon, tokens: [Text]) -> Heard {
 
 // A word may be typed in pieces, as in "glug glug". Returns the word and how many tokens it takes.
 fn longest_word(lexicon: Lexicon, tokens: [Text]) -> (WordId, Int)? {
-  as_said = lexicon.history.filter_map(step => pieces(step.form, tokens).map(n => (step.word, n)))
-  in_full = lexicon.history.filter_map(step => parts(step, tokens).map(n => (step.word, n)))
+  var length = 0
+  for step in lexicon.history {
+    length = max(length, max(pieces(step.form, tokens) else 0, parts(step, tokens) else 0))
+  }
 
-  // The sort is stable, so in a tie a word's own form wins.
-  (as_said + in_full).sorted_by(found => -found.1).first()
+  if length == 0 { return none }
+  (try lexicon.find(tokens[..length].join("")), length)
 }
 
 // A compound that has been worn down can still be said as its two parts.

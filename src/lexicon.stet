@@ -20,6 +20,16 @@ pub type Change = born(Origin) | mispronounced(was: Text) | stretched(was: Meani
 // `form` and `meaning` are how the word was said and what it meant once the step was taken.
 pub data Step { word: WordId, change: Change, form: Text, meaning: Meaning, memory: Memory }
 
+// A compound that has been worn down can still be said as its two parts.
+pub spec fn is_said_as(step: Step, sound: [u8]) -> Bool {
+  step.form == sound or (step.change is :born(:glued(head, tail)) and head + tail == sound)
+}
+
+// A sound belongs to the first word that was said that way.
+pub spec fn word_said(history: [Step], sound: [u8]) -> WordId? {
+  history.first_where(step => is_said_as(step, sound))?.word
+}
+
 pub type Lexicon { pub readonly history: List<Step> = [] }
   // Every step leads back to a birth.
   claim every at, step in @history {
@@ -33,6 +43,8 @@ pub type Lexicon { pub readonly history: List<Step> = [] }
       if one.form == other.form { one.word == other.word }
     }
   }
+  // Nor has a word ever been given a sound that was a way of saying another.
+  claim every step in @history { word_said(@history, step.form) == step.word }
   // What has happened is never rewritten, which includes the mood of each birth.
   claim every method { extends(@history, old @history) }
 
@@ -49,10 +61,16 @@ pub fn Lexicon.find(self, form: Str) -> WordId? {
   }
 
   claim if result is some(word) {
-    any step in @history { step.form == form and step.word == word }
+    any step in @history { is_said_as(step, form) and step.word == word }
   }
 
-  @history.first_where(step => step.form == form)?.word
+  claim result == word_said(@history, form)
+
+  @history.first_where(step => step.form == form or is_in_full(step, form))?.word
+}
+
+fn is_in_full(step: Step, form: Str) -> Bool {
+  step.change is :born(:glued(head, tail)) and form.strip_prefix(head) == tail
 }
 
 pub fn Lexicon.word_for(self, meaning: Meaning) -> WordId? {
@@ -131,4 +149,9 @@ pub fn Lexicon.stretch(edit self, word: WordId, meaning: Meaning, memory: Memory
 pub proof fn a_word_keeps_its_mood(before: Lexicon, now: Lexicon, word: WordId) {
   require extends(now.history, before.history), before.has(word)
   claim now.has(word) and now.mood(word) == before.mood(word)
+}
+
+pub proof fn a_sound_keeps_its_word(before: Lexicon, now: Lexicon, sound: Str) {
+  require extends(now.history, before.history), before.find(sound) is not none
+  claim now.find(sound) == before.find(sound)
 }
