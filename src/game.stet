@@ -129,7 +129,8 @@ fn Game.begin(edit self, beat: Beat) {
     }
     :glue(gluing) => {
       @stage.set_scene(gluing.scene)
-      @glue(@word_for(gluing.head), @word_for(gluing.tail), gluing.meaning, @told(gluing.outcome))
+      (head, tail) = (@form(@word_for(gluing.head)), @form(@word_for(gluing.tail)))
+      @glue(head, tail, gluing.meaning, @told(gluing.outcome))
     }
     :quiz(quiz) => @begin_quiz(quiz)
     :talk(talk) => {

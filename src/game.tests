@@ -133,6 +133,13 @@ test "the player can point at something, and name it from old words" {
   expect game.waiting is :play and not game.type_line("look").contains("spider")
 }
 
+test "a compound is made of the words as I said them, even if one has changed since" {
+  var game = played(["blib", "zing", "bwib", "glug", "blib", "woof", "spider"])
+  name = each("blib zing", "bwib zing", "zing blib")
+  _ = game.type_line(name)
+  expect game.type_line("ask {name}").contains("You point at the spider")
+}
+
 // The spider is "blibberty zingaling", worn down to "blizingaling".
 fn with_a_long_compound() -> Game {
   played([

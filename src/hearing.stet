@@ -121,15 +121,13 @@ pub fn Choice.refused_words(self, lexicon: Lexicon) -> List<WordId> {
 }
 
 // What the player has offered as a name.
-pub type Offer = fresh(Text) | pair(WordId, WordId) | taken(WordId) | english
+pub type Offer = fresh(Text) | pair(head: Text, tail: Text) | taken(WordId) | english
 
 pub fn offer(lexicon: Lexicon, tokens: [Text]) -> Offer {
   name = without_lead_in(tokens)
   form = unicode.nfc(name.join(""))
   if lexicon.find(form) is some(word) { return :taken(word) }
-  if name is [first, second]
-      and lexicon.find(first) is some(head)
-      and lexicon.find(second) is some(tail) {
+  if name is [head, tail] and lexicon.find(head) is not none and lexicon.find(tail) is not none {
     return :pair(head, tail)
   }
 

@@ -27,7 +27,7 @@ test "English is never mistaken for a near miss" {
 
 test "a name has to be new, and not English" {
   expect offered("let's call it Rub-a-dub") == :fresh("rubadub")
-  expect offered("soop glug") == :pair(0, 1)
+  expect offered("soop glug") == :pair("soop", "glug")
   expect offered("glug glug") == :taken(2)
   expect offered(each("duck", "it's a duck", "it is", "spl ash", "eat the soap")) == :english
 }

@@ -38,9 +38,9 @@ fn Game.let_wren_name(edit self, naming: Naming) {
   @stage.coin(:coined, form, naming.meaning, outcome)
 }
 
-fn Game.glue(edit self, head: WordId, tail: WordId, meaning: Meaning, outcome: Str) {
-  form = @unused(sounds.glue(@form(head), @form(tail)))
-  @stage.coin(:glued(@form(head), @form(tail)), form, meaning, outcome)
+fn Game.glue(edit self, head: Str, tail: Str, meaning: Meaning, outcome: Str) {
+  form = @unused(sounds.glue(head, tail))
+  @stage.coin(:glued(head, tail), form, meaning, outcome)
 }
 
 // Draws a sound out until it's neither English nor a word that the twins already have.
