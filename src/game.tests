@@ -614,6 +614,10 @@ fn Game.lines_for(self, move: Move) -> List<Text> {
 
 fn expect_every_word_has_its_moments(edit game: Game) {
   for step in copy game.stage.lexicon.history {
+    // The claims on hearing start from here: the word, typed by itself, is speech and not a
+    // command.
+    expect intent.parse(step.form) == :say(Speech { tokens: [step.form] })
+
     shown = game.stage.transcript.size
     game.respond(intent.parse("ask {step.form}"))
     expect game.stage.transcript[shown..].has(:recalled(step))

@@ -1,7 +1,7 @@
 // Picks the private words out of what the player says.
 import unicode
 import ./intent
-import ./lexicon { Lexicon, Step, WordId }
+import ./lexicon { Lexicon, Step, WordId, is_said_as, word_said }
 import ./meaning { Meaning }
 import ./sounds
 
@@ -12,16 +12,93 @@ pub data Heard {
   strangers: Size = 0,          // how many tokens were neither private nor known English
 }
 
+// The tokens, said without a pause.
+pub spec fn run_together(tokens: [Text]) -> [u8] { tokens.join("") }
+
+// The word that the tokens make when they're run together, if there is one.
+pub spec fn spelled(lexicon: Lexicon, tokens: [Text]) -> WordId? {
+  word_said(lexicon.history, run_together(tokens))
+}
+
+// Whether the line has a way of saying this word in it, whole or in pieces.
+pub spec fn says(lexicon: Lexicon, tokens: [Text], word: WordId) -> Bool {
+  any start in 0..tokens.size {
+    any end in start + 1..=tokens.size { spelled(lexicon, tokens[start..end]) == word }
+  }
+}
+
+// Whether the token at this position isn't a piece of a longer word.
+pub spec fn stands_alone(lexicon: Lexicon, tokens: [Text], at: Int) -> Bool {
+  not tokens.has("") and every start in 0..tokens.size {
+    every end in start + 2..=tokens.size {
+      if start <= at < end { spelled(lexicon, tokens[start..end]) is none }
+    }
+  }
+}
+
 pub fn hear(lexicon: Lexicon, tokens: [Text]) -> Heard {
+  // Any way that a word has been said is heard as exactly that word, whole or in pieces.
+  claim if tokens.size > 0 and not tokens.has("") and spelled(lexicon, tokens) is some(word) {
+    result.words == [word] and result.slips.is_empty() and result.english.is_empty()
+  }
+
+  // In a longer line it's heard too, unless it makes another word with its neighbours.
+  claim every place, token in tokens {
+    if stands_alone(lexicon, tokens, place) and word_said(lexicon.history, token) is some(word) {
+      result.words.has(word)
+    }
+  }
+
+  // So is the English for anything that has a word.
+  claim every place, token in tokens {
+    if stands_alone(lexicon, tokens, place)
+        and word_said(lexicon.history, token) is none
+        and meaning.from_english(token) is some(meant)
+        and lexicon.word_for(meant) is not none {
+      result.english.has(meant)
+    }
+  }
+
+  // Nothing is heard that wasn't said, or nearly said.
+  claim every word in result.words {
+    says(lexicon, tokens, word) or any token in tokens { near_miss(lexicon, token) == word }
+  }
+
+  claim every meant in result.english {
+    any token in tokens { meaning.from_english(token) == meant }
+  }
+
   var heard = Heard {}, at = 0
   while at < tokens.size {
+    invariant every place, token in tokens {
+      if place < at
+          and stands_alone(lexicon, tokens, place)
+          and word_said(lexicon.history, token) is some(word) {
+        heard.words.has(word)
+      }
+    }
+
+    invariant if at == 0 {
+      heard.words.is_empty() and heard.slips.is_empty() and heard.english.is_empty()
+    }
+
+    invariant if at > 0 and not tokens.has("") and spelled(lexicon, tokens) is some(word) {
+      at == tokens.size
+        and heard.words == [word]
+        and heard.slips.is_empty()
+        and heard.english.is_empty()
+    }
+
     if longest_word(lexicon, tokens[at..]) is some((word, length)) {
+      prove if length == 1 { word_said(lexicon.history, tokens[at]) == word }
+
       heard.words.push(word)
       at += length
       continue
     }
 
     token = tokens[at]
+    prove run_together(tokens[at..][..1]) == token
     at += 1
     if meaning.from_english(token) is some(meant) {
       if lexicon.word_for(meant) is not none { heard.english.push(meant) }
@@ -40,8 +117,25 @@ pub fn hear(lexicon: Lexicon, tokens: [Text]) -> Heard {
 
 // A word may be typed in pieces, as in "glug glug". Returns the word and how many tokens it takes.
 fn longest_word(lexicon: Lexicon, tokens: [Text]) -> (WordId, Int)? {
+  claim if result is some((word, size)) {
+    1 <= size <= tokens.size and spelled(lexicon, tokens[..size]) == word
+  }
+
+  claim every size in 1..=tokens.size {
+    if not tokens.has("") and spelled(lexicon, tokens[..size]) is not none {
+      result is some((_, longest)) and size <= longest
+    }
+  }
+
   var length = 0
-  for step in lexicon.history {
+  for at, step in lexicon.history {
+    invariant length == 0 or spelled(lexicon, tokens[..length]) is not none
+    invariant every size in length + 1..=tokens.size {
+      tokens.has("") or every done in lexicon.history[..at] {
+        not is_said_as(done, run_together(tokens[..size]))
+      }
+    }
+
     length = max(length, max(pieces(step.form, tokens) else 0, parts(step, tokens) else 0))
   }
 
@@ -56,13 +150,33 @@ fn parts(step: Step, tokens: [Text]) -> Int? {
 }
 
 fn pieces(form: Str, tokens: [Text]) -> Int? {
+  claim if result is some(size) {
+    1 <= size <= tokens.size and run_together(tokens[..size]) == form
+  }
+
+  claim every size in 1..=tokens.size {
+    if not tokens.has("") and run_together(tokens[..size]) == form { result == size }
+  }
+
+  prove every size in 0..=tokens.size { grows_up_to(tokens, size) }
+
   var rest = form
   for at, token in tokens {
+    invariant run_together(tokens[..at]) + rest == form
+
     rest = try rest.strip_prefix(token)
     if rest.is_empty() { return at + 1 }
   }
 
   none
+}
+
+// Each further token carries on from the sound so far, and makes it longer.
+spec fn grows_up_to(tokens: [Text], size: Int) -> Bool {
+  0 <= size <= tokens.size and every fewer in 0..size {
+    run_together(tokens[..fewer + 1]).is_prefix_of(run_together(tokens[..size]))
+      and (tokens.has("") or run_together(tokens[..fewer]).size < run_together(tokens[..size]).size)
+  }
 }
 
 // Any two very short words are one slip apart, so those have to be exact.
