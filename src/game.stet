@@ -1,18 +1,18 @@
 // Plays the story's beats in order, stopping wherever one needs the player. It uses no ports: lines
 // come in through `respond`, and go out on the stage's transcript.
-part naming, drifting, remembering, talking, playing, telephone
+part naming, drifting, remembering, talking, playing, telephone, terms
 
 import random
 import unicode
 import ./hearing { Choice, Heard }
 import ./intent { Intent, Speech }
-import ./lexicon { WordId }
+import ./lexicon { Step, WordId }
 import ./meaning { Meaning }
-import ./mood { Act }
+import ./mood { Act, Mood, after }
 import ./passage
 import ./script { Beat, Naming, Quiz, Reminiscence, Slip, Stretching, Talk }
 import ./sounds
-import ./stage { Stage }
+import ./stage { Stage, follows }
 import ./story
 import ./story/call
 import ./story/extras
@@ -43,6 +43,7 @@ pub type Game {
   tally: Tally = Tally(),
   rng: random.Rng,
 }
+  claim every method { follows(@stage, old @stage) }
 
 const help = """
   Type a word, or several, to say them. Or type:
@@ -72,6 +73,29 @@ pub fn Game.new(seed: Int) -> Game {
 pub fn Game.is_over(self) -> Bool { @waiting is :nothing }
 
 pub fn Game.respond(edit self, typed: Intent) {
+  // A splash, a tease or a comfort changes the mood. Only one that settles a mispronunciation lets
+  // the story go on, and then a household event may change it again.
+  claim if typed is :act(act, _) {
+    @stage.mood == after(old @stage.mood, act)
+      or (old @waiting is :slip(_) and story_set_the_mood(self, old self))
+  }
+
+  // The word that Wren is waiting for is born in the mood that the player made.
+  claim if old @waiting is :name(naming) and first_new_step(self, old self) is some(step) {
+    is_birth(step, naming.meaning, old @stage.mood)
+  }
+
+  // And it is born, if the player offers a new noise or leaves it to her.
+  claim if old @waiting is :name(_) {
+    if typed is :wait { first_new_step(self, old self) is not none }
+  }
+
+  claim if old @waiting is :name(_)
+      and typed is :say(speech)
+      and hearing.offer(old @stage.lexicon, speech.tokens) is :fresh(form) {
+    first_new_step(self, old self) is some(step) and step.form == form
+  }
+
   // Owning up to forgetting changes neither the mood nor the language, unless the rest of the line
   // is the answer after all.
   claim if typed is :forget(rest) and (rest.is_empty() or not (old self).holds_answer(rest)) {
@@ -102,9 +126,14 @@ pub fn Game.respond(edit self, typed: Intent) {
 
 // Plays on until a beat needs the player, or the story ends.
 fn Game.move_on(edit self) {
+  claim @agenda.is_prefix_of(old @agenda)
+  claim @stage.mood == old @stage.mood or story_set_the_mood(self, old self)
+
   @waiting = :nothing
   @help_given = :nothing
   while @waiting is :nothing {
+    invariant @agenda.is_prefix_of(old @agenda)
+
     beat = @agenda.pop() else return
     @begin(beat)
   }
@@ -113,6 +142,14 @@ fn Game.move_on(edit self) {
 }
 
 fn Game.begin(edit self, beat: Beat) {
+  claim identical(@agenda, old @agenda)
+  claim @stage.mood == old @stage.mood or sets_mood(beat, @stage.mood)
+
+  // A compound of Wren's own is born in the mood of the moment too.
+  claim if beat is :glue(gluing) {
+    first_new_step(self, old self) is some(step) and is_birth(step, gluing.meaning, old @stage.mood)
+  }
+
   match beat {
     :chapter(title, age, mood) => {
       @stage.begin_chapter(title, age)

@@ -29,7 +29,13 @@ pub type Stage {
       and @transcript.has(:narration(step.memory.outcome))
   }
   claim @transcript.has(:narration(@scene))
-  claim every method { extends(@lexicon.history, old @lexicon.history) }
+  claim every method { follows(self, old self) }
+
+// Neither the language nor what has been shown is ever rewritten.
+pub spec fn follows(now: Stage, before: Stage) -> Bool {
+  extends(now.lexicon.history, before.lexicon.history)
+    and before.transcript.is_prefix_of(now.transcript)
+}
 
 pub fn Stage.new(title: Str, opening: Str) -> Stage {
   Stage { transcript: [:heading(title), :narration(opening)], lexicon: Lexicon(), scene: opening }
