@@ -4,7 +4,7 @@ part naming, drifting, remembering, talking, playing, telephone, terms
 
 import random
 import unicode
-import ./hearing { Choice, Heard }
+import ./hearing { Choice, Heard, may_name, may_say, names_plainly, says_plainly }
 import ./intent { Intent, Speech }
 import ./lexicon { Step, WordId }
 import ./meaning { Meaning }
@@ -94,6 +94,11 @@ pub fn Game.respond(edit self, typed: Intent) {
       and typed is :say(speech)
       and hearing.offer(old @stage.lexicon, speech.tokens) is :fresh(form) {
     first_new_step(self, old self) is some(step) and step.form == form
+  }
+
+  // Asking about a word brings back its birth and every change since, wherever we are.
+  claim if typed is :ask(tokens) and (old self).subject(tokens) is some(word) {
+    brought_back(self, old self, word) and stood_still(self, old self)
   }
 
   // Owning up to forgetting changes neither the mood nor the language, unless the rest of the line

@@ -20,13 +20,6 @@ pub spec fn spelled(lexicon: Lexicon, tokens: [Text]) -> WordId? {
   word_said(lexicon.history, run_together(tokens))
 }
 
-// Whether the line has a way of saying this word in it, whole or in pieces.
-pub spec fn says(lexicon: Lexicon, tokens: [Text], word: WordId) -> Bool {
-  any start in 0..tokens.size {
-    any end in start + 1..=tokens.size { spelled(lexicon, tokens[start..end]) == word }
-  }
-}
-
 // Whether the token at this position isn't a piece of a longer word.
 pub spec fn stands_alone(lexicon: Lexicon, tokens: [Text], at: Int) -> Bool {
   not tokens.has("") and every start in 0..tokens.size {
@@ -36,37 +29,52 @@ pub spec fn stands_alone(lexicon: Lexicon, tokens: [Text], at: Int) -> Bool {
   }
 }
 
+// Whether the line leaves no doubt that it has this word in it.
+pub spec fn says_plainly(lexicon: Lexicon, tokens: [Text], word: WordId) -> Bool {
+  (tokens.size > 0 and not tokens.has("") and spelled(lexicon, tokens) == word)
+    or any at, token in tokens {
+      stands_alone(lexicon, tokens, at) and word_said(lexicon.history, token) == word
+    }
+}
+
+// Whether the word is in the line at all: whole, in pieces, or one slip out.
+pub spec fn may_say(lexicon: Lexicon, tokens: [Text], word: WordId) -> Bool {
+  (any start in 0..tokens.size {
+    any end in start + 1..=tokens.size { spelled(lexicon, tokens[start..end]) == word }
+  }) or any token in tokens { near_miss(lexicon, token) == word }
+}
+
+// Whether the line leaves no doubt that it has the English for this, which has a word.
+pub spec fn names_plainly(lexicon: Lexicon, tokens: [Text], meant: Meaning) -> Bool {
+  lexicon.word_for(meant) is not none and any at, token in tokens {
+    stands_alone(lexicon, tokens, at)
+      and word_said(lexicon.history, token) is none
+      and meaning.from_english(token) == meant
+  }
+}
+
+pub spec fn may_name(tokens: [Text], meant: Meaning) -> Bool {
+  any token in tokens { meaning.from_english(token) == meant }
+}
+
 pub fn hear(lexicon: Lexicon, tokens: [Text]) -> Heard {
   // Any way that a word has been said is heard as exactly that word, whole or in pieces.
   claim if tokens.size > 0 and not tokens.has("") and spelled(lexicon, tokens) is some(word) {
     result.words == [word] and result.slips.is_empty() and result.english.is_empty()
   }
 
-  // In a longer line it's heard too, unless it makes another word with its neighbours.
-  claim every place, token in tokens {
-    if stands_alone(lexicon, tokens, place) and word_said(lexicon.history, token) is some(word) {
-      result.words.has(word)
-    }
+  // So is a word in a longer line, and the English for anything that has a word.
+  claim every word: WordId {
+    if says_plainly(lexicon, tokens, word) { result.words.has(word) }
   }
 
-  // So is the English for anything that has a word.
-  claim every place, token in tokens {
-    if stands_alone(lexicon, tokens, place)
-        and word_said(lexicon.history, token) is none
-        and meaning.from_english(token) is some(meant)
-        and lexicon.word_for(meant) is not none {
-      result.english.has(meant)
-    }
+  claim every meant: Meaning {
+    if names_plainly(lexicon, tokens, meant) { result.english.has(meant) }
   }
 
   // Nothing is heard that wasn't said, or nearly said.
-  claim every word in result.words {
-    says(lexicon, tokens, word) or any token in tokens { near_miss(lexicon, token) == word }
-  }
-
-  claim every meant in result.english {
-    any token in tokens { meaning.from_english(token) == meant }
-  }
+  claim every word in result.words { may_say(lexicon, tokens, word) }
+  claim every meant in result.english { may_name(tokens, meant) }
 
   var heard = Heard {}, at = 0
   while at < tokens.size {
@@ -181,6 +189,10 @@ spec fn grows_up_to(tokens: [Text], size: Int) -> Bool {
 
 // Any two very short words are one slip apart, so those have to be exact.
 fn near_miss(lexicon: Lexicon, token: Str) -> WordId? {
+  claim if result is some(word) {
+    any step in lexicon.history { step.word == word and sounds.is_one_slip(step.form, token) }
+  }
+
   if token.char_count() < 3 { return none }
   lexicon.history.last_where(step => sounds.is_one_slip(step.form, token))?.word
 }

@@ -3,6 +3,30 @@ part of game
 
 // Returns the word that a question is about, which may be named in either language.
 fn Game.subject(self, tokens: [Text]) -> WordId? {
+  // It's a word that the question has in it, and a private one comes before any English.
+  claim every word: WordId {
+    if says_plainly(@stage.lexicon, tokens, word) {
+      result is some(found) and may_say(@stage.lexicon, tokens, found)
+    }
+  }
+
+  claim every meant: Meaning {
+    if names_plainly(@stage.lexicon, tokens, meant) { result is not none }
+  }
+
+  claim if result is some(word) {
+    may_say(@stage.lexicon, tokens, word) or any meant: Meaning {
+      may_name(tokens, meant) and @stage.lexicon.word_for(meant) == word
+    }
+  }
+
+  // If it's nothing but a way of saying a word, it's that word.
+  claim if tokens.size > 0
+      and not tokens.has("")
+      and hearing.spelled(@stage.lexicon, tokens) is some(word) {
+    result == word
+  }
+
   heard = hearing.hear(@stage.lexicon, tokens)
   heard.words.first() else @word_for(try heard.english.last())
 }
@@ -38,6 +62,8 @@ fn Game.hear_recalling(edit self, speech: Speech) {
 }
 
 fn Game.bring_back(edit self, word: WordId) {
+  claim brought_back(self, old self, word) and stood_still(self, old self)
+
   @stage.narrate("Wren says \"{@form(word)}\" {@manner(word)}, and you are back there.")
   @stage.recollect(word)
   @note_help(word)
