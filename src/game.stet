@@ -81,9 +81,7 @@ pub fn Game.respond(edit self, typed: Intent) {
   }
 
   // The word that Wren is waiting for is born in the mood that the player made.
-  claim if old @waiting is :name(naming) and first_new_step(self, old self) is some(step) {
-    is_birth(step, naming.meaning, old @stage.mood)
-  }
+  claim is_born_in_the_mood(self, old self)
 
   // And it is born, if the player offers a new noise or leaves it to her.
   claim if old @waiting is :name(_) {
@@ -101,11 +99,14 @@ pub fn Game.respond(edit self, typed: Intent) {
     brought_back(self, old self, word) and stood_still(self, old self)
   }
 
-  // Owning up to forgetting changes neither the mood nor the language, unless the rest of the line
-  // is the answer after all.
+  // Owning up to forgetting gets help, and changes neither the mood, the language nor what Wren is
+  // waiting for, unless the rest of the line is the answer after all.
   claim if typed is :forget(rest) and (rest.is_empty() or not (old self).holds_answer(rest)) {
-    @stage.mood == old @stage.mood and @stage.lexicon.history == old @stage.lexicon.history
+    stood_still(self, old self) and gave_help(self, old self)
   }
+
+  // Nobody is ever stuck: an empty line always uses up some of the story.
+  claim if typed is :wait { moved_on(self, old self) }
 
   match typed {
     :say(speech) => @listen(speech)
@@ -131,13 +132,13 @@ pub fn Game.respond(edit self, typed: Intent) {
 
 // Plays on until a beat needs the player, or the story ends.
 fn Game.move_on(edit self) {
-  claim @agenda.is_prefix_of(old @agenda)
+  claim @agenda.is_prefix_of(old @agenda) and moved_on(self, old self)
   claim @stage.mood == old @stage.mood or story_set_the_mood(self, old self)
 
   @waiting = :nothing
   @help_given = :nothing
   while @waiting is :nothing {
-    invariant @agenda.is_prefix_of(old @agenda)
+    invariant @agenda.is_prefix_of(old @agenda) and moved_on(self, old self)
 
     beat = @agenda.pop() else return
     @begin(beat)
@@ -209,6 +210,8 @@ fn Game.prompt(edit self) {
 }
 
 fn Game.listen(edit self, take speech: Speech) {
+  claim is_born_in_the_mood(self, old self)
+
   if @waiting is :talk(talk) {
     speech.tokens = hearing.with_nots(@stage.lexicon, talk.topics(), speech.tokens)
 

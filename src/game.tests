@@ -692,3 +692,26 @@ test "wherever a word is wanted, forgetting it gets it back and leaves the mood 
     game.respond(:wait)
   }
 }
+
+test "in every conversation, forgetting gets each word that she used or is listening for" {
+  for game in prompts(each(0..3), false, now => now.waiting is :talk(_)) {
+    :talk(talk) = game.waiting else panic("it's a conversation")
+    var forgetful = copy game
+    shown = forgetful.type_line("I forget")
+    for meant in passage.slots(talk.cue) + talk.replies.map(reply => reply.0) {
+      is_lost = game.is_on_the_phone() and game.said_for(meant) == "woof"
+      expect shown.contains(" {game.said_for(meant)} (") != is_lost
+    }
+  }
+}
+
+test "when she asks for any others, forgetting finds them one at a time, but never the towel" {
+  var game = at_the_call(2)
+  game.skip_until(now => now.waiting is :rummage)
+  for word in game.stage.lexicon.words() {
+    if game.tally.has_come_up(word) or game.form(word) == "woof" { continue }
+    expect game.type_line("I forget").contains(" {game.form(word)} (")
+  }
+
+  expect game.type_line("I forget").contains("nothing that you need to remember")
+}

@@ -74,6 +74,11 @@ fn is_in_full(step: Step, form: Str) -> Bool {
 }
 
 pub fn Lexicon.word_for(self, meaning: Meaning) -> WordId? {
+  claim (result is not none) == any step in @history { step.meaning == meaning }
+  claim if result is some(word) {
+    @has(word) and any step in @history { step.word == word and step.meaning == meaning }
+  }
+
   @history.first_where(step => step.meaning == meaning)?.word
 }
 

@@ -46,6 +46,9 @@ fn Game.ask(edit self, tokens: [Text]) {
 
 // Whether Wren is asking for a word or a translation, and this has the right one in it.
 fn Game.holds_answer(self, tokens: [Text]) -> Bool {
+  claim if is_plainly_right(self, tokens) { result }
+  claim if result { may_be_right(self, tokens) }
+
   heard = hearing.hear(@stage.lexicon, tokens)
   match @waiting {
     :quiz(quiz) => heard.words.has(@word_for(quiz.meaning))
@@ -57,6 +60,8 @@ fn Game.holds_answer(self, tokens: [Text]) -> Bool {
 
 // "I remember" offers one of the twins' words, or an answer. With anything else, it asks.
 fn Game.hear_recalling(edit self, speech: Speech) {
+  claim is_born_in_the_mood(self, old self)
+
   has_word = not hearing.hear(@stage.lexicon, speech.tokens).words.is_empty()
   if has_word or @holds_answer(speech.tokens) { @listen(speech) } else { @ask(speech.tokens) }
 }
@@ -81,7 +86,12 @@ fn Game.list_words(edit self) {
 }
 
 fn Game.define(edit self, words: [WordId]) {
+  claim stood_still(self, old self)
+  claim every word in words { defined(self, old self, word) }
+
   for word in words {
+    invariant stood_still(self, old self) and follows(@stage, old @stage)
+
     @stage.define(word)
     @note_help(word)
   }
@@ -101,6 +111,9 @@ const kindnesses_on_the_phone = [
 ]
 
 fn Game.remind(edit self, words: [WordId]) {
+  claim stood_still(self, old self)
+  claim every word in words { defined(self, old self, word) }
+
   kindnesses = if @is_on_the_phone() {
     kindnesses_on_the_phone[..]
   } else {
@@ -114,6 +127,8 @@ fn Game.remind(edit self, words: [WordId]) {
 
 // The player has said that they've forgotten, or don't know.
 fn Game.help_out(edit self) {
+  claim stood_still(self, old self) and gave_help(self, old self)
+
   match copy @waiting {
     :name(naming) => @stage.aside("Any noise will do, such as \"{naming.noises[0]}\".")
     :slip(attempt) => @remind([attempt.word])

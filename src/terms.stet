@@ -9,6 +9,15 @@ spec fn is_birth(step: Step, meaning: Meaning, mood: Mood) -> Bool {
   step.change is :born(_) and step.meaning == meaning and step.memory.mood == mood
 }
 
+// If Wren was waiting for a name and the language grew, whether it grew by that word, in that mood.
+spec fn is_born_in_the_mood(now: Game, before: Game) -> Bool {
+  if before.waiting is :name(naming) and first_new_step(now, before) is some(step) {
+    is_birth(step, naming.meaning, before.stage.mood)
+  } else {
+    true
+  }
+}
+
 spec fn sets_mood(beat: Beat, mood: Mood) -> Bool {
   beat is :mood(set) | :chapter(_, _, set) and set == mood
 }
@@ -34,5 +43,62 @@ spec fn brought_back(now: Game, before: Game, word: WordId) -> Bool {
         now.stage.transcript[at] == :recalled(step)
       }
     }
+  }
+}
+
+spec fn moved_on(now: Game, before: Game) -> Bool {
+  now.waiting is :nothing or now.agenda.size < before.agenda.size
+}
+
+// Whether the word has just been spelled out, with all that it means.
+spec fn defined(now: Game, before: Game, word: WordId) -> Bool {
+  known = before.stage.lexicon
+  any at in before.stage.transcript.size..now.stage.transcript.size {
+    now.stage.transcript[at] is :entry(form, meanings, _)
+      and form == known.form(word)
+      and meanings == known.meanings(word)
+  }
+}
+
+spec fn defined_for(now: Game, before: Game, meaning: Meaning) -> Bool {
+  before.stage.lexicon.word_for(meaning) is some(word) and defined(now, before, word)
+}
+
+// Whether the player has just been given the words that they need to go on with.
+spec fn gave_help(now: Game, before: Game) -> Bool {
+  match before.waiting {
+    :quiz(quiz) => defined_for(now, before, quiz.meaning)
+    :translation(reminiscence) => defined_for(now, before, reminiscence.meaning)
+    :slip(attempt) => defined(now, before, attempt.word)
+    :stretch(_) => every word in before.spare_words() { defined(now, before, word) }
+    :talk(talk) => every word in before.words_at_stake(talk) { defined(now, before, word) }
+    :play => every word in before.stage.lexicon.words() { defined(now, before, word) }
+
+    // No one word is wanted here.
+    :name(_) | :rummage | :afterward | :nothing => true
+  }
+}
+
+// Whether the line has the answer to Wren's question in it, beyond doubt.
+spec fn is_plainly_right(game: Game, tokens: [Text]) -> Bool {
+  known = game.stage.lexicon
+  match game.waiting {
+    :quiz(quiz) => known.word_for(quiz.meaning) is some(word) and says_plainly(known, tokens, word)
+    :translation(reminiscence) => known.word_for(reminiscence.meaning) is some(word)
+      and names_plainly(known, tokens, known.history[word].meaning)
+    :rummage => any word: WordId { says_plainly(known, tokens, word) }
+    else => false
+  }
+}
+
+// Whether she has asked a question, and anything in the line could be its answer.
+spec fn may_be_right(game: Game, tokens: [Text]) -> Bool {
+  known = game.stage.lexicon
+  match game.waiting {
+    :quiz(quiz) => known.word_for(quiz.meaning) is some(word) and may_say(known, tokens, word)
+    :translation(reminiscence) => known.word_for(reminiscence.meaning) is some(word)
+      and may_name(tokens, known.history[word].meaning)
+    :rummage => any word: WordId { may_say(known, tokens, word) }
+    else => false
   }
 }
