@@ -93,7 +93,7 @@ fn Game.hear_stretch(edit self, proposal: Proposal, choice: Choice, heard: Heard
     @stretch(proposal.word, proposal.stretching)
   } else {
     @stage.narrate("Wren tries it for size. It has to be an old word with some room left in it.")
-    for word in @spare_words() { @stage.define(word) }
+    @define(@spare_words())
     return @prompt()
   }
 

@@ -18,7 +18,7 @@ import ./story/call
 import ./story/extras
 import ./story/reasons
 import ./story/remarks
-import ./tally { Keeper, Tally }
+import ./tally { Keeper, Tally, is_fair_after }
 
 type Waiting =
   | name(Naming)
@@ -44,6 +44,7 @@ pub type Game {
   rng: random.Rng,
 }
   claim every method { follows(@stage, old @stage) }
+  claim every method { is_fair_after(@tally, old @tally) }
 
 const help = """
   Type a word, or several, to say them. Or type:
@@ -104,6 +105,10 @@ pub fn Game.respond(edit self, typed: Intent) {
   claim if typed is :forget(rest) and (rest.is_empty() or not (old self).holds_answer(rest)) {
     stood_still(self, old self) and gave_help(self, old self)
   }
+
+  // Only these show what a word means. The first two mark it as shown, and the last is the ending.
+  claim never uses Stage.define except [Game.define, Game.reckon]
+  claim never uses Stage.recollect except [Game.bring_back]
 
   // Nobody is ever stuck: an empty line always uses up some of the story.
   claim if typed is :wait { moved_on(self, old self) }

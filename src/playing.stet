@@ -21,7 +21,7 @@ fn Game.hear_play(edit self, speech: Speech, heard: Heard) {
       "Wren turns that over, in case it's one she has forgotten, and offers you a swap."
     )
     word = @rng.choice(@stage.lexicon.words()) else panic("play comes after the first words")
-    @stage.define(word)
+    @define([word])
     @prompt()
   }
 }

@@ -68,6 +68,7 @@ fn Game.hear_recalling(edit self, speech: Speech) {
 
 fn Game.bring_back(edit self, word: WordId) {
   claim brought_back(self, old self, word) and stood_still(self, old self)
+  claim if @is_on_the_phone() { @tally.helped.has(word) }
 
   @stage.narrate("Wren says \"{@form(word)}\" {@manner(word)}, and you are back there.")
   @stage.recollect(word)
@@ -87,6 +88,10 @@ fn Game.list_words(edit self) {
 
 fn Game.define(edit self, words: [WordId]) {
   claim stood_still(self, old self)
+  claim if @is_on_the_phone() {
+    every word in words { @tally.helped.has(word) }
+  }
+
   claim every word in words { defined(self, old self, word) }
 
   for word in words {
@@ -185,6 +190,10 @@ fn Game.nudge(edit self, word: WordId, heard: Heard) {
 }
 
 fn Game.answer_together(edit self, quiz: Quiz) {
+  claim if @is_on_the_phone() {
+    @stage.lexicon.word_for(quiz.meaning) is some(word) and @tally.helped.has(word)
+  }
+
   word = @word_for(quiz.meaning)
   @stage.narrate("Wren starts it off, and you get to the end of it together: \"{@form(word)}\".")
   @note_help(word)

@@ -14,9 +14,25 @@ const lasting_practice = 2
 
 pub type Tally {
   practice: Map<WordId, Int> = Map(),
-  yours: Set<WordId> = Set(),
-  hers: Set<WordId> = Set(),
-  helped: Set<WordId> = Set(),
+  pub readonly yours: Set<WordId> = Set(),
+  pub readonly hers: Set<WordId> = Set(),
+  pub readonly helped: Set<WordId> = Set(),
+}
+  claim every method { is_fair_after(self, old self) }
+
+// Nobody loses a word that they had, and nobody gains one once it has been shown.
+pub spec fn is_fair_after(now: Tally, before: Tally) -> Bool {
+  every word: WordId {
+    (now.yours.has(word) or not before.yours.has(word))
+      and (now.hers.has(word) or not before.hers.has(word))
+      and if before.helped.has(word) {
+        now.helped.has(word)
+          and now.yours.has(word) == before.yours.has(word)
+          and now.hers.has(word) == before.hers.has(word)
+      } else {
+        true
+      }
+  }
 }
 
 pub fn Tally.new() -> Tally { Tally {} }
@@ -48,6 +64,9 @@ pub fn Tally.help_with(edit self, word: WordId) {
 }
 
 pub fn Tally.keeper(self, word: WordId) -> Keeper {
+  claim (result is :both | :you) == @yours.has(word)
+  claim (result is :both | :wren) == @hers.has(word)
+
   match (@yours.has(word), @hers.has(word)) {
     (true, true) => :both
     (true, false) => :you
