@@ -45,6 +45,10 @@ pub type Game {
 }
   claim every method { follows(@stage, old @stage) }
   claim every method { is_fair_after(@tally, old @tally) }
+  // Nothing but hearing the player can make a word theirs.
+  claim every method except [respond, listen, ask, hear_recalling, note_spoken, hear_translation] {
+    identical(@tally.yours, old @tally.yours)
+  }
 
 const help = """
   Type a word, or several, to say them. Or type:
@@ -97,13 +101,27 @@ pub fn Game.respond(edit self, typed: Intent) {
 
   // Asking about a word brings back its birth and every change since, wherever we are.
   claim if typed is :ask(tokens) and (old self).subject(tokens) is some(word) {
-    brought_back(self, old self, word) and stood_still(self, old self)
+    brought_back(self, old self, word)
+      and stood_still(self, old self)
+      and same_credit(self, old self)
   }
 
   // Owning up to forgetting gets help, and changes neither the mood, the language nor what Wren is
   // waiting for, unless the rest of the line is the answer after all.
   claim if typed is :forget(rest) and (rest.is_empty() or not (old self).holds_answer(rest)) {
-    stood_still(self, old self) and gave_help(self, old self)
+    stood_still(self, old self) and gave_help(self, old self) and same_credit(self, old self)
+  }
+
+  // The right answer is taken, however it's put, and earns the word unless that has been shown.
+  claim if typed is :say(_) | :recall(_) | :forget(_) | :point(_) {
+    takes_a_right_answer(self, old self, tokens_of(typed))
+  }
+
+  // No word becomes the player's unless the line has it in, or has its translation when that's
+  // wanted.
+  claim earns_only_by(self, old self, tokens_of(typed))
+  claim if typed is :act(_, _) | :wait | :look | :words | :help | :quit | :forget([]) {
+    identical(@tally.yours, old @tally.yours)
   }
 
   // Only these show what a word means. The first two mark it as shown, and the last is the ending.
@@ -216,6 +234,8 @@ fn Game.prompt(edit self) {
 
 fn Game.listen(edit self, take speech: Speech) {
   claim is_born_in_the_mood(self, old self)
+  claim takes_a_right_answer(self, old self, speech.tokens)
+  claim earns_only_by(self, old self, speech.tokens)
 
   if @waiting is :talk(talk) {
     speech.tokens = hearing.with_nots(@stage.lexicon, talk.topics(), speech.tokens)
@@ -226,7 +246,19 @@ fn Game.listen(edit self, take speech: Speech) {
 
   choice = @choice_in(speech.tokens)
   heard = hearing.hear(@stage.lexicon, choice.rest)
-  if @waiting is not :name(_) | :translation(_) { @note_spoken(heard.words) }
+  if @waiting is not :name(_) | :translation(_) | :afterward | :nothing {
+    @note_spoken(heard.words)
+  }
+
+  prove earns_only_by(self, old self, old speech.tokens)
+  prove if @waiting is :quiz(_) | :rummage {
+    every word: WordId {
+      if says_plainly(@stage.lexicon, old speech.tokens, word) {
+        heard.words.has(word) and is_credited(self, old self, word)
+      }
+    }
+  }
+
   match copy @waiting {
     :name(naming) => @hear_name(naming, speech)
     :slip(attempt) => @hear_correction(attempt, choice, heard)

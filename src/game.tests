@@ -270,6 +270,13 @@ test "the ending says who kept each word" {
   for word in game.stage.lexicon.words() { expect reckoning.count(" {game.form(word)} (") == 1 }
 }
 
+test "a word that's read off the ending doesn't become mine" {
+  var game = at_the_call(1)
+  game.skip_until(now => now.waiting is :afterward)
+  expect game.type_line("glug").contains("you are back there")
+  expect game.tally.keeper(game.word_for(:plughole)) is not :you | :both
+}
+
 fn Game.skip_until(edit self, is_there: fn(Game) -> Bool) {
   while not is_there(self) {
     expect not @is_over()

@@ -39,9 +39,10 @@ pub spec fn says_plainly(lexicon: Lexicon, tokens: [Text], word: WordId) -> Bool
 
 // Whether the word is in the line at all: whole, in pieces, or one slip out.
 pub spec fn may_say(lexicon: Lexicon, tokens: [Text], word: WordId) -> Bool {
-  (any start in 0..tokens.size {
-    any end in start + 1..=tokens.size { spelled(lexicon, tokens[start..end]) == word }
-  }) or any token in tokens { near_miss(lexicon, token) == word }
+  any start in 0..tokens.size {
+    near_miss(lexicon, tokens[start]) == word
+      or any end in start + 1..=tokens.size { spelled(lexicon, tokens[start..end]) == word }
+  }
 }
 
 // Whether the line leaves no doubt that it has the English for this, which has a word.

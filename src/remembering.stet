@@ -32,6 +32,17 @@ fn Game.subject(self, tokens: [Text]) -> WordId? {
 }
 
 fn Game.ask(edit self, tokens: [Text]) {
+  claim earns_only_by(self, old self, tokens)
+  claim if old @waiting is not :talk(_) {
+    stood_still(self, old self) and same_credit(self, old self)
+  }
+
+  claim if (old self).subject(tokens) is some(word) {
+    brought_back(self, old self, word)
+      and stood_still(self, old self)
+      and same_credit(self, old self)
+  }
+
   if @subject(tokens) is some(word) {
     @bring_back(word)
   } else if @waiting is :talk(_) and tokens.all(token => intent.is_english(token)) {
@@ -61,6 +72,8 @@ fn Game.holds_answer(self, tokens: [Text]) -> Bool {
 // "I remember" offers one of the twins' words, or an answer. With anything else, it asks.
 fn Game.hear_recalling(edit self, speech: Speech) {
   claim is_born_in_the_mood(self, old self)
+  claim takes_a_right_answer(self, old self, speech.tokens)
+  claim earns_only_by(self, old self, speech.tokens)
 
   has_word = not hearing.hear(@stage.lexicon, speech.tokens).words.is_empty()
   if has_word or @holds_answer(speech.tokens) { @listen(speech) } else { @ask(speech.tokens) }
@@ -132,7 +145,7 @@ fn Game.remind(edit self, words: [WordId]) {
 
 // The player has said that they've forgotten, or don't know.
 fn Game.help_out(edit self) {
-  claim stood_still(self, old self) and gave_help(self, old self)
+  claim stood_still(self, old self) and gave_help(self, old self) and same_credit(self, old self)
 
   match copy @waiting {
     :name(naming) => @stage.aside("Any noise will do, such as \"{naming.noises[0]}\".")
@@ -156,6 +169,10 @@ fn Game.begin_quiz(edit self, quiz: Quiz) {
 
 // Help comes a little at a time, so that the player has the pleasure of remembering.
 fn Game.hear_quiz_answer(edit self, quiz: Quiz, heard: Heard) {
+  claim if (old @stage).lexicon.word_for(quiz.meaning) is some(word) and heard.words.has(word) {
+    moved_on(self, old self)
+  }
+
   word = @word_for(quiz.meaning)
   if heard.words.has(word) {
     @forgive_slips(heard)

@@ -12,6 +12,13 @@ fn Game.perform(edit self, text: Str) {
 }
 
 fn Game.note_spoken(edit self, words: [WordId]) {
+  claim identical(self, Game { ..old self, tally: @tally })
+  claim every word: WordId {
+    @tally.yours.has(word)
+      == ((old @tally).yours.has(word)
+        or (@is_on_the_phone() and words.has(word) and not (old @tally).helped.has(word)))
+  }
+
   for word in words {
     if @is_on_the_phone() { @tally.you_remember(word) } else { @tally.practise(word) }
   }
@@ -59,6 +66,15 @@ fn Game.translates(self, word: WordId, heard: Heard) -> Bool {
 }
 
 fn Game.hear_translation(edit self, reminiscence: Reminiscence, heard: Heard) {
+  claim moved_on(self, old self)
+  claim every word: WordId {
+    @tally.yours.has(word)
+      == ((old @tally).yours.has(word)
+        or ((old @stage).lexicon.word_for(reminiscence.meaning) == word
+          and heard.english.has((old @stage).lexicon.history[word].meaning)
+          and not (old @tally).helped.has(word)))
+  }
+
   word = @word_for(reminiscence.meaning)
   if @translates(word, heard) {
     @tally.you_remember(word)

@@ -102,3 +102,55 @@ spec fn may_be_right(game: Game, tokens: [Text]) -> Bool {
     else => false
   }
 }
+
+spec fn tokens_of(typed: Intent) -> [Text] {
+  match typed {
+    :say(speech) | :recall(speech) => speech.tokens
+    :ask(tokens) | :point(tokens) | :forget(tokens) => tokens
+    :act(_, _) | :wait | :look | :words | :help | :quit => []
+  }
+}
+
+spec fn same_credit(now: Game, before: Game) -> Bool {
+  identical(now.tally.yours, before.tally.yours) and identical(now.tally.hers, before.tally.hers)
+}
+
+// Whether the word is now the player's, if this is the call and they hadn't been shown it.
+spec fn is_credited(now: Game, before: Game, word: WordId) -> Bool {
+  before.stage.age != call.age or before.tally.helped.has(word) or now.tally.yours.has(word)
+}
+
+spec fn takes_a_right_answer(now: Game, before: Game, tokens: [Text]) -> Bool {
+  known = before.stage.lexicon
+  not is_plainly_right(before, tokens) or match before.waiting {
+    :quiz(Quiz { meaning: wanted, .. }) | :translation(Reminiscence { meaning: wanted, .. }) =>
+      moved_on(now, before)
+        and known.word_for(wanted) is some(word)
+        and is_credited(now, before, word)
+    else => every word: WordId {
+      if says_plainly(known, tokens, word) { is_credited(now, before, word) }
+    }
+  }
+}
+
+spec fn earns_only_by(now: Game, before: Game, tokens: [Text]) -> Bool {
+  every word: WordId {
+    if now.tally.yours.has(word) and not before.tally.yours.has(word) {
+      may_earn(before, tokens, word)
+    }
+  }
+}
+
+spec fn may_earn(game: Game, tokens: [Text], word: WordId) -> Bool {
+  known = game.stage.lexicon
+  match game.waiting {
+    :quiz(_) | :rummage | :play => may_say(known, tokens, word)
+    :talk(talk) => may_say(known, hearing.with_nots(known, talk.topics(), tokens), word)
+    :translation(reminiscence) =>
+      known.word_for(reminiscence.meaning) == word and may_be_right(game, tokens)
+    :slip(_) | :stretch(_) => may_say(known, game.choice_in(tokens).rest, word)
+
+    // The ending has shown every word.
+    :name(_) | :afterward | :nothing => false
+  }
+}
