@@ -23,6 +23,8 @@ fn Game.begin_slip(edit self, slip: Slip) {
 }
 
 fn Game.hear_correction(edit self, attempt: Attempt, choice: Choice, heard: Heard) {
+  claim if choice.refused.has(attempt.form) { kept_their_sounds(self, old self) }
+
   is_her_way = choice.rest.has(attempt.form) or choice.rest.join("") == attempt.form
   if is_her_way and not choice.refused.has(attempt.form) {
     @adopt(attempt, "You say it her way, and she glows. It was always better like that.")
@@ -84,6 +86,10 @@ fn Game.begin_stretch(edit self, stretching: Stretching) {
 }
 
 fn Game.hear_stretch(edit self, proposal: Proposal, choice: Choice, heard: Heard) {
+  claim every form in choice.refused {
+    form == "" or spares(self, old self, word_said((old @stage).lexicon.history, form))
+  }
+
   refused = choice.refused_words(@stage.lexicon)
 
   // The last one counts, so that "no, this one" works in either language.

@@ -6,7 +6,7 @@ import random
 import unicode
 import ./hearing { Choice, Heard, may_name, may_say, names_plainly, says_plainly }
 import ./intent { Intent, Speech }
-import ./lexicon { Step, WordId }
+import ./lexicon { Step, WordId, word_said }
 import ./meaning { Meaning }
 import ./mood { Act, Mood, after }
 import ./passage
@@ -124,6 +124,9 @@ pub fn Game.respond(edit self, typed: Intent) {
     identical(@tally.yours, old @tally.yours)
   }
 
+  // A word never changes in a way that the line refuses by name, whatever else the line says.
+  claim heeds_refusal(self, old self, tokens_of(typed))
+
   // Only these show what a word means. The first two mark it as shown, and the last is the ending.
   claim never uses Stage.define except [Game.define, Game.reckon]
   claim never uses Stage.recollect except [Game.bring_back]
@@ -156,6 +159,7 @@ pub fn Game.respond(edit self, typed: Intent) {
 // Plays on until a beat needs the player, or the story ends.
 fn Game.move_on(edit self) {
   claim @agenda.is_prefix_of(old @agenda) and moved_on(self, old self)
+  claim kept_their_sounds(self, old self)
   claim @stage.mood == old @stage.mood or story_set_the_mood(self, old self)
 
   @waiting = :nothing
@@ -171,7 +175,7 @@ fn Game.move_on(edit self) {
 }
 
 fn Game.begin(edit self, beat: Beat) {
-  claim identical(@agenda, old @agenda)
+  claim identical(@agenda, old @agenda) and kept_their_sounds(self, old self)
   claim @stage.mood == old @stage.mood or sets_mood(beat, @stage.mood)
 
   // A compound of Wren's own is born in the mood of the moment too.
@@ -236,6 +240,7 @@ fn Game.listen(edit self, take speech: Speech) {
   claim is_born_in_the_mood(self, old self)
   claim takes_a_right_answer(self, old self, speech.tokens)
   claim earns_only_by(self, old self, speech.tokens)
+  claim heeds_refusal(self, old self, speech.tokens)
 
   if @waiting is :talk(talk) {
     speech.tokens = hearing.with_nots(@stage.lexicon, talk.topics(), speech.tokens)
@@ -248,15 +253,6 @@ fn Game.listen(edit self, take speech: Speech) {
   heard = hearing.hear(@stage.lexicon, choice.rest)
   if @waiting is not :name(_) | :translation(_) | :afterward | :nothing {
     @note_spoken(heard.words)
-  }
-
-  prove earns_only_by(self, old self, old speech.tokens)
-  prove if @waiting is :quiz(_) | :rummage {
-    every word: WordId {
-      if says_plainly(@stage.lexicon, old speech.tokens, word) {
-        heard.words.has(word) and is_credited(self, old self, word)
-      }
-    }
   }
 
   match copy @waiting {
@@ -292,6 +288,11 @@ fn Game.leave_it_to_wren(edit self) {
 }
 
 fn Game.act(edit self, act: Act, tokens: [Text]) {
+  claim heeds_refusal(self, old self, tokens)
+  claim @stage.mood == after(old @stage.mood, act)
+    or (old @waiting is :slip(_) and story_set_the_mood(self, old self))
+  claim if old @waiting is not :slip(_) { identical(@stage.lexicon, old @stage.lexicon) }
+
   before = @stage.mood
   @stage.act(act)
   reaction = if @is_on_the_phone() {

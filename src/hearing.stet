@@ -220,6 +220,10 @@ pub data Choice { rest: List<Text> = [], refused: Set<Text> = Set() }
 
 // `hers` is what Wren has just said, which may not be in the lexicon yet.
 pub fn choice(lexicon: Lexicon, hers: Str, tokens: [Text]) -> Choice {
+  claim every at in 1..tokens.size {
+    if tokens[at - 1] == "not" { result.refused.has(tokens[at]) }
+  }
+
   var found = Choice {}, at = 0
   while at < tokens.size {
     said = first_word(lexicon, hers, tokens[at..])
@@ -244,6 +248,10 @@ fn first_word(lexicon: Lexicon, hers: Str, tokens: [Text]) -> [Text] {
 }
 
 pub fn Choice.refused_words(self, lexicon: Lexicon) -> List<WordId> {
+  claim every form in @refused {
+    if form != "" and word_said(lexicon.history, form) is some(word) { result.has(word) }
+  }
+
   @refused.keys().flat_map(form => hear(lexicon, [form]).words)
 }
 

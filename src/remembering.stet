@@ -74,6 +74,7 @@ fn Game.hear_recalling(edit self, speech: Speech) {
   claim is_born_in_the_mood(self, old self)
   claim takes_a_right_answer(self, old self, speech.tokens)
   claim earns_only_by(self, old self, speech.tokens)
+  claim heeds_refusal(self, old self, speech.tokens)
 
   has_word = not hearing.hear(@stage.lexicon, speech.tokens).words.is_empty()
   if has_word or @holds_answer(speech.tokens) { @listen(speech) } else { @ask(speech.tokens) }

@@ -106,8 +106,8 @@ spec fn may_be_right(game: Game, tokens: [Text]) -> Bool {
 spec fn tokens_of(typed: Intent) -> [Text] {
   match typed {
     :say(speech) | :recall(speech) => speech.tokens
-    :ask(tokens) | :point(tokens) | :forget(tokens) => tokens
-    :act(_, _) | :wait | :look | :words | :help | :quit => []
+    :ask(tokens) | :point(tokens) | :forget(tokens) | :act(_, tokens) => tokens
+    :wait | :look | :words | :help | :quit => []
   }
 }
 
@@ -153,4 +153,27 @@ spec fn may_earn(game: Game, tokens: [Text], word: WordId) -> Bool {
     // The ending has shown every word.
     :name(_) | :afterward | :nothing => false
   }
+}
+
+// Whether no word has been mispronounced in between.
+spec fn kept_their_sounds(now: Game, before: Game) -> Bool {
+  every at in before.stage.lexicon.history.size..now.stage.lexicon.history.size {
+    now.stage.lexicon.history[at].change is not :mispronounced(_)
+  }
+}
+
+// Whether the change that Wren was offering left alone whatever came straight after a "not".
+spec fn heeds_refusal(now: Game, before: Game, tokens: [Text]) -> Bool {
+  every at in 1..tokens.size {
+    tokens[at - 1] != "not" or match before.waiting {
+      :slip(attempt) => tokens[at] != attempt.form or kept_their_sounds(now, before)
+      :stretch(_) =>
+        tokens[at] == "" or spares(now, before, word_said(before.stage.lexicon.history, tokens[at]))
+      else => true
+    }
+  }
+}
+
+spec fn spares(now: Game, before: Game, word: WordId?) -> Bool {
+  if first_new_step(now, before) is some(step) { step.word != word } else { true }
 }
