@@ -23,6 +23,7 @@ fn Game.begin_slip(edit self, slip: Slip) {
 }
 
 fn Game.hear_correction(edit self, attempt: Attempt, choice: Choice, heard: Heard) {
+  proved require identical(@waiting, :slip(attempt))
   claim if choice.refused.has(attempt.form) { kept_their_sounds(self, old self) }
 
   is_her_way = choice.rest.has(attempt.form) or choice.rest.join("") == attempt.form
@@ -38,6 +39,8 @@ fn Game.hear_correction(edit self, attempt: Attempt, choice: Choice, heard: Hear
 }
 
 fn Game.settle_slip(edit self, attempt: Attempt, act: Act, choice: Choice) {
+  proved require identical(@waiting, :slip(attempt))
+
   match act {
     :splash | :tease if choice.refused.has(attempt.form) => return @prompt()
     :splash => @adopt(attempt, "By the time the water settles, you are both shouting it her way.")
@@ -50,6 +53,9 @@ fn Game.settle_slip(edit self, attempt: Attempt, act: Act, choice: Choice) {
 }
 
 fn Game.adopt(edit self, attempt: Attempt, outcome: Str) {
+  proved require identical(@waiting, :slip(attempt))
+
+  @waiting = :nothing
   @stage.mispronounce(attempt.word, attempt.form, outcome)
 }
 

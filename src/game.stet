@@ -43,6 +43,8 @@ pub type Game {
   tally: Tally = Tally(),
   rng: random.Rng,
 }
+  // While a mispronunciation is undecided, no other word takes its sound.
+  claim if @waiting is :slip(attempt) { word_said(@stage.lexicon.history, attempt.form) is none }
   claim every method { follows(@stage, old @stage) }
   claim every method { is_fair_after(@tally, old @tally) }
   // Nothing but hearing the player can make a word theirs.
@@ -175,6 +177,7 @@ fn Game.move_on(edit self) {
 }
 
 fn Game.begin(edit self, beat: Beat) {
+  proved require @waiting is :nothing
   claim identical(@agenda, old @agenda) and kept_their_sounds(self, old self)
   claim @stage.mood == old @stage.mood or sets_mood(beat, @stage.mood)
 

@@ -55,7 +55,7 @@ pub spec fn names_plainly(lexicon: Lexicon, tokens: [Text], meant: Meaning) -> B
 }
 
 pub spec fn may_name(tokens: [Text], meant: Meaning) -> Bool {
-  any token in tokens { meaning.from_english(token) == meant }
+  any at in 0..tokens.size { meaning.from_english(tokens[at]) == meant }
 }
 
 pub fn hear(lexicon: Lexicon, tokens: [Text]) -> Heard {
@@ -259,6 +259,8 @@ pub fn Choice.refused_words(self, lexicon: Lexicon) -> List<WordId> {
 pub type Offer = fresh(Text) | pair(head: Text, tail: Text) | taken(WordId) | english
 
 pub fn offer(lexicon: Lexicon, tokens: [Text]) -> Offer {
+  claim if result is :fresh(form) { word_said(lexicon.history, form) is none }
+
   name = without_lead_in(tokens)
   form = unicode.nfc(name.join(""))
   if lexicon.find(form) is some(word) { return :taken(word) }

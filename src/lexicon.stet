@@ -122,7 +122,7 @@ pub fn Lexicon.coin(
   meaning: Meaning,
   memory: Memory,
 ) -> Step {
-  require @find(form) is none
+  proved require word_said(@history, form) is none
   claim @history == old @history + [result]
   claim result.form == form and result.meaning == meaning and result.memory == memory
 
@@ -132,7 +132,8 @@ pub fn Lexicon.coin(
 }
 
 pub fn Lexicon.mispronounce(edit self, word: WordId, form: Str, memory: Memory) -> Step {
-  require @has(word), @find(form) is none
+  require @has(word)
+  proved require word_said(@history, form) is none
   claim @history == old @history + [result]
 
   before = @latest(word)

@@ -7,6 +7,8 @@ fn Game.begin_naming(edit self, naming: Naming) {
 }
 
 fn Game.hear_name(edit self, naming: Naming, speech: Speech) {
+  proved require @waiting is not :slip(_)
+
   match hearing.offer(@stage.lexicon, speech.tokens) {
     :fresh(form) => {
       outcome = "You say \"{form}\". Wren says it back {@stage.mood.manner}."
@@ -32,6 +34,8 @@ fn Game.hear_name(edit self, naming: Naming, speech: Speech) {
 }
 
 fn Game.let_wren_name(edit self, naming: Naming) {
+  proved require @waiting is not :slip(_)
+
   noise = @rng.choice(naming.noises) else panic("every naming has a noise")
   form = @unused(noise)
   outcome = "Wren thinks hard, and says \"{form}\" {@stage.mood.manner}. You say it too."
@@ -39,13 +43,15 @@ fn Game.let_wren_name(edit self, naming: Naming) {
 }
 
 fn Game.glue(edit self, head: Str, tail: Str, meaning: Meaning, outcome: Str) {
+  proved require @waiting is not :slip(_)
+
   form = @unused(sounds.glue(head, tail))
   @stage.coin(:glued(head, tail), form, meaning, outcome)
 }
 
 // Draws a sound out until it's neither English nor a word that the twins already have.
 fn Game.unused(self, sound: Str) -> Text {
-  claim @stage.lexicon.find(result) is none
+  claim word_said(@stage.lexicon.history, result) is none
 
   // Typed lines are composed, so an accent that has moved to another letter has to be too.
   var form = unicode.nfc(sound)

@@ -1,6 +1,6 @@
 // All that the player has been shown, and the language that it made. The lexicon can only be
 // changed from here, which is what keeps the two in step.
-import ./lexicon { Lexicon, Memory, Origin, Step, WordId, extends }
+import ./lexicon { Lexicon, Memory, Origin, Step, WordId, extends, word_said }
 import ./meaning { Meaning }
 import ./mood { Act, Mood, after }
 import ./passage { Speaker }
@@ -95,20 +95,20 @@ fn Stage.witness(edit self, outcome: Str) -> Memory {
 }
 
 pub fn Stage.coin(edit self, origin: Origin, form: Str, meaning: Meaning, outcome: Str) {
+  proved require word_said(@lexicon.history, form) is none
+
   // The word is born in the mood of the moment.
   claim @lexicon.find(form) is some(word) and @lexicon.mood(word) == old @mood
 
   memory = @witness(outcome)
-
-  // allow(slow-guard): A whole childhood has only a few dozen steps.
   step = @lexicon.coin(origin, form, meaning, memory)
   @transcript.push(:step(step))
 }
 
 pub fn Stage.mispronounce(edit self, word: WordId, form: Str, outcome: Str) {
-  memory = @witness(outcome)
+  proved require word_said(@lexicon.history, form) is none
 
-  // allow(slow-guard): A whole childhood has only a few dozen steps.
+  memory = @witness(outcome)
   step = @lexicon.mispronounce(word, form, memory)
   @transcript.push(:step(step))
 }
