@@ -270,6 +270,15 @@ test "the ending says who kept each word" {
   for word in game.stage.lexicon.words() { expect reckoning.count(" {game.form(word)} (") == 1 }
 }
 
+test "a hint that's the whole word has shown it to me" {
+  var game = played(["blib", "zing", "blib", "glug", "blib", "z"])
+  game.skip_until(
+    now => now.waiting is :quiz(quiz) and now.is_on_the_phone() and quiz.meaning == :towel
+  )
+  expect game.type_line("xyzzy").contains("Wren: Z...?")
+  expect game.ending_for("z", "z") == "You found these together:"
+}
+
 test "a word that's read off the ending doesn't become mine" {
   var game = at_the_call(1)
   game.skip_until(now => now.waiting is :afterward)

@@ -203,7 +203,9 @@ fn Game.nudge(edit self, word: WordId, heard: Heard) {
   }
 
   @stage.narrate("{credit} Wren {offer}.")
-  @stage.wren_says("{sounds.beginning(@form(word))}...?")
+  hint = sounds.beginning(@form(word))
+  @stage.wren_says("{hint}...?")
+  if hint == @form(word) { @note_help(word) }
   @help_given = :nudge
 }
 
