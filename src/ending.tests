@@ -1,0 +1,245 @@
+// Plays whole games at random, and works out from NOTES.md who should have kept each word. The
+// model knows only what the player typed and was shown, and shares nothing with the tally or with
+// hearing.
+import random
+import ./game { Game }
+import ./intent
+import ./lexicon { Step, WordId }
+import ./meaning { Meaning }
+import ./stage { Line }
+
+// What Wren is waiting for, known by something that its prompt says.
+table Prompt  | sign: Str {
+  name        | "Make up a word"
+  slip        | "Say it her way"
+  stretch     | "to let it mean"
+  reply       | "Answer her"
+  play        | "Chat in your own words"
+  word        | "Say your word for"
+  translation | "Tell her what it meant"
+  others      | "Try any others"
+}
+
+type Model {
+  steps: List<Step> = [],
+  prompt: Prompt = :name,
+  wanted: WordId? = none,  // the word that she's asking for, or asking about
+  is_on_the_phone: Bool = false,
+  practice: List<WordId> = [],  // one for each time that a word was said to her in the bath
+  mine: List<WordId> = [],
+  hers: List<WordId> = [],
+  shown: List<WordId> = [],
+}
+
+fn Model.word(self, form: Str) -> WordId? { @steps.first_where(step => step.form == form)?.word }
+
+fn Model.form(self, word: WordId) -> Text {
+  @steps.last_where(step => step.word == word)?.form else panic("every word has a step")
+}
+
+fn Model.has_lasted(self, word: WordId) -> Bool { @practice.count(said => said == word) >= 2 }
+
+fn Model.is_towel(self, word: WordId) -> Bool { @steps[word].meaning == :towel }
+
+fn Model.has_come_up(self, word: WordId) -> Bool {
+  @mine.has(word) or @hers.has(word) or @shown.has(word)
+}
+
+fn Model.heading(self, word: WordId) -> Text {
+  if @mine.has(word) {
+    if @hers.has(word) { "You both still had:" } else { "You kept these for her:" }
+  } else if @hers.has(word) {
+    "She kept these for you:"
+  } else if @shown.has(word) {
+    "You found these together:"
+  } else {
+    "And these were in the bath all along, quite safe:"
+  }
+}
+
+fn Model.remember(edit self, word: WordId) {
+  if not @is_on_the_phone {
+    @practice.push(word)
+  } else if not @shown.has(word) {
+    @mine.push(word)
+    if @has_lasted(word) { @hers.push(word) }
+  }
+}
+
+// While she's waiting for a translation, she isn't listening for our words.
+fn Model.say(edit self, word: WordId) {
+  if @prompt != :translation { @remember(word) }
+}
+
+fn Model.show(edit self, word: WordId?) {
+  if @is_on_the_phone { @shown.push(word else panic("only our words are shown")) }
+}
+
+fn Model.read(edit self, line: Line) {
+  match line {
+    :heading(title) => if title == "Forty years later" { @is_on_the_phone = true }
+    :step(step) => @steps.push(step)
+    :recalled(step) => @show(step.word)
+    :entry(form, _, _) => @show(@word(form))
+    :narration(text) => if text.starts_with("Wren starts it off") { @show(@wanted) }
+    :speech(_, text) => if @is_on_the_phone { @hear_wren(text) }
+    :aside(text) => if text.starts_with("The mood is") { @read_prompt(text) }
+  }
+}
+
+fn Model.hear_wren(edit self, text: Str) {
+  tokens = intent.tokens(text)
+  if text.ends_with("...?") {
+    if @word(tokens[0]) == @wanted { @show(@wanted) }
+    return
+  }
+
+  if text.ends_with("to begin with?") {
+    word = @word(tokens[0]) else panic("she asks about one of our words")
+    expect @has_lasted(word) or @hers.has(word)
+    @wanted = word
+  }
+
+  for word in tokens.filter_map(token => @word(token)) {
+    if @has_come_up(word) { continue }
+    expect not @is_towel(word)
+    @hers.push(word)
+  }
+}
+
+fn Model.read_prompt(edit self, text: Str) {
+  before = (@prompt, @wanted)
+  @prompt = Prompt.all.first_where(prompt => text.contains(prompt.sign)) else panic("a new prompt")
+  if @prompt != :word { return }
+  step = @steps.first_where(step => text.ends_with(" for {step.meaning.quoted()}."))
+    else panic("she asks for a word that we have")
+  @wanted = step.word
+
+  // On the telephone she only asks for a word that she has lost, and last of all for the towel.
+  if @is_on_the_phone and before != (@prompt, @wanted) and not @is_towel(step.word) {
+    expect not @has_lasted(step.word) and not @has_come_up(step.word)
+  }
+}
+
+type Move =
+  | say
+  | say_two
+  | recall
+  | doubt
+  | refuse
+  | translate
+  | doubt_translation
+  | ask
+  | act
+  | point
+  | forget
+  | list
+  | miss
+
+const names: List<Text> = [
+  "", "z", "blib", "bwib", "glug", "glug glug", "blibberty", "буль", "splash",
+]
+
+fn Model.choose_name(self, edit rng: random.Rng) -> Text {
+  if @steps.is_empty() or rng.below(4) > 0 { return names[rng.below(names.size)] }
+  "{@steps[rng.below(@steps.size)].form} {@steps[rng.below(@steps.size)].form}"
+}
+
+// Chooses a line to type, and notes what it says to Wren.
+fn Model.speak(edit self, edit rng: random.Rng) -> Text {
+  // Half of the time, the line is about the word that she wants, in any way that it has been said.
+  wanted = if @prompt is :word | :translation and rng.below(2) == 0 { @wanted } else { none }
+  fitting = @steps.filter(step => wanted is none or step.word == wanted)
+  step = fitting[rng.below(fitting.size)]
+  other = @steps[rng.below(@steps.size)]
+  english = step.meaning.english.words().first() else panic("every meaning has its English")
+  move = Move.all[rng.below(Move.all.size)]
+  match move {
+    :say | :recall => {
+      @say(step.word)
+      if move == :say { step.form } else { "I remember {step.form}" }
+    }
+    :say_two => {
+      @say(step.word)
+      @say(other.word)
+      "{step.form} and {other.form}"
+    }
+    :doubt => {
+      if @prompt == :others or (@prompt == :word and step.word == @wanted) { @say(step.word) }
+      "I'm not sure, is it {step.form}?"
+    }
+    :refuse => {
+      if @prompt is not :slip | :stretch { @say(step.word) }
+      "not {step.form}"
+    }
+    :translate | :doubt_translation => {
+      is_right = step.word == @wanted and step.meaning == @steps[step.word].meaning
+      if @prompt == :translation and is_right { @remember(step.word) }
+
+      if move == :translate { "it was {english}" } else { "I forget, was it {english}?" }
+    }
+    :ask => "ask {step.form}"
+    :act => "{["splash", "tease", "comfort"][rng.below(3)]} {step.form}"
+    :point => "point at the {["spider", "fingers", "tap"][rng.below(3)]}"
+    :forget => "I don't know"
+    :list => "words"
+    :miss => "xyzzy"
+  }
+}
+
+// In how many turns out of ten the player says something, and doesn't leave it to Wren.
+type Chatter = Int where 0 <= it <= 9
+
+// Plays a game, checks its ending against the model's, and returns the headings that it used.
+fn check_ending(seed: Int, in_the_bath: Chatter, on_the_phone: Chatter) -> List<Text> {
+  var game = Game(seed), model = Model {}, rng = random.new(seed), seen = 0
+  loop {
+    lines = copy game.stage.transcript[seen..]
+    seen = game.stage.transcript.size
+    for at, line in lines {
+      if line == :heading("What was kept") { return model.check(lines[at + 1..]) }
+      model.read(line)
+    }
+
+    expect not game.is_over()
+    chatter = if model.is_on_the_phone { on_the_phone } else { in_the_bath }
+    typed = if model.prompt == :name {
+      model.choose_name(edit rng)
+    } else if rng.below(10) < chatter {
+      model.speak(edit rng)
+    } else {
+      ""
+    }
+
+    game.respond(intent.parse(typed))
+  }
+}
+
+fn Model.check(self, ending: [Line]) -> List<Text> {
+  var listed = List<(Text, Text)>(), heading = ""
+  for line in ending {
+    if line is :narration(text) { heading = text }
+    if line is :entry(form, _, _) { listed.push((form, heading)) }
+  }
+
+  births = @steps.filter(step => step.change is :born(_))
+  expect listed.sorted() == births.map(step => (@form(step.word), @heading(step.word))).sorted()
+  listed.map(entry => entry.1)
+}
+
+test "the ending lists each word once, under whoever kept it" (
+  seed: u32,
+  in_the_bath: Chatter,
+  on_the_phone: Chatter,
+) {
+  _ = check_ending(seed, in_the_bath, on_the_phone)
+}
+
+test "and so it does in games that between them use every heading" {
+  var headings = Set<Text>()
+  for seed in 0..20 {
+    headings.extend(check_ending(seed, 3 + seed % 7, 9 - seed % 4))
+  }
+
+  expect headings.size == 5
+}
