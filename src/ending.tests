@@ -180,7 +180,14 @@ fn Model.speak(edit self, edit rng: random.Rng) -> Text {
     }
     :ask => "ask {step.form}"
     :act => "{["splash", "tease", "comfort"][rng.below(3)]} {step.form}"
-    :point => "point at the {["spider", "fingers", "tap"][rng.below(3)]}"
+    :point => {
+      thing = [Meaning.spider, :wrinkles, :tap][rng.below(3)]
+      if @prompt == :translation and @wanted is some(word) and @steps[word].meaning == thing {
+        @remember(word)
+      }
+
+      "point at the {thing.name}"
+    }
     :forget => "I don't know"
     :list => "words"
     :miss => "xyzzy"
@@ -242,4 +249,8 @@ test "and so it does in games that between them use every heading" {
   }
 
   expect headings.size == 5
+}
+
+test "and when I point at the spider just as she asks what its word meant" {
+  _ = check_ending(4, 9, 5)
 }
