@@ -50,7 +50,7 @@
 - Wren keeps a word for life if you said it to her twice after it was made. She also has those that she
   needs for her news, but never offers the towel's.
 - On the telephone, a word counts as yours if you say it or translate it before you're shown its meaning.
-  A hint doesn't show it, unless the word is one letter long and so the hint is all of it.
+  A hint doesn't show it, unless the hint is the whole word, as it's said now or as it once was.
 - A translation is right only if it names what the word was first made for. After a wrong one, she
   tells it, as after an empty line.
 - The end of the input is the same as `quit`.

@@ -254,3 +254,7 @@ test "and so it does in games that between them use every heading" {
 test "and when I point at the spider just as she asks what its word meant" {
   _ = check_ending(4, 9, 5)
 }
+
+test "and when her hint for \"zz\" is \"z\", which is how I first said it" {
+  _ = check_ending(28, 4, 9)
+}

@@ -205,7 +205,7 @@ fn Game.nudge(edit self, word: WordId, heard: Heard) {
   @stage.narrate("{credit} Wren {offer}.")
   hint = sounds.beginning(@form(word))
   @stage.wren_says("{hint}...?")
-  if hint == @form(word) { @note_help(word) }
+  if @stage.lexicon.find(hint) == word { @note_help(word) }
   @help_given = :nudge
 }
 
