@@ -180,6 +180,9 @@ fn Game.begin(edit self, beat: Beat) {
   proved require @waiting is :nothing
   claim identical(@agenda, old @agenda) and kept_their_sounds(self, old self)
   claim @stage.mood == old @stage.mood or sets_mood(beat, @stage.mood)
+  claim every mood: Mood {
+    if sets_mood(beat, mood) { @stage.mood == mood }
+  }
 
   // A compound of Wren's own is born in the mood of the moment too.
   claim if beat is :glue(gluing) {

@@ -43,6 +43,21 @@ test "asking about a word, in either language, brings back its moment" {
   expect game.waiting is :quiz(_)
 }
 
+test "a mood that the story made isn't put down to what I did earlier" {
+  var game =
+    played(["splash", "blib", "zing", "blib", "glug", "blib", "woof", "woof", "zing", "quack"])
+  expect game.type_line("ask quack").contains("You are 4, and the mood is cheeky. ")
+}
+
+test "asking goes through a word's changes in order, in the mood that it was born in" {
+  var game = played(["tease", "blib", "comfort", "zing", "bwib"])
+  shown = game.type_line("ask blib")
+  expect shown.contains("Wren says \"bwib\" as if it were rude, and you are back there.")
+  (_, some(later)) = shown.cut_text("\"blib\" means the soap.") else panic("no birth")
+  expect later.contains("Her mouth is not quite big enough yet. You say it her way")
+  expect later.contains("\"blib\" has turned into \"bwib\".")
+}
+
 test "`words` lists each word with its mood" {
   var game = at_first_quiz()
   expect game.type_line("words").contains("blib (cheeky): the soap\n    zing (tender): the pink")
@@ -678,6 +693,22 @@ test "a restless player gets through the whole story" {
   expect game.stage.transcript.has(:heading("What was kept"))
   expect_every_word_has_its_moments(edit game)
   expect_no_english_in_the_last_bath(game)
+  expect_each_step_remembers_its_own_moment(game)
+}
+
+// Its scene was told since the step before, its outcome just now, and its age is the chapter's.
+fn expect_each_step_remembers_its_own_moment(game: Game) {
+  ages = ["Three", "Four", "Five", "Six", "Seven", "Eight", "Nine"]
+  var chapter = "", told = List<Text>()
+  for line in game.stage.transcript {
+    if line is :heading(title) { chapter = title }
+    if line is :narration(text) { told.push(text) }
+    if line is :step(step) {
+      expect told.has(step.memory.scene) and told.last() == step.memory.outcome
+      expect chapter == "{ages[step.memory.age - 3]} years old"
+      told.clear()
+    }
+  }
 }
 
 // All that Wren says there is private words, or the beginning of one as a hint.

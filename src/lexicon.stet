@@ -101,6 +101,9 @@ pub fn Lexicon.mood(self, word: WordId) -> Mood { @birth(word).memory.mood }
 
 pub fn Lexicon.latest(self, word: WordId) -> read Step {
   claim result.word == word and @history.has(result)
+  claim any at, step in @history {
+    step == result and every later in @history[at + 1..] { later.word != word }
+  }
 
   @history.last_where(step => step.word == word) else panic("a word's id comes from its birth")
 }
@@ -136,6 +139,11 @@ pub fn Lexicon.mispronounce(edit self, word: WordId, form: Str, memory: Memory) 
   proved require word_said(@history, form) is none
   claim @history == old @history + [result]
 
+  // Only the sound changes, and the step says what it was.
+  claim result.word == word and result.form == form and result.memory == memory
+  claim result.change == :mispronounced((old self).latest(word).form)
+  claim result.meaning == (old self).latest(word).meaning
+
   before = @latest(word)
   step = Step { word, change: :mispronounced(before.form), form, meaning: before.meaning, memory }
   @history.push(step)
@@ -145,6 +153,11 @@ pub fn Lexicon.mispronounce(edit self, word: WordId, form: Str, memory: Memory) 
 pub fn Lexicon.stretch(edit self, word: WordId, meaning: Meaning, memory: Memory) -> Step {
   require @has(word)
   claim @history == old @history + [result]
+
+  // Only the meaning changes, and the step says what it was.
+  claim result.word == word and result.meaning == meaning and result.memory == memory
+  claim result.change == :stretched((old self).latest(word).meaning)
+  claim result.form == (old self).latest(word).form
 
   before = @latest(word)
   step = Step { word, change: :stretched(before.meaning), form: before.form, meaning, memory }

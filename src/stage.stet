@@ -129,6 +129,11 @@ pub fn Stage.recollect(edit self, word: WordId) {
     if step.word == word { @transcript[(old @transcript).size..].has(:recalled(step)) }
   }
 
+  // They come in the order that they happened, and no other word's are among them.
+  claim @transcript
+    == old @transcript
+      + @lexicon.history.filter(step => step.word == word).map(step => Line.recalled(step))
+
   steps = @lexicon.history.filter(step => step.word == word)
   @transcript.append(steps.map(step => Line.recalled(step)))
 }
