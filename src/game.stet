@@ -114,6 +114,9 @@ pub fn Game.respond(edit self, typed: Intent) {
     stood_still(self, old self) and gave_help(self, old self) and same_credit(self, old self)
   }
 
+  // No wrong answer upsets her. Outside free play, only an act or the story changes the mood.
+  claim if typed is not :act(_, _) { leaves_the_mood_to_the_story(self, old self) }
+
   // The right answer is taken, however it's put, and earns the word unless that has been shown.
   claim if typed is :say(_) | :recall(_) | :forget(_) | :point(_) {
     takes_a_right_answer(self, old self, tokens_of(typed))
@@ -247,6 +250,7 @@ fn Game.listen(edit self, take speech: Speech) {
   claim takes_a_right_answer(self, old self, speech.tokens)
   claim earns_only_by(self, old self, speech.tokens)
   claim heeds_refusal(self, old self, speech.tokens)
+  claim leaves_the_mood_to_the_story(self, old self)
 
   if @waiting is :talk(talk) {
     speech.tokens = hearing.with_nots(@stage.lexicon, talk.topics(), speech.tokens)
@@ -277,6 +281,8 @@ fn Game.listen(edit self, take speech: Speech) {
 
 // Silence always moves the story on, so nobody can be stuck for want of a word.
 fn Game.leave_it_to_wren(edit self) {
+  claim leaves_the_mood_to_the_story(self, old self)
+
   match copy @waiting {
     :name(naming) => @let_wren_name(naming)
     :slip(attempt) => @adopt(attempt, "You let it go, and by bedtime you are saying it too.")

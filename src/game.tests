@@ -762,3 +762,23 @@ test "when she asks for any others, forgetting finds them one at a time, but nev
 
   expect game.type_line("I forget").contains("nothing that you need to remember")
 }
+
+test "wherever a word is wanted, the help starts afresh, and comes with a kind word" {
+  var game = Game(each(0..3))
+  while not game.is_over() {
+    if copy game.waiting is :quiz(quiz) {
+      kindnesses = if game.is_on_the_phone() {
+        kindnesses_on_the_phone[..]
+      } else {
+        kindnesses_in_the_tub[..]
+      }
+
+      expect game.type_line("xyzzy").contains("...?")
+      shown = game.type_line("xyzzy")
+      expect kindnesses.any(kindness => shown.contains(kindness))
+      expect game.type_line("xyzzy").contains("together: \"{game.said_for(quiz.meaning)}\"")
+    } else {
+      game.respond(:wait)
+    }
+  }
+}

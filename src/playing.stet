@@ -4,6 +4,11 @@ part of game
 const fluent_age = 8
 
 fn Game.hear_play(edit self, speech: Speech, heard: Heard) {
+  // A try that has none of our words in it leaves the mood alone.
+  claim if heard.words.is_empty() and (old self).nameless_in(speech.tokens) is none {
+    stood_still(self, old self)
+  }
+
   if speech.is_question and heard.words is [word] { return @bring_back(word) }
 
   @forgive_slips(heard)

@@ -33,6 +33,7 @@ fn Game.subject(self, tokens: [Text]) -> WordId? {
 
 fn Game.ask(edit self, tokens: [Text]) {
   claim earns_only_by(self, old self, tokens)
+  claim leaves_the_mood_to_the_story(self, old self)
   claim if old @waiting is not :talk(_) {
     stood_still(self, old self) and same_credit(self, old self)
   }
@@ -75,6 +76,7 @@ fn Game.hear_recalling(edit self, speech: Speech) {
   claim takes_a_right_answer(self, old self, speech.tokens)
   claim earns_only_by(self, old self, speech.tokens)
   claim heeds_refusal(self, old self, speech.tokens)
+  claim leaves_the_mood_to_the_story(self, old self)
 
   has_word = not hearing.hear(@stage.lexicon, speech.tokens).words.is_empty()
   if has_word or @holds_answer(speech.tokens) { @listen(speech) } else { @ask(speech.tokens) }

@@ -27,6 +27,10 @@ spec fn story_set_the_mood(now: Game, before: Game) -> Bool {
   any at in now.agenda.size..before.agenda.size { sets_mood(before.agenda[at], now.stage.mood) }
 }
 
+spec fn leaves_the_mood_to_the_story(now: Game, before: Game) -> Bool {
+  before.waiting is :play or now.stage.mood == before.stage.mood or story_set_the_mood(now, before)
+}
+
 // Whether the mood, the language and the place in the story are all as they were.
 spec fn stood_still(now: Game, before: Game) -> Bool {
   now.stage.mood == before.stage.mood
