@@ -31,3 +31,21 @@ test "bytes that aren't text are passed over" with scenarios {
 test "a wrong option is refused" with scenarios {
   with_tool(() => { expect run_command("--seed soap").exit_code == 2 })
 }
+
+test "a whole game is printed once, in order, with nothing left out" with scenarios {
+  seed = each(0..3)
+  lines = ["splash", "blib", "zing", "bwib", "ask blib", "I forget", "words"] + List.filled(100, "")
+  var game = Game(seed), expected = page.render(game.stage.transcript, widest_page)
+  for line in lines {
+    if game.is_over() { break }
+    shown = game.stage.transcript.size
+    game.respond(intent.parse(line))
+    expected.append(page.render(game.stage.transcript[shown..], widest_page))
+  }
+
+  expect game.is_over()
+  with_tool(() => {
+    printed = run_command("--seed {seed}", input: lines.join("\n")).stdout
+    expect printed == expected.join("\n") + "\n"
+  })
+}
