@@ -52,3 +52,10 @@ test "a word that has a \"not\" in it can still be said" {
   _ = known.coin(:coined, "notwib", :duck, known.birth(0).memory)
   expect chosen(known, "not wib").rest == ["not", "wib"]
 }
+
+test "a near miss needs three letters, and may be of any way that the word has been said" {
+  var known = three_words()
+  _ = known.mispronounce(0, "zup", known.birth(0).memory)
+  expect hear(known, [each("sop", "zub")]) == Heard { words: [0], slips: [0] }
+  expect hear(known, ["zu"]) == Heard { strangers: 1 }
+}
