@@ -782,3 +782,65 @@ test "wherever a word is wanted, the help starts afresh, and comes with a kind w
     }
   }
 }
+
+test "each way of typing an act is that act, and Wren's reaction is shown" {
+  (verb, act) = each(
+    ("splash", Act.splash),
+    ("soak", Act.splash),
+    ("tease", Act.tease),
+    ("tickle", Act.tease),
+    ("poke", Act.tease),
+    ("comfort", Act.comfort),
+    ("hug", Act.comfort),
+    ("cuddle", Act.comfort),
+  )
+  var in_the_bath = Game(1), grown_up = at_the_call(1)
+  expect in_the_bath.type_line("{verb} her").contains(mood.in_the_tub(:calm, act))
+  shown = grown_up.type_line("I {verb} her")
+  expect shown.contains(mood.on_the_phone(grown_up.stage.mood, act))
+}
+
+test "a word by itself brings back even an upset mood, but a near miss brings back none" {
+  var game = played(["tease", "tease", "blib", "comfort", "zing", "blib", "glug", "blib", "woof"])
+  _ = game.type_line("blub")
+  expect game.stage.mood == :calm
+  _ = game.type_line("blib")
+  expect game.stage.mood == :cross
+}
+
+test "only a thing's word can be stretched, and never the towel's" {
+  var game = at_first_stretch()
+  expect game.type_line(each("woof", game.said_for(:mum))).contains("some room left in it")
+}
+
+test "our own word for yes agrees to a stretch" {
+  var game = at_first_stretch()
+  game.skip_to_stretch(:leaving)
+  var in_english = copy game
+  expect game.type_line(game.said_for(:yes)) == in_english.type_line("yes")
+}
+
+test "a word with a question mark is an answer, unless she has just used it" {
+  var game = at_first_talk()
+  game.expect_alike("{game.said_for(:no)}?", game.said_for(:no))
+}
+
+test "from the age of eight, Wren has no English even in free play" {
+  for game in prompts(2, false, now => now.waiting is :play and now.stage.age >= 8) {
+    var chatting = copy game
+    for word in game.stage.lexicon.words().filter(word => game.form(word) != "woof") {
+      for _ in 0..3 { _ = chatting.type_line(game.form(word)) }
+    }
+
+    for line in chatting.stage.transcript[game.stage.transcript.size..] {
+      if line is :speech(:wren, text) {
+        expect intent.tokens(text).all(token => game.stage.lexicon.find(token) is not none)
+      }
+    }
+  }
+}
+
+test "`help` lists what can be typed" {
+  var game = at_first_quiz()
+  expect game.type_line("help").contains("splash, tease or comfort, to change the mood")
+}
