@@ -3,6 +3,9 @@
 ## Open questions
 - Does a refusal outlast its line? It's taken not to, since the ticket has Wren "still waiting, as
   after `no`". So after `not bwib`, an empty line still leaves it to her, and the word changes.
+- Is echoing Wren's word on the telephone remembering it? It's taken to be, since you said it before
+  you were shown its meaning. So `glug?` makes the word yours, though it also asks. `ask glug` doesn't.
+- Should saying her hint back earn the word? "Bli" is one slip from "blib", so today it does.
 
 ## Rules that must always hold
 1. Every word of ours comes from something we did, and asking about it brings that moment back.
@@ -51,6 +54,9 @@
   needs for her news, but never offers the towel's.
 - On the telephone, a word counts as yours if you say it or translate it before you're shown its meaning.
   A hint doesn't show it, unless the hint is the whole word, as it's said now or as it once was.
+- A word that neither of you kept was "found together" if you were shown it during the call, and is
+  otherwise "in the bath all along". One that Wren has for life only counts as hers if she says it
+  first, or you earn it. Nothing that you type after the ending counts.
 - A translation is right only if it names what the word was first made for. After a wrong one, she
   tells it, as after an empty line.
 - The end of the input is the same as `quit`.
