@@ -285,6 +285,16 @@ test "the ending says who kept each word" {
   for word in game.stage.lexicon.words() { expect reckoning.count(" {game.form(word)} (") == 1 }
 }
 
+test "Wren has lost the towel's word, however many baths I ended with it" {
+  var game = at_first_play()
+  while not game.is_on_the_phone() {
+    _ = game.type_line(if game.waiting is :play { "woof" } else { "" })
+  }
+
+  game.skip_until(now => now.waiting is :quiz(quiz) and quiz.meaning == :towel)
+  expect game.ending_for("woof", "woof") == "You kept these for her:"
+}
+
 test "a hint that's the whole word has shown it to me" {
   var game = played(["blib", "zing", "blib", "glug", "blib", "z"])
   game.skip_until(
