@@ -29,6 +29,7 @@ type Model {
   mine: List<WordId> = [],
   hers: List<WordId> = [],
   shown: List<WordId> = [],
+  lost: List<WordId> = [],  // those that she had to ask for on the telephone
 }
 
 fn Model.word(self, form: Str) -> WordId? { @steps.first_where(step => step.form == form)?.word }
@@ -37,7 +38,9 @@ fn Model.form(self, word: WordId) -> Text {
   @steps.last_where(step => step.word == word)?.form else panic("every word has a step")
 }
 
-fn Model.has_lasted(self, word: WordId) -> Bool { @practice.count(said => said == word) >= 2 }
+fn Model.has_lasted(self, word: WordId) -> Bool {
+  not @is_towel(word) and @practice.count(said => said == word) >= 2
+}
 
 fn Model.is_towel(self, word: WordId) -> Bool { @steps[word].meaning == :towel }
 
@@ -114,6 +117,7 @@ fn Model.read_prompt(edit self, text: Str) {
   step = @steps.first_where(step => text.ends_with(" for {step.meaning.quoted()}."))
     else panic("she asks for a word that we have")
   @wanted = step.word
+  if @is_on_the_phone { @lost.push(step.word) }
 
   // On the telephone she only asks for a word that she has lost, and last of all for the towel.
   if @is_on_the_phone and before != (@prompt, @wanted) and not @is_towel(step.word) {
@@ -227,6 +231,13 @@ fn Model.check(self, ending: [Line]) -> List<Text> {
   for line in ending {
     if line is :narration(text) { heading = text }
     if line is :entry(form, _, _) { listed.push((form, heading)) }
+  }
+
+  // Whatever the rules are, the ending mustn't say that she had a word that she had to ask for.
+  for word in @lost {
+    for heading_of_hers in ["You both still had:", "She kept these for you:"] {
+      expect not listed.has((@form(word), heading_of_hers))
+    }
   }
 
   births = @steps.filter(step => step.change is :born(_))
