@@ -50,8 +50,8 @@
 - When Wren wants a word, a first miss gets its beginning, a second gets the word, and at the third you
   say it together.
 - The seed picks one of three reasons for the call: Mum's death, an operation or an apology.
-- Wren keeps a word for life if you said it to her twice after it was made. She also has those that she
-  needs for her news, but never offers the towel's.
+- Wren keeps a word for life if you said it to her twice after it was made, but she has always lost the
+  towel's, and never offers it. A word in her news is hers too, unless it has already come up.
 - On the telephone, a word counts as yours if you say it or translate it before you're shown its meaning.
   A hint doesn't show it, unless the hint is the whole word, as it's said now or as it once was.
 - A word that neither of you kept was "found together" if you were shown it during the call, and is

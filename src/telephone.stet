@@ -20,7 +20,12 @@ fn Game.note_spoken(edit self, words: [WordId]) {
   }
 
   for word in words {
-    if @is_on_the_phone() { @tally.you_remember(word) } else { @tally.practise(word) }
+    if @is_on_the_phone() {
+      @tally.you_remember(word)
+    } else if @stage.lexicon.word_for(:towel) != word {
+      // No amount of practice saves the towel's, since it's the one that she rings to ask for.
+      @tally.practise(word)
+    }
   }
 }
 
