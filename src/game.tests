@@ -773,6 +773,19 @@ test "when she asks for any others, forgetting finds them one at a time, but nev
   expect game.type_line("I forget").contains("nothing that you need to remember")
 }
 
+// Wren is asking "Have you got any more?"
+fn at_the_rummage() -> Game {
+  var game = at_the_call(2)
+  game.skip_until(now => now.waiting is :rummage)
+  game
+}
+
+test "telling her whether I've got any more gives no word away" {
+  game = at_the_rummage()
+  game.expect_alike(each("No, I haven't got any more", "no, sorry", "no, no"), "no")
+  game.expect_alike(each("Yes, I've got one", "yes"), "look")
+}
+
 test "wherever a word is wanted, the help starts afresh, and comes with a kind word" {
   var game = Game(each(0..3))
   while not game.is_over() {
