@@ -129,6 +129,9 @@ pub fn Game.respond(edit self, typed: Intent) {
     identical(@tally.yours, old @tally.yours)
   }
 
+  // A word that's shown can't be earned, so an answer doesn't show one that wasn't called for.
+  claim if typed is :say(speech) { shows_only_by(self, old self, speech.tokens) }
+
   // A word never changes in a way that the line refuses by name, whatever else the line says.
   claim heeds_refusal(self, old self, tokens_of(typed))
 
@@ -251,6 +254,7 @@ fn Game.listen(edit self, take speech: Speech) {
   claim earns_only_by(self, old self, speech.tokens)
   claim heeds_refusal(self, old self, speech.tokens)
   claim leaves_the_mood_to_the_story(self, old self)
+  claim shows_only_by(self, old self, speech.tokens)
 
   if @waiting is :talk(talk) {
     speech.tokens = hearing.with_nots(@stage.lexicon, talk.topics(), speech.tokens)

@@ -159,6 +159,29 @@ spec fn may_earn(game: Game, tokens: [Text], word: WordId) -> Bool {
   }
 }
 
+spec fn shows_only_by(now: Game, before: Game, tokens: [Text]) -> Bool {
+  every word: WordId {
+    if now.tally.helped.has(word) and not before.tally.helped.has(word) {
+      may_show(before, tokens, word)
+    }
+  }
+}
+
+// Whether it's the word that she's asking for, or that of a thing or a person that the line names.
+spec fn may_show(game: Game, tokens: [Text], word: WordId) -> Bool {
+  known = game.stage.lexicon
+  match game.waiting {
+    :quiz(Quiz { meaning: wanted, .. }) | :translation(Reminiscence { meaning: wanted, .. }) =>
+      known.word_for(wanted) == word
+    :rummage => any meant: Meaning {
+      meant.kind != :feeling and may_name(tokens, meant) and known.word_for(meant) == word
+    }
+
+    // She hasn't asked a question with a right answer.
+    else => true
+  }
+}
+
 // Whether no word has been mispronounced in between.
 spec fn kept_their_sounds(now: Game, before: Game) -> Bool {
   every at in before.stage.lexicon.history.size..now.stage.lexicon.history.size {
