@@ -54,6 +54,9 @@
   towel's, and never offers it. A word in her news is hers too, unless it has already come up.
 - On the telephone, a word counts as yours if you say it or translate it before you're shown its meaning.
   A hint doesn't show it, unless the hint is the whole word, as it's said now or as it once was.
+- When she asks for any others, the English for a thing or a person gets you its word. The English for
+  a feeling doesn't, since "yes" and "got" are just how people answer. Failing that, a line whose first
+  key word is a no goes on.
 - A word that neither of you kept was "found together" if you were shown it during the call, and is
   otherwise "in the bath all along". One that Wren has for life only counts as hers if she says it
   first, or you earn it. Nothing that you type after the ending counts.

@@ -786,6 +786,14 @@ test "telling her whether I've got any more gives no word away" {
   game.expect_alike(each("Yes, I've got one", "yes"), "look")
 }
 
+test "but naming a thing or a person gets its word, and no other" {
+  (line, meant) = each(("No, I haven't got the pink one", Meaning.sign), ("yes, Mum", Meaning.mum))
+  var game = at_the_rummage()
+  shown = game.type_line(line)
+  expect game.stage.lexicon.words().filter(word => shown.contains(" {game.form(word)} ("))
+    == [game.word_for(meant)]
+}
+
 test "wherever a word is wanted, the help starts afresh, and comes with a kind word" {
   var game = Game(each(0..3))
   while not game.is_over() {

@@ -109,6 +109,9 @@ fn Game.define(edit self, words: [WordId]) {
   }
 
   claim every word in words { defined(self, old self, word) }
+  claim every word: WordId {
+    if is_newly_shown(self, old self, word) { words.has(word) }
+  }
 
   for word in words {
     invariant stood_still(self, old self) and follows(@stage, old @stage)
@@ -172,9 +175,12 @@ fn Game.begin_quiz(edit self, quiz: Quiz) {
 
 // Help comes a little at a time, so that the player has the pleasure of remembering.
 fn Game.hear_quiz_answer(edit self, quiz: Quiz, heard: Heard) {
+  proved require identical(@waiting, :quiz(quiz))
   claim if (old @stage).lexicon.word_for(quiz.meaning) is some(word) and heard.words.has(word) {
     moved_on(self, old self)
   }
+
+  claim shows_only(self, old self, quiz.meaning)
 
   word = @word_for(quiz.meaning)
   if heard.words.has(word) {

@@ -72,6 +72,7 @@ fn Game.translates(self, word: WordId, heard: Heard) -> Bool {
 
 fn Game.hear_translation(edit self, reminiscence: Reminiscence, heard: Heard) {
   claim moved_on(self, old self)
+  claim shows_only(self, old self, reminiscence.meaning)
   claim every word: WordId {
     @tally.yours.has(word)
       == ((old @tally).yours.has(word)
@@ -98,15 +99,26 @@ fn Game.translate_together(edit self, reminiscence: Reminiscence) {
 }
 
 fn Game.hear_rummaging(edit self, heard: Heard) {
+  claim every word: WordId {
+    if is_newly_shown(self, old self, word) {
+      any meant in heard.english {
+        meant.kind != :feeling and (old @stage).lexicon.word_for(meant) == word
+      }
+    }
+  }
+
+  // The English for a feeling, such as "yes", "got" or "sorry", is just part of answering her.
+  named = heard.english.filter(meant => meant.kind != :feeling)
+
   @forgive_slips(heard)
   if not heard.words.is_empty() {
     for word in Set.of(heard.words) { @recognize(word) }
-  } else if heard.english == [:no] {
+  } else if not named.is_empty() {
+    @remind(@words_for(named))
+  } else if heard.english is [:no, ..] {
     @move_on()
-  } else if not heard.english.is_empty() {
-    @remind(@words_for(heard.english))
   } else {
-    @stage.wren_says("Was that one? It ought to have been.")
+    if heard.english.is_empty() { @stage.wren_says("Was that one? It ought to have been.") }
     @prompt()
   }
 }

@@ -159,11 +159,19 @@ spec fn may_earn(game: Game, tokens: [Text], word: WordId) -> Bool {
   }
 }
 
+spec fn is_newly_shown(now: Game, before: Game, word: WordId) -> Bool {
+  now.tally.helped.has(word) and not before.tally.helped.has(word)
+}
+
+spec fn shows_only(now: Game, before: Game, meaning: Meaning) -> Bool {
+  every word: WordId {
+    if is_newly_shown(now, before, word) { before.stage.lexicon.word_for(meaning) == word }
+  }
+}
+
 spec fn shows_only_by(now: Game, before: Game, tokens: [Text]) -> Bool {
   every word: WordId {
-    if now.tally.helped.has(word) and not before.tally.helped.has(word) {
-      may_show(before, tokens, word)
-    }
+    if is_newly_shown(now, before, word) { may_show(before, tokens, word) }
   }
 }
 
