@@ -794,6 +794,12 @@ test "but naming a thing or a person gets its word, and no other" {
     == [game.word_for(meant)]
 }
 
+test "two words in a list are both mine, even if they also make a compound" {
+  game = at_the_rummage()
+  expect game.said_for(:stay) == "blibglug"
+  expect game.ending_for("woof, blib, glug", "glug") == game.ending_for("glug", "glug")
+}
+
 test "wherever a word is wanted, the help starts afresh, and comes with a kind word" {
   var game = Game(each(0..3))
   while not game.is_over() {
