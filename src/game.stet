@@ -6,7 +6,7 @@ import random
 import unicode
 import ./hearing { Choice, Heard, may_name, may_say, names_plainly, says_plainly }
 import ./intent { Intent, Speech }
-import ./lexicon { Step, WordId, word_said }
+import ./lexicon { Lexicon, Step, WordId, word_said }
 import ./meaning { Meaning }
 import ./mood { Act, Mood, after }
 import ./passage
