@@ -26,6 +26,8 @@
 - A new word can't be a command, or English that the game knows. Two old words make a compound,
   of the sounds that you typed, even if one of them has been mispronounced since.
 - A compound that has been worn down can still be said in full, so that sound is taken too.
+- Two words side by side that make a compound are heard as it, even with a comma between them. Each
+  also counts as said, so it's a right answer, practice for Wren, and yours on the telephone.
 - If Wren's own word is taken, she adds an "o" until it isn't.
 - A try of three letters or more that's one slip from a word counts as that word.
 - A mispronunciation sticks if you repeat it, tease, splash or say nothing. It doesn't if you say the

@@ -266,7 +266,7 @@ fn Game.listen(edit self, take speech: Speech) {
   choice = @choice_in(speech.tokens)
   heard = hearing.hear(@stage.lexicon, choice.rest)
   if @waiting is not :name(_) | :translation(_) | :afterward | :nothing {
-    @note_spoken(heard.words)
+    @note_spoken(heard.spoken())
   }
 
   match copy @waiting {

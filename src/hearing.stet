@@ -7,10 +7,14 @@ import ./sounds
 
 pub data Heard {
   words: List<WordId> = [],
+  parts: List<WordId> = [],     // other words, which were heard as pieces of those
   slips: List<WordId> = [],     // those of the words that were only nearly right
   english: List<Meaning> = [],  // what was said in English, though there's a word for it
   strangers: Size = 0,          // how many tokens were neither private nor known English
 }
+
+// Two words side by side are heard as their compound, but may have been meant apart.
+pub fn Heard.spoken(self) -> List<WordId> { @words + @parts }
 
 // The tokens, said without a pause.
 pub spec fn run_together(tokens: [Text]) -> [u8] { tokens.join("") }
@@ -73,8 +77,16 @@ pub fn hear(lexicon: Lexicon, tokens: [Text]) -> Heard {
     if names_plainly(lexicon, tokens, meant) { result.english.has(meant) }
   }
 
+  // A word that makes another with its neighbours isn't lost.
+  claim every token in tokens {
+    if word_said(lexicon.history, token) is some(word) {
+      result.words.has(word) or result.parts.has(word)
+    }
+  }
+
   // Nothing is heard that wasn't said, or nearly said.
   claim every word in result.words { may_say(lexicon, tokens, word) }
+  claim every word in result.parts { may_say(lexicon, tokens, word) }
   claim every meant in result.english { may_name(tokens, meant) }
 
   var heard = Heard {}, at = 0
@@ -121,7 +133,26 @@ pub fn hear(lexicon: Lexicon, tokens: [Text]) -> Heard {
     }
   }
 
+  heard.parts = other_words(lexicon, tokens, Set.of(heard.words))
   heard
+}
+
+// Each token that's a word by itself, apart from the words that were heard.
+fn other_words(lexicon: Lexicon, tokens: [Text], heard: Set<WordId>) -> List<WordId> {
+  claim every token in tokens {
+    if word_said(lexicon.history, token) is some(word) { heard.has(word) or result.has(word) }
+  }
+
+  claim every word in result { may_say(lexicon, tokens, word) }
+
+  var others = List<WordId>()
+  for at, token in tokens {
+    prove run_together(tokens[at..at + 1]) == token
+
+    if lexicon.find(token) is some(word) and not heard.has(word) { others.push(word) }
+  }
+
+  others
 }
 
 // A word may be typed in pieces, as in "glug glug". Returns the word and how many tokens it takes.

@@ -63,9 +63,9 @@ fn Game.holds_answer(self, tokens: [Text]) -> Bool {
 
   heard = hearing.hear(@stage.lexicon, tokens)
   match @waiting {
-    :quiz(quiz) => heard.words.has(@word_for(quiz.meaning))
+    :quiz(quiz) => heard.spoken().has(@word_for(quiz.meaning))
     :translation(reminiscence) => @translates(@word_for(reminiscence.meaning), heard)
-    :rummage => not heard.words.is_empty()
+    :rummage => not heard.spoken().is_empty()
     else => false
   }
 }
@@ -176,14 +176,14 @@ fn Game.begin_quiz(edit self, quiz: Quiz) {
 // Help comes a little at a time, so that the player has the pleasure of remembering.
 fn Game.hear_quiz_answer(edit self, quiz: Quiz, heard: Heard) {
   proved require identical(@waiting, :quiz(quiz))
-  claim if (old @stage).lexicon.word_for(quiz.meaning) is some(word) and heard.words.has(word) {
+  claim if (old @stage).lexicon.word_for(quiz.meaning) is some(word) and heard.spoken().has(word) {
     moved_on(self, old self)
   }
 
   claim shows_only(self, old self, quiz.meaning)
 
   word = @word_for(quiz.meaning)
-  if heard.words.has(word) {
+  if heard.spoken().has(word) {
     @forgive_slips(heard)
     @perform(quiz.reward)
     return @move_on()

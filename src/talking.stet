@@ -9,10 +9,7 @@ fn Game.hear_reply(edit self, talk: Talk, speech: Speech, heard: Heard) {
   }
 
   @forgive_slips(heard)
-
-  // Two words side by side are heard as their compound, but may have been meant apart.
-  apart = speech.tokens.filter_map(token => @stage.lexicon.find(token))
-  meant = (heard.words + apart).flat_map(word => @stage.lexicon.meanings(word).reversed())
+  meant = heard.spoken().flat_map(word => @stage.lexicon.meanings(word).reversed())
   if talk.reply_to(meant) is some((_, reply)) {
     @perform(reply)
   } else if talk.reply_to(heard.english) is some((topic, reply)) {

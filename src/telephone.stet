@@ -112,7 +112,7 @@ fn Game.hear_rummaging(edit self, heard: Heard) {
 
   @forgive_slips(heard)
   if not heard.words.is_empty() {
-    for word in Set.of(heard.words) { @recognize(word) }
+    for word in Set.of(heard.spoken()) { @recognize(word) }
   } else if not named.is_empty() {
     @remind(@words_for(named))
   } else if heard.english is [:no, ..] {

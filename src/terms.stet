@@ -84,7 +84,7 @@ spec fn gave_help(now: Game, before: Game) -> Bool {
 }
 
 // Whether the word is there to be read in the line, whatever stands next to it.
-spec fn has_word(known: Lexicon, tokens: [Text], word: WordId) -> Bool {
+spec fn is_in_line(known: Lexicon, tokens: [Text], word: WordId) -> Bool {
   says_plainly(known, tokens, word)
     or any token in tokens { word_said(known.history, token) == word }
 }
@@ -93,10 +93,10 @@ spec fn has_word(known: Lexicon, tokens: [Text], word: WordId) -> Bool {
 spec fn is_plainly_right(game: Game, tokens: [Text]) -> Bool {
   known = game.stage.lexicon
   match game.waiting {
-    :quiz(quiz) => known.word_for(quiz.meaning) is some(word) and has_word(known, tokens, word)
+    :quiz(quiz) => known.word_for(quiz.meaning) is some(word) and is_in_line(known, tokens, word)
     :translation(reminiscence) => known.word_for(reminiscence.meaning) is some(word)
       and names_plainly(known, tokens, known.history[word].meaning)
-    :rummage => any word: WordId { has_word(known, tokens, word) }
+    :rummage => any word: WordId { is_in_line(known, tokens, word) }
     else => false
   }
 }
@@ -138,7 +138,7 @@ spec fn takes_a_right_answer(now: Game, before: Game, tokens: [Text]) -> Bool {
         and known.word_for(wanted) is some(word)
         and is_credited(now, before, word)
     else => every word: WordId {
-      if has_word(known, tokens, word) { is_credited(now, before, word) }
+      if is_in_line(known, tokens, word) { is_credited(now, before, word) }
     }
   }
 }
