@@ -304,6 +304,10 @@ test "a hint that's the whole word has shown it to me" {
   expect game.ending_for("z", "z") == "You found these together:"
 }
 
+test "a word that I had to ask about, by echoing it, isn't one that I remembered" {
+  expect at_the_call(2).ending_for("Glug?", "glug") == "She kept these for you:"
+}
+
 test "a word that's read off the ending doesn't become mine" {
   var game = at_the_call(1)
   game.skip_until(now => now.waiting is :afterward)
