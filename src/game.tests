@@ -308,6 +308,28 @@ test "a word that I had to ask about, by echoing it, isn't one that I remembered
   expect at_the_call(2).ending_for("Glug?", "glug") == "She kept these for you:"
 }
 
+test "wherever a line is taken as a question about a word, it counts for what `ask` does" {
+  var echoes = 0
+  for game in prompts(each(0..3), false, now => now.waiting is not :nothing) {
+    for word in game.stage.lexicon.words() {
+      form = game.form(word)
+      var asking = copy game
+      asking.respond(intent.parse("ask {form}"))
+      for line in ["{form}?", "{form}x?", "I remember {form}?", "who is {form}?"] {
+        var echoing = copy game
+        echoing.respond(intent.parse(line))
+        shown = echoing.stage.transcript[game.stage.transcript.size..]
+        if echoing.waiting == game.waiting and shown.any(told => told is :recalled(_)) {
+          expect echoing.tally == asking.tally
+          echoes += 1
+        }
+      }
+    }
+  }
+
+  expect echoes > 0
+}
+
 test "a word that's read off the ending doesn't become mine" {
   var game = at_the_call(1)
   game.skip_until(now => now.waiting is :afterward)
