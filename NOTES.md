@@ -3,8 +3,6 @@
 ## Open questions
 - Does a refusal outlast its line? It's taken not to, since the ticket has Wren "still waiting, as
   after `no`". So after `not bwib`, an empty line still leaves it to her, and the word changes.
-- Is echoing Wren's word on the telephone remembering it? It's taken to be, since you said it before
-  you were shown its meaning. So `glug?` makes the word yours, though it also asks. `ask glug` doesn't.
 - Should saying her hint back earn the word? "Bli" is one slip from "blib", so today it does.
 
 ## Rules that must always hold
@@ -47,6 +45,8 @@
   if it also says that you're unsure or have forgotten. When she asks for any others, every word is a
   right answer. A question such as `what does woof mean?` still asks, and a line that starts with a
   splash, a tease or a comfort still does that.
+- `glug?` is the same as `ask glug` in free play, and in a conversation where Wren has just used the
+  word. So it neither earns the word nor counts as practice.
 - "I remember" with one of your words after it says that word. With anything else it asks, unless
   that's the translation that she wants.
 - When Wren wants a word, a first miss gets its beginning, a second gets the word, and at the third you

@@ -265,6 +265,11 @@ fn Game.listen(edit self, take speech: Speech) {
 
   choice = @choice_in(speech.tokens)
   heard = hearing.hear(@stage.lexicon, choice.rest)
+  if speech.is_question and heard.words is [word] and @can_echo(word) {
+    @bring_back(word)
+    return @prompt()
+  }
+
   if @waiting is not :name(_) | :translation(_) | :afterward | :nothing {
     @note_spoken(heard.spoken())
   }

@@ -9,8 +9,6 @@ fn Game.hear_play(edit self, speech: Speech, heard: Heard) {
     stood_still(self, old self)
   }
 
-  if speech.is_question and heard.words is [word] { return @bring_back(word) }
-
   @forgive_slips(heard)
   if heard.words is [word] and word == @word_for(:towel) { return @move_on() }
 

@@ -56,6 +56,11 @@ fn Game.ask(edit self, tokens: [Text]) {
   @prompt()
 }
 
+// Whether the word with a question mark asks about it. Anywhere else, it's an unsure answer.
+fn Game.can_echo(self, word: WordId) -> Bool {
+  @waiting is :play or (@waiting is :talk(talk) and @words_in(talk.cue).has(word))
+}
+
 // Whether Wren is asking for a word or a translation, and this has the right one in it.
 fn Game.holds_answer(self, tokens: [Text]) -> Bool {
   claim if is_plainly_right(self, tokens) { result }

@@ -2,12 +2,6 @@
 part of game
 
 fn Game.hear_reply(edit self, talk: Talk, speech: Speech, heard: Heard) {
-  // Echoing one of her words with a question mark is a way of asking about it.
-  if speech.is_question and heard.words is [word] and @words_in(talk.cue).has(word) {
-    @bring_back(word)
-    return @prompt()
-  }
-
   @forgive_slips(heard)
   meant = heard.spoken().flat_map(word => @stage.lexicon.meanings(word).reversed())
   if talk.reply_to(meant) is some((_, reply)) {
