@@ -43,6 +43,17 @@ test "asking about a word, in either language, brings back its moment" {
   expect game.waiting is :quiz(_)
 }
 
+test "a meaning can be asked about in the words that the list gives for it" {
+  var game = at_the_call(2)
+  expect game.type_line("ask don't go").contains("means 'don't go'")
+  expect game.type_line("ask you-and-me").contains("to 'you-and-me'")
+}
+
+test "asking about something that we never named isn't my answer to her" {
+  var game = at_the_call(2)
+  expect game.type_line("ask spider").contains("No moment comes back")
+}
+
 test "a mood that the story made isn't put down to what I did earlier" {
   var game =
     played(["splash", "blib", "zing", "blib", "glug", "blib", "woof", "woof", "zing", "quack"])
