@@ -49,6 +49,23 @@ test "a meaning can be asked about in the words that the list gives for it" {
   expect game.type_line("ask you-and-me").contains("to 'you-and-me'")
 }
 
+test "wherever we are, asking by a meaning as it's shown is asking for its word" {
+  for game in prompts(2, false, now => now.waiting is not :nothing) {
+    for meant in Meaning.all {
+      word = game.stage.lexicon.word_for(meant) else continue
+      for question in ["ask {meant.gloss}", "What's our word for {meant.quoted()}?"] {
+        game.expect_alike(question, "ask {game.form(word)}")
+      }
+    }
+  }
+}
+
+test "wherever we are, asking about something that I could point at holds my place" {
+  for game in prompts(2, false, now => now.waiting is not :nothing) {
+    for naming in game.nameless() { game.expect_alike("ask {naming.meaning.gloss}", "ask xyzzy") }
+  }
+}
+
 test "asking about something that we never named isn't my answer to her" {
   var game = at_the_call(2)
   expect game.type_line("ask spider").contains("No moment comes back")
