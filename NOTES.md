@@ -47,6 +47,8 @@
   splash, a tease or a comfort still does that.
 - `glug?` is the same as `ask glug` in free play, and in a conversation where Wren has just used the
   word. So it neither earns the word nor counts as practice.
+- A question with none of your words in it is about the meaning that it ends with, worded as `words`
+  shows it, or else about its last key word.
 - "I remember" with one of your words after it says that word. With anything else it asks, unless
   that's the translation that she wants.
 - When Wren wants a word, a first miss gets its beginning, a second gets the word, and at the third you

@@ -229,6 +229,15 @@ fn near_miss(lexicon: Lexicon, token: Str) -> WordId? {
   lexicon.history.last_where(step => sounds.is_one_slip(step.form, token))?.word
 }
 
+// The meaning that the tokens end with, worded as the game shows it. Its key words may not say
+// which it is, as with "don't go".
+pub fn closing_gloss(tokens: [Text]) -> Meaning? {
+  Meaning.all.first_where(meant => {
+    gloss = intent.tokens(meant.gloss)
+    tokens.last_items(gloss.size) == gloss
+  })
+}
+
 const contractions = "cant cannot wont isnt arent dont doesnt"
 
 // Turns the likes of "can't" into "not", where it comes straight before English for a topic.

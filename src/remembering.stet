@@ -16,7 +16,8 @@ fn Game.subject(self, tokens: [Text]) -> WordId? {
 
   claim if result is some(word) {
     may_say(@stage.lexicon, tokens, word) or any meant: Meaning {
-      may_name(tokens, meant) and @stage.lexicon.word_for(meant) == word
+      (may_name(tokens, meant) or hearing.closing_gloss(tokens) == meant)
+        and @stage.lexicon.word_for(meant) == word
     }
   }
 
@@ -28,7 +29,12 @@ fn Game.subject(self, tokens: [Text]) -> WordId? {
   }
 
   heard = hearing.hear(@stage.lexicon, tokens)
-  heard.words.first() else @word_for(try heard.english.last())
+  if heard.words.first() is some(word) { return word }
+  if hearing.closing_gloss(tokens) is some(meant) and @stage.lexicon.word_for(meant) is some(word) {
+    return word
+  }
+
+  @word_for(try heard.english.last())
 }
 
 fn Game.ask(edit self, tokens: [Text]) {
@@ -46,7 +52,9 @@ fn Game.ask(edit self, tokens: [Text]) {
 
   if @subject(tokens) is some(word) {
     @bring_back(word)
-  } else if @waiting is :talk(_) and tokens.all(token => intent.is_english(token)) {
+  } else if @waiting is :talk(_)
+      and tokens.all(token => intent.is_english(token))
+      and @nameless_in(tokens) is none {
     // "What's wrong?" is a question for Wren, and not about a word.
     return @listen(Speech { tokens, is_question: true })
   } else {
