@@ -433,6 +433,11 @@ test "of all the English there is, only what a word was made for translates it" 
   }
 }
 
+test "\"it was the cat's name\" is the right translation of the cat's name" {
+  found = prompts(2, true, now => now.waiting is :translation(wanted) and wanted.meaning == :cat)
+  found[0].expect_alike("It was the cat's name", "cat")
+}
+
 test "an unsure player who has the towel's word has kept it" {
   var game = at_the_call(2)
   game.skip_until(now => now.waiting is :quiz(quiz) and quiz.meaning == :towel)
