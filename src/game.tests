@@ -438,6 +438,16 @@ test "\"it was the cat's name\" is the right translation of the cat's name" {
   found[0].expect_alike("It was the cat's name", "cat")
 }
 
+test "whatever she asks about, its name is a translation with an s on too" {
+  for game in prompts(2, true, now => now.waiting is :translation(_)) {
+    english = game.plain_answer() else panic("she is asking")
+    if english.ends_with("s") { continue }
+    for line in ["{english}'s name", "it was the {english}’s", "it was for {english}s"] {
+      game.expect_alike(line, english)
+    }
+  }
+}
+
 test "an unsure player who has the towel's word has kept it" {
   var game = at_the_call(2)
   game.skip_until(now => now.waiting is :quiz(quiz) and quiz.meaning == :towel)
