@@ -21,6 +21,7 @@
 - Only the twins' speech thins out. The narration, the prompts and the parents stay in English, and
   the player's English is still understood.
 - A word is letters of any script, in lower case. Spaces and hyphens in a new word are closed up.
+- The English for a thing or a person is also known with an s on, as in "ducks" or "the cat's name".
 - A new word can't be a command, or English that the game knows. Two old words make a compound,
   of the sounds that you typed, even if one of them has been mispronounced since.
 - A compound that has been worn down can still be said in full, so that sound is taken too.

@@ -31,7 +31,7 @@ pub table Meaning | kind: Kind | gloss: Str           | english: Str {
   safe            | :feeling   | "I've got you"       | "safe love got"
   stay            | :feeling   | "don't go"           | "stay"
   sorry           | :feeling   | "sorry"              | "sorry"
-  secret          | :feeling   | "our secret"         | "secret"
+  secret          | :feeling   | "our secret"         | "secret secrets"
   home            | :feeling   | "home"               | "home"
   gone            | :feeling   | "gone for good"      | "gone dead died"
   remembering     | :feeling   | "remembering"        | "remember remembering memory"
@@ -43,8 +43,14 @@ pub fn Meaning.quoted(self) -> Text {
   if @kind == :feeling { "'{@gloss}'" } else { @gloss }
 }
 
+// A thing or a person may have an s on, as in "ducks" or "Dad's", whose apostrophe has been
+// dropped.
 pub fn from_english(token: Str) -> Meaning? {
-  Meaning.all.first_where(meaning => meaning.english.words().has(token))
+  bare = token.strip_suffix("s") else token
+  Meaning.all.first_where(meaning => {
+    meaning.english.words()
+      .any(word => word == token or (word == bare and meaning.kind != :feeling))
+  })
 }
 
 test "no English word stands for two meanings" {
