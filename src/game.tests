@@ -906,6 +906,15 @@ test "each way of typing an act is that act, and Wren's reaction is shown" {
   expect shown.contains(mood.on_the_phone(grown_up.stage.mood, act))
 }
 
+test "a hug is a hug, even if I don't know what to say" {
+  expect Game(1).type_line("hug, I don't know what to say").contains("The mood is tender.")
+}
+
+test "a question about a word is answered, even if I add that I've forgotten" {
+  var game = played(["blib"])
+  expect game.type_line("What does blib mean? I forget").contains("Wren squeezes the soap")
+}
+
 test "a word by itself brings back even an upset mood, but a near miss brings back none" {
   var game = played(["tease", "tease", "blib", "comfort", "zing", "blib", "glug", "blib", "woof"])
   _ = game.type_line("blub")
