@@ -915,6 +915,24 @@ test "a question about a word is answered, even if I add that I've forgotten" {
   expect game.type_line("What does blib mean? I forget").contains("Wren squeezes the soap")
 }
 
+test "wherever we are, a doubt after an act or a question doesn't undo it" {
+  for game in prompts(2, false, now => now.stage.age > 3) {
+    for doubt in doubts {
+      for act in Act.all { game.expect_alike("{act.name}, {doubt}", act.name) }
+
+      // When she asks for any others, every word is a right answer.
+      if game.waiting is :rummage { continue }
+      var asking = copy game
+      expect asking.type_line("what does glug mean? {doubt}").contains("heel catches the chain")
+      expect asking.waiting == game.waiting and asking.tally.yours == game.tally.yours
+    }
+  }
+}
+
+test "a doubt with English round it shows no more than the doubt does" {
+  at_the_call(2).expect_alike(each("What? Sorry, I forget", "What, love? No idea"), "I forget")
+}
+
 test "a word by itself brings back even an upset mood, but a near miss brings back none" {
   var game = played(["tease", "tease", "blib", "comfort", "zing", "blib", "glug", "blib", "woof"])
   _ = game.type_line("blub")
