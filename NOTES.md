@@ -46,6 +46,8 @@
   if it also says that you're unsure or have forgotten. When she asks for any others, every word is a
   right answer. A question such as `what does woof mean?` still asks, and a line that starts with a
   splash, a tease or a comfort still does that.
+- `what does glug mean? I forget` brings the word back as well as getting help, unless it holds the
+  answer that she wants.
 - `glug?` is the same as `ask glug` in free play, and in a conversation where Wren has just used the
   word. So it neither earns the word nor counts as practice.
 - A question with none of your words in it is about the meaning that it ends with, worded as `words`

@@ -149,7 +149,7 @@ pub fn Game.respond(edit self, typed: Intent) {
     :ask(tokens) => @ask(tokens)
     :recall(speech) => @hear_recalling(speech)
     :forget(tokens) | :point(tokens) if @holds_answer(tokens) => @listen(Speech { tokens })
-    :forget(_) => @help_out()
+    :forget(tokens) => @hear_forgetting(tokens)
     :words => {
       @list_words()
       @prompt()

@@ -52,6 +52,8 @@ const small_words = """
 
 pub fn is_small_word(token: Str) -> Bool { small_words.words().has(token) }
 
+pub fn opens_by_asking(said: [Text]) -> Bool { said is [verb, ..] and asking.words().has(verb) }
+
 // Whether the game would take this for ordinary English, so that it can't be a private word.
 pub fn is_english(token: Str) -> Bool {
   is_small_word(token)
@@ -111,16 +113,15 @@ pub fn parse(line: Str) -> Intent {
     return if is_question { :forget([]) } else { :look }
   }
 
-  if besides_forgetting(all) is some(guess) { return :forget(guess) }
-  if yielding.has(all.join(" ")) { return :wait }
-  if all is ["i", "remember", _, ..] { return :recall(Speech { tokens: all[2..], is_question }) }
-
   said = if all.size > 1 and all[0] == "i" { all[1..] } else { all[..] }
   verb = said[0]
   rest = copy said[1..]
   if command(verb) is some(:act(act, _)) { return :act(act, rest) }
+  if besides_forgetting(all) is some(guess) { return :forget(guess) }
+  if yielding.has(all.join(" ")) { return :wait }
+  if all is ["i", "remember", _, ..] { return :recall(Speech { tokens: all[2..], is_question }) }
   if command(verb) is some(intent) and rest.is_empty() { return intent }
   if verb == "point" or verb == "look" { return :point(rest) }
-  if asking.words().has(verb) and not rest.is_empty() { return :ask(rest) }
+  if opens_by_asking(said) and not rest.is_empty() { return :ask(rest) }
   :say(Speech { tokens: all, is_question })
 }

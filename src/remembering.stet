@@ -162,6 +162,18 @@ fn Game.remind(edit self, words: [WordId]) {
   @help_given = :reminder
 }
 
+// The rest of the line may be a question, as in "what does glug mean? I forget". English doesn't
+// count here, or "what? sorry, I forget" would give away the word for being sorry.
+fn Game.hear_forgetting(edit self, rest: [Text]) {
+  claim stood_still(self, old self) and gave_help(self, old self) and same_credit(self, old self)
+
+  if intent.opens_by_asking(rest) and hearing.hear(@stage.lexicon, rest).words is [word, ..] {
+    @bring_back(word)
+  }
+
+  @help_out()
+}
+
 // The player has said that they've forgotten, or don't know.
 fn Game.help_out(edit self) {
   claim stood_still(self, old self) and gave_help(self, old self) and same_credit(self, old self)
