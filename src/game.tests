@@ -973,6 +973,11 @@ test "from the age of eight, Wren has no English even in free play" {
   }
 }
 
+test "the noise that's suggested isn't one that I've used already" {
+  var game = played(["zizz"])
+  expect not game.type_line("I forget").contains("such as \"zizz\"")
+}
+
 test "`help` lists what can be typed" {
   var game = at_first_quiz()
   expect game.type_line("help").contains("splash, tease or comfort, to change the mood")
