@@ -978,6 +978,23 @@ test "the noise that's suggested isn't one that I've used already" {
   expect not game.type_line("I forget").contains("such as \"zizz\"")
 }
 
+test "at every naming, the noise that's suggested will do, even if I've used Wren's first choice" {
+  for later in prompts(2, false, now => now.waiting is :name(_))[1..] {
+    :name(naming) = later.waiting else panic("it's a naming")
+    var game = played([naming.noises[0]])
+    while game.waiting != later.waiting {
+      expect not game.is_over()
+      is_pointed_at = game.waiting is :play and game.nameless().has(naming)
+      _ = game.type_line(if is_pointed_at { naming.meaning.name } else { "" })
+    }
+
+    suggested = game.type_line("I forget").split('"').get(1) else panic("no noise")
+    _ = game.type_line(suggested)
+    expect game.stage.lexicon.word_for(naming.meaning) is some(word)
+      and game.form(word) == suggested
+  }
+}
+
 test "`help` lists what can be typed" {
   var game = at_first_quiz()
   expect game.type_line("help").contains("splash, tease or comfort, to change the mood")
