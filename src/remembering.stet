@@ -179,7 +179,7 @@ fn Game.help_out(edit self) {
   claim stood_still(self, old self) and gave_help(self, old self) and same_credit(self, old self)
 
   match copy @waiting {
-    :name(naming) => @stage.aside("Any noise will do, such as \"{naming.noises[0]}\".")
+    :name(naming) => @stage.aside("Any noise will do, such as \"{@unused(naming.noises[0])}\".")
     :slip(attempt) => @remind([attempt.word])
     :stretch(_) => @remind(@spare_words())
     :quiz(quiz) => @remind([@word_for(quiz.meaning)])
