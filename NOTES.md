@@ -3,7 +3,20 @@
 ## Open questions
 - Does a refusal outlast its line? It's taken not to, since the ticket has Wren "still waiting, as
   after `no`". So after `not bwib`, an empty line still leaves it to her, and the word changes.
-- Should saying her hint back earn the word? "Bli" is one slip from "blib", so today it does.
+- Should saying her hint back earn the word? "Bli" is one slip from "blib", and so is "bli" with any
+  letter after it, so today both do. The alternative is to want the exact word once there's been a hint.
+- Does rule 5 allow help that shows more than was forgotten? In a conversation on the telephone, `I forget`
+  lists the word that she used and each one that she has a reply to, and none of them can then be yours.
+  The alternative is to show only the words that she used.
+- Should everyday English in a question show a word during the call? `What's wrong, love?` brings back the
+  towel's, since "love" is a key word for it. The alternative is that only `ask` takes a feeling's English.
+- Does rule 9 go beyond "not"? `it isn't bwib, it's blib` makes the change, and `of course not` agrees to
+  a stretch. Contractions were asked for only in conversations, but could refuse here too.
+- Should a comma keep two words apart? `blib, glug` also earns their compound, which you may not have meant.
+- When she asks for any others, is `what does woof mean? I forget` an answer or a question? It holds a
+  right answer, so it's taken as one, and earns the word.
+- Should a compound be refused if it spells English? "Bub" and "ble" make "bubbleo", and "bubble" then
+  says that word, and no longer means the bubbles.
 
 ## Rules that must always hold
 1. Every word of ours comes from something we did, and asking about it brings that moment back.
@@ -28,7 +41,8 @@
 - Two words side by side that make a compound are heard as it, even with a comma between them. Each
   also counts as said, so it's a right answer, practice for Wren, and yours on the telephone.
 - If Wren's own word is taken, she adds an "o" until it isn't.
-- A try of three letters or more that's one slip from a word counts as that word.
+- A try of three letters or more that's one slip from a word counts as that word. If it's one slip from
+  two, it's the one that was made or changed last.
 - A mispronunciation sticks if you repeat it, tease, splash or say nothing. It doesn't if you say the
   word properly or comfort her.
 - To name a feeling, Wren picks a thing that's like it, and prefers a word born in the present mood. You
@@ -68,5 +82,5 @@
   otherwise "in the bath all along". One that Wren has for life only counts as hers if she says it
   first, or you earn it. Nothing that you type after the ending counts.
 - A translation is right only if it names what the word was first made for. After a wrong one, she
-  tells it, as after an empty line.
+  tells it, as after an empty line. None of your own words is earned by saying it there.
 - The end of the input is the same as `quit`.
