@@ -1,8 +1,6 @@
 # Notes
 
 ## Open questions
-- Does a refusal outlast its line? It's taken not to, since the ticket has Wren "still waiting, as
-  after `no`". So after `not bwib`, an empty line still leaves it to her, and the word changes.
 - Should saying her hint back earn the word? "Bli" is one slip from "blib", and so is "bli" with any
   letter after it, so today both do. The alternative is to want the exact word once there's been a hint.
 - Does rule 5 allow help that shows more than was forgotten? In a conversation on the telephone, `I forget`
@@ -12,11 +10,6 @@
   towel's, since "love" is a key word for it. The alternative is that only `ask` takes a feeling's English.
 - Does rule 9 go beyond "not"? `it isn't bwib, it's blib` makes the change, and `of course not` agrees to
   a stretch. Contractions were asked for only in conversations, but could refuse here too.
-- Should a comma keep two words apart? `blib, glug` also earns their compound, which you may not have meant.
-- When she asks for any others, is `what does woof mean? I forget` an answer or a question? It holds a
-  right answer, so it's taken as one, and earns the word.
-- Should a compound be refused if it spells English? "Bub" and "ble" make "bubbleo", and "bubble" then
-  says that word, and no longer means the bubbles.
 
 ## Rules that must always hold
 1. Every word of ours comes from something we did, and asking about it brings that moment back.
@@ -40,6 +33,8 @@
 - A compound that has been worn down can still be said in full, so that sound is taken too.
 - Two words side by side that make a compound are heard as it, even with a comma between them. Each
   also counts as said, so it's a right answer, practice for Wren, and yours on the telephone.
+- A compound may spell English. "Bub" and "ble" make "bubbleo", and "bubble" then says that word, and no
+  longer means the bubbles.
 - If Wren's own word is taken, she adds an "o" until it isn't.
 - A try of three letters or more that's one slip from a word counts as that word. If it's one slip from
   two, it's the one that was made or changed last.
@@ -50,6 +45,8 @@
 - When Wren mispronounces a word or offers to stretch one, a word straight after "not" is refused, and
   doesn't count as said to her. The rest of the line decides. If it chooses nothing, she's still waiting.
   Nothing else in the line, such as an "ok" or a tease, makes the change that it refuses.
+- A refusal lasts for its line only. After `not bwib`, an empty line still leaves it to her, and the word
+  changes.
 - A stretched word keeps its old meanings.
 - Each bath, and some events in it, set the mood. In free play, a word that's said by itself brings back
   the mood it was born in, even an upset one.
@@ -61,7 +58,7 @@
   right answer. A question such as `what does woof mean?` still asks, and a line that starts with a
   splash, a tease or a comfort still does that.
 - `what does glug mean? I forget` brings the word back as well as getting help, unless it holds the
-  answer that she wants.
+  answer that she wants. When she asks for any others it always does, so it earns the word.
 - `glug?` is the same as `ask glug` in free play, and in a conversation where Wren has just used the
   word. So it neither earns the word nor counts as practice.
 - A question with none of your words in it is about the meaning that it ends with, worded as `words`
