@@ -999,3 +999,14 @@ test "`help` lists what can be typed" {
   var game = at_first_quiz()
   expect game.type_line("help").contains("splash, tease or comfort, to change the mood")
 }
+
+test "\"What's wrong, love?\" is said to her, and doesn't show the towel's word" {
+  var game = at_the_call(2)
+  expect game.type_line("What's wrong, love?").contains("Wren: Yes. Please.")
+  expect not game.type_line("words").contains("woof")
+  expect game.type_line("What was our word for love?").contains("Wren says \"woof\"")
+}
+
+test "\"what, the soap?\" is a right translation" {
+  expect at_first_translation().ending_for("what, the soap?", "blib") == "You both still had:"
+}
