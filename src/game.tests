@@ -1010,3 +1010,47 @@ test "\"What's wrong, love?\" is said to her, and doesn't show the towel's word"
 test "\"what, the soap?\" is a right translation" {
   expect at_first_translation().ending_for("what, the soap?", "blib") == "You both still had:"
 }
+
+// Each prompt from when the telephone rings until the ending is up.
+fn call_prompts(seed: Int) -> List<Game> {
+  prompts(seed, false, now => now.is_on_the_phone() and now.waiting is not :afterward)
+}
+
+// Each prompt in the baths, and the one under the ending.
+fn other_prompts() -> List<Game> {
+  prompts(2, false, now => not now.is_on_the_phone() or now.waiting is :afterward)
+}
+
+// Everything that has a word, by a key word and as it's listed.
+fn Game.english(self) -> List<Text> {
+  named = Meaning.all.filter(meant => @stage.lexicon.word_for(meant) is not none)
+  named.flat_map(meant => ["{meant.name}", "{meant.gloss}"])
+}
+
+test "all through the call, English after \"what\" or \"why\" is plain speech" {
+  opening = each("What,", "What's that,", "why")
+  for game in call_prompts(2) {
+    for english in game.english() {
+      game.expect_alike("{opening} {english}?", "well, {english}?")
+    }
+  }
+}
+
+test "but it asks if it says that it's after a word, and so does a question with a word in it" {
+  question = each("what's our word for", "what did we call", "remind me of", "why blib and")
+  for game in call_prompts(2) {
+    for english in game.english() {
+      game.expect_alike("{question} {english}?", "ask {question} {english}")
+    }
+  }
+}
+
+test "and a question about nothing that has a word still holds my place" {
+  for game in call_prompts(2) { game.expect_alike("what, the flannel?", "ask xyzzy") }
+}
+
+test "before the call and after it, \"what\" asks by any English" {
+  for game in other_prompts() {
+    for english in game.english() { game.expect_alike("what, {english}?", "ask {english}") }
+  }
+}
