@@ -6,8 +6,6 @@
 - Does rule 5 allow help that shows more than was forgotten? In a conversation on the telephone, `I forget`
   lists the word that she used and each one that she has a reply to, and none of them can then be yours.
   The alternative is to show only the words that she used.
-- Should everyday English in a question show a word during the call? `What's wrong, love?` brings back the
-  towel's, since "love" is a key word for it. The alternative is that only `ask` takes a feeling's English.
 - Does rule 9 go beyond "not"? `it isn't bwib, it's blib` makes the change, and `of course not` agrees to
   a stretch. Contractions were asked for only in conversations, but could refuse here too.
 
@@ -63,6 +61,9 @@
   word. So it neither earns the word nor counts as practice.
 - A question with none of your words in it is about the meaning that it ends with, worded as `words`
   shows it, or else about its last key word.
+- During the call, until the ending is up, a line that begins with "what", "what's" or "why" only brings
+  a word back by its English if it has "word for" or "we call" in it, as whole words. Any other that
+  would have done so is plain speech. One that names nothing with a word is still a question.
 - "I remember" with one of your words after it says that word. With anything else it asks, unless
   that's the translation that she wants.
 - When Wren wants a word, a first miss gets its beginning, a second gets the word, and at the third you

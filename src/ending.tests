@@ -222,7 +222,7 @@ fn check_ending(seed: Int, in_the_bath: Chatter, on_the_phone: Chatter) -> List<
       ""
     }
 
-    game.respond(intent.parse(typed))
+    game.respond(game.understand(typed))
   }
 }
 

@@ -1,5 +1,5 @@
 // Plays the story's beats in order, stopping wherever one needs the player. It uses no ports: lines
-// come in through `respond`, and go out on the stage's transcript.
+// come in through `understand` and `respond`, and go out on the stage's transcript.
 part naming, drifting, remembering, talking, playing, telephone, terms
 
 import random
@@ -78,6 +78,19 @@ pub fn Game.new(seed: Int) -> Game {
 }
 
 pub fn Game.is_over(self) -> Bool { @waiting is :nothing }
+
+// Works out what kind of thing a line is. Some that are commands in the bath are talk on the phone.
+pub fn Game.understand(self, line: Str) -> Intent {
+  typed = intent.parse(line)
+  if not @is_mid_call() { return typed }
+
+  speech = intent.speech(line)
+  match typed {
+    :ask(tokens) if intent.is_everyday_question(speech.tokens) and @asks_by_english(tokens) =>
+      :say(speech)
+    else => typed
+  }
+}
 
 pub fn Game.respond(edit self, typed: Intent) {
   // A splash, a tease or a comfort changes the mood. Only one that settles a mispronunciation lets

@@ -3,7 +3,7 @@ import ./page
 // Types a line, and returns what's shown for it, with each paragraph on one line.
 fn Game.type_line(edit self, line: Str) -> Text {
   shown = @stage.transcript.size
-  @respond(intent.parse(line))
+  @respond(@understand(line))
   page.render(@stage.transcript[shown..], 10_000).join("\n")
 }
 
@@ -342,10 +342,10 @@ test "wherever a line is taken as a question about a word, it counts for what `a
     for word in game.stage.lexicon.words() {
       form = game.form(word)
       var asking = copy game
-      asking.respond(intent.parse("ask {form}"))
+      asking.respond(asking.understand("ask {form}"))
       for line in ["{form}?", "{form}x?", "I remember {form}?", "who is {form}?"] {
         var echoing = copy game
-        echoing.respond(intent.parse(line))
+        echoing.respond(echoing.understand(line))
         shown = echoing.stage.transcript[game.stage.transcript.size..]
         if echoing.waiting == game.waiting and shown.any(told => told is :recalled(_)) {
           expect echoing.tally == asking.tally
@@ -411,7 +411,7 @@ fn prompts(seed: Int, talkative: Bool, is_wanted: fn(Game) -> Bool) -> List<Game
   while not game.is_over() {
     if is_wanted(game) { found.push(game) }
     if talkative and not game.is_on_the_phone() { game.note_spoken(game.stage.lexicon.words()) }
-    game.respond(intent.parse(lines.get(typed) else ""))
+    game.respond(game.understand(lines.get(typed) else ""))
     typed += 1
   }
 
@@ -425,7 +425,7 @@ test "of all the English there is, only what a word was made for translates it" 
     word = game.word_for(reminiscence.meaning)
     credited = Meaning.all.flat_map(meant => meant.english.words().list()).filter(english => {
       var answered = copy game
-      answered.respond(intent.parse("it was {english}"))
+      answered.respond(answered.understand("it was {english}"))
       answered.tally.keeper(word) != :wren
     })
 
@@ -511,7 +511,13 @@ test "whatever she asks for, doubt without the right answer gets help, and a que
     if game.waiting is not :rummage { game.expect_alike("I'm not sure, is it glug?", "hint") }
 
     answer = game.plain_answer() else panic("she is asking")
-    for question in ["ask {answer}", "what does {answer} mean?", "remember {answer}?"] {
+    what = if game.waiting is :translation(_) {
+      "what's our word for {answer}?"
+    } else {
+      "what does {answer} mean?"
+    }
+
+    for question in ["ask {answer}", what, "remember {answer}?"] {
       var asking = copy game
       expect asking.type_line(question).contains("you are back there")
       expect asking.waiting == game.waiting
@@ -527,7 +533,7 @@ test "not knowing never makes a word mine, even one that sounds like not knowing
     if game.is_on_the_phone() and game.plain_answer() is not none {
       for doubt in doubts {
         var lost = copy game
-        lost.respond(intent.parse(doubt))
+        lost.respond(lost.understand(doubt))
         expect lost.stage.lexicon.words().all(word => lost.tally.keeper(word) is not :you | :both)
       }
     }
@@ -608,7 +614,7 @@ test "whatever else is in the line, a word never changes in a way that it refuse
 // Whether the line leads to a step that leaves a word sounding like this.
 fn Game.would_change(self, line: Str, form: Str) -> Bool {
   var game = copy self
-  game.respond(intent.parse(line))
+  game.respond(game.understand(line))
   game.stage.lexicon.history[@stage.lexicon.history.size..].any(step => step.form == form)
 }
 
@@ -729,7 +735,7 @@ fn expect_every_word_has_its_moments(edit game: Game) {
     expect intent.parse(step.form) == :say(Speech { tokens: [step.form] })
 
     shown = game.stage.transcript.size
-    game.respond(intent.parse("ask {step.form}"))
+    game.respond(game.understand("ask {step.form}"))
     expect game.stage.transcript[shown..].has(:recalled(step))
   }
 }
@@ -740,7 +746,7 @@ test "however it's played, the story ends, and asking brings every step back" (
 ) {
   var game = Game(seed)
   for move in moves {
-    for line in game.lines_for(move) { game.respond(intent.parse(line)) }
+    for line in game.lines_for(move) { game.respond(game.understand(line)) }
   }
 
   for _ in 0..100 { game.respond(:wait) }
@@ -766,7 +772,7 @@ test "a restless player gets through the whole story" {
       :forget,
       :list,
     ]
-    for line in game.lines_for(moves[rng.below(moves.size)]) { game.respond(intent.parse(line)) }
+    for line in game.lines_for(moves[rng.below(moves.size)]) { game.respond(game.understand(line)) }
   }
 
   expect game.stage.transcript.has(:heading("What was kept"))

@@ -54,6 +54,13 @@ pub fn is_small_word(token: Str) -> Bool { small_words.words().has(token) }
 
 pub fn opens_by_asking(said: [Text]) -> Bool { said is [verb, ..] and asking.words().has(verb) }
 
+// Whether it may be a question for Wren, such as "what's wrong, love?", and not one about a word.
+pub fn is_everyday_question(all: [Text]) -> Bool {
+  without_i(all) is ["what" | "whats" | "why", ..]
+    and not has_phrase(all, "word for")
+    and not has_phrase(all, "we call")
+}
+
 // Whether the game would take this for ordinary English, so that it can't be a private word.
 pub fn is_english(token: Str) -> Bool {
   is_small_word(token)
@@ -105,15 +112,32 @@ fn opening_size(said: [Text], phrase: Str) -> Int? {
   size
 }
 
+fn has_phrase(said: [Text], phrase: Str) -> Bool {
+  for at in 0..said.size {
+    if opening_size(said[at..], phrase) is not none { return true }
+  }
+
+  false
+}
+
+// A verb may have an "I" in front of it.
+fn without_i(all: [Text]) -> [Text] {
+  if all is ["i", _, ..] { all[1..] } else { all }
+}
+
+// The whole line, taken as something that's said.
+pub fn speech(line: Str) -> Speech {
+  Speech { tokens: tokens(line), is_question: line.contains("?") }
+}
+
 pub fn parse(line: Str) -> Intent {
-  all = tokens(line)
-  is_question = line.contains("?")
+  Speech { tokens: all, is_question } = speech(line)
   if line.replace(".", "").is_blank() { return :wait }
   if all.is_empty() {
     return if is_question { :forget([]) } else { :look }
   }
 
-  said = if all.size > 1 and all[0] == "i" { all[1..] } else { all[..] }
+  said = without_i(all)
   verb = said[0]
   rest = copy said[1..]
   if command(verb) is some(:act(act, _)) { return :act(act, rest) }

@@ -3,7 +3,6 @@ import cli
 import io
 import unix { Terminal }
 import ./game { Game }
-import ./intent
 import ./page
 
 // Our Word for Towel. Invent a language with your twin, and see what's left of it in forty years.
@@ -31,7 +30,7 @@ fn play(seed: Int) {
 
     if is_interactive { io.write_stdout("\n> ") }
     line = input.read_line()
-    game.respond(if line is some(bytes) { intent.parse(bytes.utf8_lossy()) } else { :quit })
+    game.respond(if line is some(bytes) { game.understand(bytes.utf8_lossy()) } else { :quit })
   }
 }
 

@@ -39,7 +39,7 @@ test "a whole game is printed once, in order, with nothing left out" with scenar
   for line in lines {
     if game.is_over() { break }
     shown = game.stage.transcript.size
-    game.respond(intent.parse(line))
+    game.respond(game.understand(line))
     expected.append(page.render(game.stage.transcript[shown..], widest_page))
   }
 

@@ -37,6 +37,11 @@ fn Game.subject(self, tokens: [Text]) -> WordId? {
   @word_for(try heard.english.last())
 }
 
+// Whether the question would bring a word back, though it has none of ours in it.
+fn Game.asks_by_english(self, tokens: [Text]) -> Bool {
+  hearing.hear(@stage.lexicon, tokens).words.is_empty() and @subject(tokens) is not none
+}
+
 fn Game.ask(edit self, tokens: [Text]) {
   claim earns_only_by(self, old self, tokens)
   claim leaves_the_mood_to_the_story(self, old self)
@@ -107,7 +112,7 @@ fn Game.bring_back(edit self, word: WordId) {
 fn Game.list_words(edit self) {
   var words = @stage.lexicon.words()
   if words.is_empty() { @stage.aside("There are no words yet.") }
-  if @is_on_the_phone() and @waiting is not :afterward {
+  if @is_mid_call() {
     @stage.aside("Nobody ever wrote them down. These have come back so far.")
     words.retain(word => @tally.has_come_up(word))
   }

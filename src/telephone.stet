@@ -3,6 +3,9 @@ part of game
 
 fn Game.is_on_the_phone(self) -> Bool { @stage.age == call.age }
 
+// From when the telephone rings until the ending is up.
+fn Game.is_mid_call(self) -> Bool { @is_on_the_phone() and @waiting is not :afterward }
+
 // Performs a passage, and notes which words Wren turns out to have kept.
 fn Game.perform(edit self, text: Str) {
   @stage.perform(text)
