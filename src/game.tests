@@ -1060,3 +1060,17 @@ test "before the call and after it, \"what\" asks by any English" {
     for english in game.english() { game.expect_alike("what, {english}?", "ask {english}") }
   }
 }
+
+// Wren has just said "Humma blibthing", which is that Mum is gone for good.
+fn at_the_news() -> Game {
+  var game = at_the_call(2)
+  game.respond(:wait)
+  game
+}
+
+test "forgetting what she said doesn't cost me a word that she never said" {
+  var game = at_the_news()
+  shown = game.type_line("I forget")
+  expect shown.contains("humma (cheeky): Mum") and shown.contains("blibthing (sad): gone for good")
+  expect game.ending_for("pidder", "pidder") == "You kept these for her:"
+}
