@@ -144,6 +144,7 @@ pub fn Game.respond(edit self, typed: Intent) {
 
   // A word that's shown can't be earned, so an answer doesn't show one that wasn't called for.
   claim if typed is :say(speech) { shows_only_by(self, old self, speech.tokens) }
+  claim if typed is :forget(rest) { forgetting_costs_no_other(self, old self, rest) }
 
   // A word never changes in a way that the line refuses by name, whatever else the line says.
   claim heeds_refusal(self, old self, tokens_of(typed))

@@ -1074,3 +1074,25 @@ test "forgetting what she said doesn't cost me a word that she never said" {
   expect shown.contains("humma (cheeky): Mum") and shown.contains("blibthing (sad): gone for good")
   expect game.ending_for("pidder", "pidder") == "You kept these for her:"
 }
+
+// Our words in the last thing that Wren said, as they were printed.
+fn Game.just_used(self) -> List<WordId> {
+  some(:speech(_, text)) =
+    @stage.transcript.last_where(line => line is :speech(:wren, _)) else panic("she has spoken")
+  Set.of(intent.tokens(text).filter_map(token => @stage.lexicon.find(token))).keys()
+}
+
+test "in a conversation on the telephone, any way to get help lists just the words that she used" {
+  for game in call_prompts(each(0..6)) {
+    :talk(talk) = game.waiting else continue
+    var lines = ["?", "what?", "hint", "ask", "xyzzy", "I'm not sure, is it woof?"] + doubts[..]
+    if talk.topics().has(:yes) { lines.push("we aren't sure") }
+    for line in lines {
+      var forgetful = copy game
+      shown = forgetful.type_line(line)
+      listed = game.stage.lexicon.words().filter(word => shown.contains(" {game.form(word)} ("))
+      expect listed == game.just_used().sorted()
+      expect forgetful.tally.helped == game.tally.helped.union(Set.of(listed))
+    }
+  }
+}

@@ -171,6 +171,7 @@ fn Game.remind(edit self, words: [WordId]) {
 // count here, or "what? sorry, I forget" would give away the word for being sorry.
 fn Game.hear_forgetting(edit self, rest: [Text]) {
   claim stood_still(self, old self) and gave_help(self, old self) and same_credit(self, old self)
+  claim forgetting_costs_no_other(self, old self, rest)
 
   if intent.opens_by_asking(rest) and hearing.hear(@stage.lexicon, rest).words is [word, ..] {
     @bring_back(word)
@@ -182,6 +183,7 @@ fn Game.hear_forgetting(edit self, rest: [Text]) {
 // The player has said that they've forgotten, or don't know.
 fn Game.help_out(edit self) {
   claim stood_still(self, old self) and gave_help(self, old self) and same_credit(self, old self)
+  claim forgetting_costs_no_other(self, old self, [])
 
   match copy @waiting {
     :name(naming) => @stage.aside("Any noise will do, such as \"{@unused(naming.noises[0])}\".")

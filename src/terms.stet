@@ -181,7 +181,8 @@ spec fn shows_only_by(now: Game, before: Game, tokens: [Text]) -> Bool {
   }
 }
 
-// Whether it's the word that she's asking for, or that of a thing or a person that the line names.
+// Whether it's the word that she's asking for, one that she has just used in a conversation, or
+// that of a thing or a person that the line names.
 spec fn may_show(game: Game, tokens: [Text], word: WordId) -> Bool {
   known = game.stage.lexicon
   match game.waiting {
@@ -190,9 +191,25 @@ spec fn may_show(game: Game, tokens: [Text], word: WordId) -> Bool {
     :rummage => any meant: Meaning {
       meant.kind != :feeling and may_name(tokens, meant) and known.word_for(meant) == word
     }
+    :talk(talk) => has_used(known, talk, word)
 
-    // She hasn't asked a question with a right answer.
+    // The ending has shown every word, and the rest only come in the baths.
     else => true
+  }
+}
+
+spec fn has_used(known: Lexicon, talk: Talk, word: WordId) -> Bool {
+  any meant in passage.slots(talk.cue) { known.word_for(meant) == word }
+}
+
+// If this is a conversation, whether each word that has been shown is one that Wren has just used,
+// or else one that the rest of the line asks about.
+spec fn forgetting_costs_no_other(now: Game, before: Game, rest: [Text]) -> Bool {
+  known = before.stage.lexicon
+  every word: WordId {
+    if before.waiting is :talk(talk) and is_newly_shown(now, before, word) {
+      has_used(known, talk, word) or (intent.opens_by_asking(rest) and may_say(known, rest, word))
+    }
   }
 }
 
