@@ -3,9 +3,6 @@
 ## Open questions
 - Should saying her hint back earn the word? "Bli" is one slip from "blib", and so is "bli" with any
   letter after it, so today both do. The alternative is to want the exact word once there's been a hint.
-- Does rule 5 allow help that shows more than was forgotten? In a conversation on the telephone, `I forget`
-  lists the word that she used and each one that she has a reply to, and none of them can then be yours.
-  The alternative is to show only the words that she used.
 - Does rule 9 go beyond "not"? `it isn't bwib, it's blib` makes the change, and `of course not` agrees to
   a stretch. Contractions were asked for only in conversations, but could refuse here too.
 
@@ -14,7 +11,8 @@
 2. A word's sound or meaning only changes in a step that I was shown.
 3. A word keeps the mood it was born in, whatever happens to it later.
 4. Splashing, teasing and comforting always change the mood.
-5. Forgetting a word never upsets my twin, costs me a word or leaves me stuck.
+5. Forgetting a word never upsets my twin, costs me a word or leaves me stuck. On the telephone,
+   forgetting in a conversation shows me no word that Wren hasn't just used.
 6. No two of our words sound the same, and a way I once said a word is always understood.
 7. The English thins out bath by bath, until my twin speaks none in the last one.
 8. On the telephone, a word is mine if I give the right answer before I'm shown it, however unsure I
@@ -55,6 +53,8 @@
   if it also says that you're unsure or have forgotten. When she asks for any others, every word is a
   right answer. A question such as `what does woof mean?` still asks, and a line that starts with a
   splash, a tease or a comfort still does that.
+- Help in a conversation lists the words in what Wren has just put to you. In the bath, it also lists
+  each one that she has a reply to.
 - `what does glug mean? I forget` brings the word back as well as getting help, unless it holds the
   answer that she wants. When she asks for any others it always does, so it earns the word.
 - `glug?` is the same as `ask glug` in free play, and in a conversation where Wren has just used the

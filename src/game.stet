@@ -354,6 +354,10 @@ fn Game.word_for(self, meaning: Meaning) -> WordId {
 }
 
 fn Game.words_for(self, meanings: [Meaning]) -> List<WordId> {
+  claim every word in result {
+    any meant in meanings { @stage.lexicon.word_for(meant) == word }
+  }
+
   Set.of(meanings.map(meant => @word_for(meant))).keys()
 }
 

@@ -825,14 +825,17 @@ test "wherever a word is wanted, forgetting it gets it back and leaves the mood 
   }
 }
 
-test "in every conversation, forgetting gets each word that she used or is listening for" {
-  for game in prompts(each(0..3), false, now => now.waiting is :talk(_)) {
+test "in a conversation in the bath, forgetting gets each word that she used or is listening for" {
+  for game in prompts(
+    each(0..3),
+    false,
+    now => now.waiting is :talk(_) and not now.is_on_the_phone(),
+  ) {
     :talk(talk) = game.waiting else panic("it's a conversation")
     var forgetful = copy game
     shown = forgetful.type_line("I forget")
     for meant in passage.slots(talk.cue) + talk.replies.map(reply => reply.0) {
-      is_lost = game.is_on_the_phone() and game.said_for(meant) == "woof"
-      expect shown.contains(" {game.said_for(meant)} (") != is_lost
+      expect shown.contains(" {game.said_for(meant)} (")
     }
   }
 }

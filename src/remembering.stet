@@ -128,7 +128,7 @@ fn Game.define(edit self, words: [WordId]) {
 
   claim every word in words { defined(self, old self, word) }
   claim every word: WordId {
-    if is_newly_shown(self, old self, word) { words.has(word) }
+    if is_newly_shown(self, old self, word) { @is_on_the_phone() and words.has(word) }
   }
 
   for word in words {
@@ -155,6 +155,9 @@ const kindnesses_on_the_phone = [
 fn Game.remind(edit self, words: [WordId]) {
   claim stood_still(self, old self)
   claim every word in words { defined(self, old self, word) }
+  claim every word: WordId {
+    if is_newly_shown(self, old self, word) { @is_on_the_phone() and words.has(word) }
+  }
 
   kindnesses = if @is_on_the_phone() {
     kindnesses_on_the_phone[..]

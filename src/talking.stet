@@ -32,9 +32,13 @@ fn Game.is_groping(self, speech: Speech, heard: Heard) -> Bool {
 
 fn Game.words_in(self, text: Str) -> List<WordId> { @words_for(passage.slots(text)) }
 
-// The words that Wren used, and those that she's listening for. On the telephone she can't offer
-// the towel, since it's the one that she has lost.
+// The words that Wren used, and in the bath those that she's listening for. On the telephone they'd
+// be given away, since a word that has been shown can't be earned.
 fn Game.words_at_stake(self, talk: Talk) -> List<WordId> {
-  words = @words_for(passage.slots(talk.cue) + talk.topics())
-  words.filter(word => not @is_on_the_phone() or word != @word_for(:towel))
+  claim if @is_on_the_phone() {
+    every word in result { has_used(@stage.lexicon, talk, word) }
+  }
+
+  if @is_on_the_phone() { return @words_in(talk.cue) }
+  @words_for(passage.slots(talk.cue) + talk.topics())
 }
