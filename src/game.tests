@@ -1099,3 +1099,20 @@ test "in a conversation on the telephone, any way to get help lists just the wor
     }
   }
 }
+
+test "\"it isn't pidder, it's pitter\" keeps the word as it was" {
+  var game =
+    copy prompts(2, false, now => now.waiting is :slip(tried) and tried.form == "pidder")[0]
+  expect game.type_line("it isn't pidder, it's pitter").contains("gets it on the third go")
+  expect game.said_for(:rain) == "pitter"
+}
+
+test "\"of course not\" doesn't agree to a stretch" {
+  at_first_stretch().expect_alike("of course not", "no")
+}
+
+test "\"isn't\" and \"don't say\" refuse a stretch" {
+  var game = at_first_stretch()
+  expect game.type_line("it isn't blib").contains("some room left in it")
+  expect game.type_line("don't say blib, say zing").contains("\"zing\" has stretched")
+}
