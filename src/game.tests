@@ -1116,3 +1116,39 @@ test "\"isn't\" and \"don't say\" refuse a stretch" {
   expect game.type_line("it isn't blib").contains("some room left in it")
   expect game.type_line("don't say blib, say zing").contains("\"zing\" has stretched")
 }
+
+test "wherever there's a choice, each way of refusing a word does just what \"not\" does" {
+  refusal = each("isn't", "wasn’t", "don't say")
+  for game in choices() {
+    (hers, other) = game.hers_and_other() else panic("there's a choice")
+    in_pieces = "{hers[..2]}-{hers[2..]}"
+    asides: List<Text> = ["", hers, other, in_pieces, "ok", "tease", "I remember"]
+    for refused in [hers, other, in_pieces, "{hers}x", "ok"] {
+      for aside in asides {
+        game.expect_alike("{aside} {refusal} {refused}", "{aside} not {refused}")
+        game.expect_alike("{refusal} {refused}, {aside}", "not {refused}, {aside}")
+      }
+    }
+  }
+}
+
+test "at every stretch, \"course not\" is a no, and still refuses a word straight after it" {
+  for game in prompts(2, false, now => now.waiting is :stretch(_)) {
+    (hers, other) = game.hers_and_other() else panic("there's a choice")
+    for before in ["", "of", "no, of", "{other}, of", "{hers}? Of"] {
+      game.expect_alike("{before} course not", "{before} no")
+      game.expect_alike("{before} course not, use {other}", "{before} no, use {other}")
+    }
+
+    for word in [hers, other] { game.expect_alike("of course not {word}", "no") }
+    game.expect_alike("of course", "yes")
+  }
+}
+
+test "a private word that looks like a refusal is still that word" {
+  (name, typed) = each(("wasnt", "wasn't"), ("dontsay", "don't say"), ("coursenot", "course not"))
+  var game = played(["blib", name, "blib", "glug", "blib", "woof"])
+  game.skip_to_stretch(:no)
+  _ = game.type_line("{typed}, please")
+  expect game.said_for(:no) == name
+}

@@ -258,10 +258,19 @@ pub fn with_nots(lexicon: Lexicon, topics: [Meaning], tokens: [Text]) -> List<Te
 // A line in which the player has a say: the forms that came straight after a "not", and the rest.
 pub data Choice { rest: List<Text> = [], refused: Set<Text> = Set() }
 
+// Whether this token comes straight after "not", "isn't", "wasn't" or "don't say".
+pub spec fn is_refused(tokens: [Text], at: Int) -> Bool {
+  1 <= at < tokens.size
+    and (tokens[at - 1] == "not"
+      or tokens[at - 1] == "isnt"
+      or tokens[at - 1] == "wasnt"
+      or (at >= 2 and tokens[at - 2] == "dont" and tokens[at - 1] == "say"))
+}
+
 // `hers` is what Wren has just said, which may not be in the lexicon yet.
 pub fn choice(lexicon: Lexicon, hers: Str, tokens: [Text]) -> Choice {
   claim every at in 1..tokens.size {
-    if tokens[at - 1] == "not" { result.refused.has(tokens[at]) }
+    if is_refused(tokens, at) { result.refused.has(tokens[at]) }
   }
 
   var found = Choice {}, at = 0

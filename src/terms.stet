@@ -220,10 +220,10 @@ spec fn kept_their_sounds(now: Game, before: Game) -> Bool {
   }
 }
 
-// Whether the change that Wren was offering left alone whatever came straight after a "not".
+// Whether the change that Wren was offering left alone whatever the line refused by name.
 spec fn heeds_refusal(now: Game, before: Game, tokens: [Text]) -> Bool {
   every at in 1..tokens.size {
-    tokens[at - 1] != "not" or match before.waiting {
+    not hearing.is_refused(tokens, at) or match before.waiting {
       :slip(attempt) => tokens[at] != attempt.form or kept_their_sounds(now, before)
       :stretch(_) =>
         tokens[at] == "" or spares(now, before, word_said(before.stage.lexicon.history, tokens[at]))
