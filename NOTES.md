@@ -3,8 +3,6 @@
 ## Open questions
 - Should saying her hint back earn the word? "Bli" is one slip from "blib", and so is "bli" with any
   letter after it, so today both do. The alternative is to want the exact word once there's been a hint.
-- Does rule 9 go beyond "not"? `it isn't bwib, it's blib` makes the change, and `of course not` agrees to
-  a stretch. Contractions were asked for only in conversations, but could refuse here too.
 
 ## Rules that must always hold
 1. Every word of ours comes from something we did, and asking about it brings that moment back.
@@ -17,7 +15,8 @@
 7. The English thins out bath by bath, until my twin speaks none in the last one.
 8. On the telephone, a word is mine if I give the right answer before I'm shown it, however unsure I
    sound, and saying that I don't know never makes it mine.
-9. A word never changes in a way that I've just refused by name.
+9. A word never changes in a way that I've just refused by name, with "not", "isn't", "wasn't" or
+   "don't say".
 
 ## Other rules that a player would notice
 - Only the twins' speech thins out. The narration, the prompts and the parents stay in English, and
@@ -38,9 +37,10 @@
   word properly or comfort her.
 - To name a feeling, Wren picks a thing that's like it, and prefers a word born in the present mood. You
   may offer any other thing's word that has no feeling yet, apart from the towel's.
-- When Wren mispronounces a word or offers to stretch one, a word straight after "not" is refused, and
-  doesn't count as said to her. The rest of the line decides. If it chooses nothing, she's still waiting.
-  Nothing else in the line, such as an "ok" or a tease, makes the change that it refuses.
+- When Wren mispronounces a word or offers to stretch one, a word that you refuse doesn't count as said
+  to her. The rest of the line decides. If it chooses nothing, she's still waiting. Nothing else in the
+  line, such as an "ok" or a tease, makes the change that it refuses.
+- At a stretch, "course not" still refuses a word straight after it, as in `of course not blib`.
 - A refusal lasts for its line only. After `not bwib`, an empty line still leaves it to her, and the word
   changes.
 - A stretched word keeps its old meanings.

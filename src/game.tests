@@ -601,11 +601,12 @@ test "wherever there's a choice, the rest of the line decides it" {
 
 test "whatever else is in the line, a word never changes in a way that it refuses" {
   is_in_pieces = each(false, true)
+  wording = each("not", "isn't", "wasn't", "don't say")
   for game in choices() {
     (hers, other) = game.hers_and_other() else panic("there's a choice")
     yes = if game.stage.lexicon.word_for(:yes) is some(word) { game.form(word) } else { "yes" }
     asides: List<Text> = ["", hers, "{hers}x", other, yes, "ok", "not", "tease", "I remember"]
-    refusal = if is_in_pieces { "not {hers[..2]}-{hers[2..]}" } else { "not {hers}" }
+    refusal = if is_in_pieces { "{wording} {hers[..2]}-{hers[2..]}" } else { "{wording} {hers}" }
     lines = asides.flat_map(before => asides.map(after => "{before}, {refusal}, {after}"))
     expect lines.filter(line => game.would_change(line, hers)) == []
   }
@@ -1122,7 +1123,7 @@ test "wherever there's a choice, each way of refusing a word does just what \"no
   for game in choices() {
     (hers, other) = game.hers_and_other() else panic("there's a choice")
     in_pieces = "{hers[..2]}-{hers[2..]}"
-    asides: List<Text> = ["", hers, other, in_pieces, "ok", "tease", "I remember"]
+    asides: List<Text> = ["", hers, other, in_pieces, "ok", "tease", "I remember {other},"]
     for refused in [hers, other, in_pieces, "{hers}x", "ok"] {
       for aside in asides {
         game.expect_alike("{aside} {refusal} {refused}", "{aside} not {refused}")

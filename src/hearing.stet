@@ -255,7 +255,7 @@ pub fn with_nots(lexicon: Lexicon, topics: [Meaning], tokens: [Text]) -> List<Te
   plain
 }
 
-// A line in which the player has a say: the forms that came straight after a "not", and the rest.
+// A line in which the player has a say: the forms that came straight after a refusal, and the rest.
 pub data Choice { rest: List<Text> = [], refused: Set<Text> = Set() }
 
 // Whether this token comes straight after "not", "isn't", "wasn't" or "don't say".
@@ -275,19 +275,40 @@ pub fn choice(lexicon: Lexicon, hers: Str, tokens: [Text]) -> Choice {
 
   var found = Choice {}, at = 0
   while at < tokens.size {
+    if refusal_size(lexicon, hers, tokens[at..]) is some(size) {
+      at += size
+      continue
+    }
+
     said = first_word(lexicon, hers, tokens[at..])
-    if said != ["not"] and (at == 0 or tokens[at - 1] != "not") { found.rest.extend(said) }
+    if not ends_by_refusing(tokens[..at]) { found.rest.extend(said) }
     at += said.size
   }
 
   // Two words side by side look like their compound, so both it and the first are refused.
   for after in 1..tokens.size {
-    if tokens[after - 1] == "not" {
+    if ends_by_refusing(tokens[..after]) {
       found.refused.extend([tokens[after], first_word(lexicon, hers, tokens[after..]).join("")])
     }
   }
 
   found
+}
+
+fn ends_by_refusing(tokens: [Text]) -> Bool {
+  tokens is [.., "not" | "isnt" | "wasnt"] | [.., "dont", "say"]
+}
+
+// How many of the first tokens do nothing but refuse. The "course" of "of course not" is no yes.
+// One of our words may sound the same as a refusal, and then it's said too.
+fn refusal_size(lexicon: Lexicon, hers: Str, tokens: [Text]) -> Int? {
+  match tokens {
+    _ if first_word(lexicon, hers, tokens).size > 1 => none
+    ["dont", "say", ..] | ["course", "not", ..] => 2
+    ["not" | "isnt", ..] => 1
+    ["wasnt", ..] if hers != "wasnt" and lexicon.find("wasnt") is none => 1
+    else => none
+  }
 }
 
 // The first token, or as many as are the pieces of one word.
