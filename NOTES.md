@@ -1,6 +1,8 @@
 # Notes
 
 ## Open questions
+- Should `of course not, blib` stretch "blib", when that's the word that Wren put forward? `no, blib` does,
+  and "course not" is heard as `no`. But it may be refusing by name, so rule 9 wins and she's still waiting.
 - Should saying her hint back earn the word? "Bli" is one slip from "blib", and so is "bli" with any
   letter after it, so today both do. The alternative is to want the exact word once there's been a hint.
 
@@ -40,7 +42,8 @@
 - When Wren mispronounces a word or offers to stretch one, a word that you refuse doesn't count as said
   to her. The rest of the line decides. If it chooses nothing, she's still waiting. Nothing else in the
   line, such as an "ok" or a tease, makes the change that it refuses.
-- At a stretch, "course not" still refuses a word straight after it, as in `of course not blib`.
+- At a stretch, "course not" still refuses a word straight after it, as in `of course not zing`. With a
+  comma or another pause between them, the word is your offer, unless it's the one that Wren put forward.
 - A refusal lasts for its line only. After `not bwib`, an empty line still leaves it to her, and the word
   changes.
 - A stretched word keeps its old meanings.

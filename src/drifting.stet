@@ -91,6 +91,22 @@ fn Game.begin_stretch(edit self, stretching: Stretching) {
   @waiting = :stretch(Proposal { word, stretching })
 }
 
+// "Of course not, zing" offers a word, as "no, zing" does, so a "no" goes in between to keep it
+// from being refused. The word that Wren has put forward still is.
+fn Game.with_noes(self, proposal: Proposal, line: Str) -> List<Text> {
+  var tokens = List<Text>()
+  for clause in intent.clauses(line) {
+    if tokens is [.., "course", "not"]
+        and hearing.hear(@stage.lexicon, clause).words.first() != proposal.word {
+      tokens.push("no")
+    }
+
+    tokens.extend(clause)
+  }
+
+  tokens
+}
+
 fn Game.hear_stretch(edit self, proposal: Proposal, choice: Choice, heard: Heard) {
   claim every form in choice.refused {
     form == "" or spares(self, old self, word_said((old @stage).lexicon.history, form))

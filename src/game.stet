@@ -82,6 +82,10 @@ pub fn Game.is_over(self) -> Bool { @waiting is :nothing }
 // Works out what kind of thing a line is. Some that are commands in the bath are talk on the phone.
 pub fn Game.understand(self, line: Str) -> Intent {
   typed = intent.parse(line)
+  if typed is :say(speech) and @waiting is :stretch(proposal) {
+    return :say(Speech { ..speech, tokens: @with_noes(proposal, line) })
+  }
+
   if not @is_mid_call() { return typed }
 
   speech = intent.speech(line)

@@ -1146,6 +1146,18 @@ test "at every stretch, \"course not\" is a no, and still refuses a word straigh
   }
 }
 
+test "after \"course not\" and a pause, another word is my offer, but hers is still refused" {
+  pause = each(",", "!", "...", " —")
+  for game in prompts(2, false, now => now.waiting is :stretch(_)) {
+    (hers, other) = game.hers_and_other() else panic("there's a choice")
+    game.expect_alike("of course not{pause} {other}", "no, {other}")
+    game.expect_alike("of course not{pause} not {other}", "no")
+    for refused in [hers, "{hers}x", "{hers[..2]}-{hers[2..]}"] {
+      game.expect_alike("of course not{pause} {refused} is taken", "no")
+    }
+  }
+}
+
 test "a private word that looks like a refusal is still that word" {
   (name, typed) = each(("wasnt", "wasn't"), ("dontsay", "don't say"), ("coursenot", "course not"))
   var game = played(["blib", name, "blib", "glug", "blib", "woof"])

@@ -79,6 +79,14 @@ pub fn tokens(line: Str) -> List<Text> {
     .map(token => "{token}")
 }
 
+// The same tokens, grouped by the pauses between them.
+pub fn clauses(line: Str) -> List<List<Text>> {
+  unicode
+    .split_where(line, mark => mark is ',' | '.' | ';' | ':' | '!' | '?' | '…' | '–' | '—')
+    .map(clause => tokens(clause))
+    .filter(clause => not clause.is_empty())
+}
+
 fn is_part_of_word(letter: Char) -> Bool {
   if unicode.is_default_ignorable(letter) { return false }
   unicode.is_letter(letter) or unicode.category(letter) is :nonspacing_mark | :spacing_mark
