@@ -1165,3 +1165,9 @@ test "a private word that looks like a refusal is still that word" {
   _ = game.type_line("{typed}, please")
   expect game.said_for(:no) == name
 }
+
+test "\"Look, I'm sorry\" is said to her, and isn't pointing" {
+  var game = at_the_news()
+  expect game.type_line("Look, I'm sorry").contains("You weren't to know it would be a Tuesday.")
+  expect game.type_line("point tap").contains("You catch yourself pointing")
+}
