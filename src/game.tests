@@ -1171,3 +1171,25 @@ test "\"Look, I'm sorry\" is said to her, and isn't pointing" {
   expect game.type_line("Look, I'm sorry").contains("You weren't to know it would be a Tuesday.")
   expect game.type_line("point tap").contains("You catch yourself pointing")
 }
+
+test "all through the call, whatever follows \"look\" is plain speech" {
+  opening = each("Look,", "look at", "I look")
+  for game in call_prompts(2) {
+    ours = game.stage.lexicon.words().map(word => game.form(word))
+    for rest in game.english() + ours + ours.map(form => "{form}?") {
+      game.expect_alike("{opening} {rest}", "well, {rest}")
+    }
+  }
+}
+
+test "but \"look\" by itself still repeats the prompt, and \"point\" still points" {
+  for game in call_prompts(2) {
+    game.expect_alike("Look!", "again")
+    var pointing = copy game
+    expect pointing.type_line("point at the tap").contains("You catch yourself pointing")
+  }
+}
+
+test "before the call and after it, \"look at\" points" {
+  for game in other_prompts() { game.expect_alike("look at the tap", "point at the tap") }
+}
