@@ -67,6 +67,7 @@
 - During the call, until the ending is up, a line that begins with "what", "what's" or "why" only brings
   a word back by its English if it has "word for" or "we call" in it, as whole words. Any other that
   would have done so is plain speech. One that names nothing with a word is still a question.
+- During the call, until the ending is up, "look" or "I look" with more after it is never pointing.
 - "I remember" with one of your words after it says that word. With anything else it asks, unless
   that's the translation that she wants.
 - When Wren wants a word, a first miss gets its beginning, a second gets the word, and at the third you

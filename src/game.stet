@@ -92,6 +92,7 @@ pub fn Game.understand(self, line: Str) -> Intent {
   match typed {
     :ask(tokens) if intent.is_everyday_question(speech.tokens) and @asks_by_english(tokens) =>
       :say(speech)
+    :point(_) if intent.opens_with_look(speech.tokens) => :say(speech)
     else => typed
   }
 }

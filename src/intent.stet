@@ -61,6 +61,8 @@ pub fn is_everyday_question(all: [Text]) -> Bool {
     and not has_phrase(all, "we call")
 }
 
+pub fn opens_with_look(all: [Text]) -> Bool { without_i(all) is ["look", ..] }
+
 // Whether the game would take this for ordinary English, so that it can't be a private word.
 pub fn is_english(token: Str) -> Bool {
   is_small_word(token)
