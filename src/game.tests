@@ -1193,3 +1193,19 @@ test "but \"look\" by itself still repeats the prompt, and \"point\" still point
 test "before the call and after it, \"look at\" points" {
   for game in other_prompts() { game.expect_alike("look at the tap", "point at the tap") }
 }
+
+test "saying her hint back doesn't mean that I kept the word" {
+  var game = at_the_call(2)
+  game.skip_until(now => now.waiting is :quiz(quiz) and quiz.meaning == :towel)
+  expect game.type_line("wiff").contains("Wren: Woo...?")
+  expect game.ending_for("woof", "woof") == "You kept these for her:"
+  expect game.ending_for("woo", "woof") == "You found these together:"
+  shown = game.type_line("woo")
+  expect shown.contains("Near enough.") and shown.contains("Woof. That's it.")
+}
+
+test "before any hint, a near try earns the word" {
+  var game = at_the_call(2)
+  game.skip_until(now => now.waiting is :quiz(quiz) and quiz.meaning == :duck)
+  expect game.ending_for("bobo", "bobbo") == "You kept these for her:"
+}
