@@ -1209,3 +1209,44 @@ test "before any hint, a near try earns the word" {
   game.skip_until(now => now.waiting is :quiz(quiz) and quiz.meaning == :duck)
   expect game.ending_for("bobo", "bobbo") == "You kept these for her:"
 }
+
+test "whatever she has hinted at, a near try moves on and shows it, and only all of it is mine" {
+  (before, after) =
+    each(("", ""), ("I'm not sure, is it ", "?"), ("I remember ", ""), ("look, ", ""))
+  for asked in call_prompts(2) {
+    :quiz(quiz) = asked.waiting else continue
+    var game = copy asked
+    expect game.type_line("xyzzy").contains("...?")
+
+    // Nothing in between makes her forget that she has hinted.
+    for line in ["hug", "look", "help", "ask glug"] { _ = game.type_line(line) }
+
+    word = game.word_for(quiz.meaning)
+    for step in game.stage.lexicon.history.filter(step => step.word == word) {
+      (form, most) = (step.form, step.form[..step.form.size - 1])
+      for near in [most, "{most}x", "{form}x"] {
+        var trying = copy game
+        expect trying.type_line("{before}{near}{after}").contains("Near enough.")
+        expect trying.waiting != game.waiting and trying.tally.keeper(word) == :together
+      }
+
+      for whole in [form, "{form[..2]}-{form[2..]}", "{most}, no, {form}", "{form} or {most}"] {
+        var trying = copy game
+        _ = trying.type_line("{before}{whole}{after}")
+        expect trying.waiting != game.waiting and trying.tally.keeper(word) == :you
+      }
+    }
+  }
+}
+
+test "her hint changes nothing for a near try at another word, or in the bath" {
+  var game = at_the_call(2)
+  game.skip_until(now => now.waiting is :quiz(quiz) and quiz.meaning == :duck)
+  _ = game.type_line("xyzzy")
+  expect game.ending_for("bobbo and nimni", "nimnim") == "You kept these for her:"
+
+  var near = at_first_quiz()
+  _ = near.type_line("xyzzy")
+  var whole = copy near
+  expect near.type_line("bli").ends_with(whole.type_line("blib")) and near.tally == whole.tally
+}

@@ -41,6 +41,13 @@ pub spec fn says_plainly(lexicon: Lexicon, tokens: [Text], word: WordId) -> Bool
     }
 }
 
+// Whether all of the word is in the line, whole or in pieces, in a way that it has been said.
+pub spec fn spells_out(lexicon: Lexicon, tokens: [Text], word: WordId) -> Bool {
+  any start in 0..tokens.size {
+    any end in start + 1..=tokens.size { spelled(lexicon, tokens[start..end]) == word }
+  }
+}
+
 // Whether the word is in the line at all: whole, in pieces, or one slip out.
 pub spec fn may_say(lexicon: Lexicon, tokens: [Text], word: WordId) -> Bool {
   any start in 0..tokens.size {
