@@ -3,8 +3,6 @@
 ## Open questions
 - Should `of course not, blib` stretch "blib", when that's the word that Wren put forward? `no, blib` does,
   and "course not" is heard as `no`. But it may be refusing by name, so rule 9 wins and she's still waiting.
-- Should saying her hint back earn the word? "Bli" is one slip from "blib", and so is "bli" with any
-  letter after it, so today both do. The alternative is to want the exact word once there's been a hint.
 
 ## Rules that must always hold
 1. Every word of ours comes from something we did, and asking about it brings that moment back.
@@ -16,7 +14,8 @@
 6. No two of our words sound the same, and a way I once said a word is always understood.
 7. The English thins out bath by bath, until my twin speaks none in the last one.
 8. On the telephone, a word is mine if I give the right answer before I'm shown it, however unsure I
-   sound, and saying that I don't know never makes it mine.
+   sound, and saying that I don't know never makes it mine. After her hint, a word is mine only if I say
+   all of it, in a way that it has really been said.
 9. A word never changes in a way that I've just refused by name, with "not", "isn't", "wasn't" or
    "don't say".
 
@@ -77,6 +76,9 @@
   towel's, and never offers it. A word in her news is hers too, unless it has already come up.
 - On the telephone, a word counts as yours if you say it or translate it before you're shown its meaning.
   A hint doesn't show it, unless the hint is the whole word, as it's said now or as it once was.
+- After her hint on the telephone, a near try at that word still gets "Near enough" and moves the story
+  on, but the word counts as shown, unless the line has all of it too. A mispronunciation of hers that
+  never stuck is at best a near try. A word that was yours before the hint stays yours.
 - When she asks for any others, the English for a thing or a person gets you its word. The English for
   a feeling doesn't, since "yes" and "got" are just how people answer. Failing that, a line whose first
   key word is a no goes on.

@@ -289,6 +289,7 @@ fn Game.listen(edit self, take speech: Speech) {
     return @prompt()
   }
 
+  @note_near_try(speech.tokens, heard)
   if @waiting is not :name(_) | :translation(_) | :afterward | :nothing {
     @note_spoken(heard.spoken())
   }

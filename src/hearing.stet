@@ -162,6 +162,23 @@ fn other_words(lexicon: Lexicon, tokens: [Text], heard: Set<WordId>) -> List<Wor
   others
 }
 
+// Whether the word is really there, whatever near misses of it the line has too.
+pub fn has_all_of(lexicon: Lexicon, tokens: [Text], word: WordId) -> Bool {
+  claim if result { spells_out(lexicon, tokens, word) }
+  claim if says_plainly(lexicon, tokens, word) { result }
+  claim every token in tokens {
+    if word_said(lexicon.history, token) == word { result }
+  }
+
+  for at, token in tokens {
+    prove run_together(tokens[at..at + 1]) == token
+
+    if lexicon.find(token) == word or longest_word(lexicon, tokens[at..])?.0 == word { return true }
+  }
+
+  false
+}
+
 // A word may be typed in pieces, as in "glug glug". Returns the word and how many tokens it takes.
 fn longest_word(lexicon: Lexicon, tokens: [Text]) -> (WordId, Int)? {
   claim if result is some((word, size)) {

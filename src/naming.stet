@@ -7,7 +7,8 @@ fn Game.begin_naming(edit self, naming: Naming) {
 }
 
 fn Game.hear_name(edit self, naming: Naming, speech: Speech) {
-  proved require @waiting is not :slip(_)
+  proved require identical(@waiting, :name(naming))
+  claim is_born_in_the_mood(self, old self) and leaves_the_mood_to_the_story(self, old self)
 
   match hearing.offer(@stage.lexicon, speech.tokens) {
     :fresh(form) => {

@@ -252,6 +252,30 @@ fn Game.nudge(edit self, word: WordId, heard: Heard) {
   @help_given = :nudge
 }
 
+// Her hint may be most of the word, so a near try after it counts as having been shown the word.
+fn Game.note_near_try(edit self, tokens: [Text], heard: Heard) {
+  claim identical(self, Game { ..old self, tally: @tally }) and same_credit(self, old self)
+  claim every word: WordId {
+    if is_newly_shown(self, old self, word) {
+      has_hinted_at(self, word) and not is_in_line(@stage.lexicon, tokens, word)
+    }
+  }
+
+  claim every word in heard.spoken() {
+    if @is_on_the_phone() and has_hinted_at(self, word) {
+      @tally.helped.has(word) or hearing.spells_out(@stage.lexicon, tokens, word)
+    }
+  }
+
+  :quiz(quiz) = @waiting else return
+  word = @word_for(quiz.meaning)
+  if @help_given != :nothing
+      and heard.spoken().has(word)
+      and not hearing.has_all_of(@stage.lexicon, tokens, word) {
+    @note_help(word)
+  }
+}
+
 fn Game.answer_together(edit self, quiz: Quiz) {
   claim if @is_on_the_phone() {
     @stage.lexicon.word_for(quiz.meaning) is some(word) and @tally.helped.has(word)

@@ -151,12 +151,18 @@ spec fn earns_only_by(now: Game, before: Game, tokens: [Text]) -> Bool {
   }
 }
 
+// Whether she's asking for this word, and has given a hint of it, or more.
+spec fn has_hinted_at(game: Game, word: WordId) -> Bool {
+  game.waiting is :quiz(quiz)
+    and game.stage.lexicon.word_for(quiz.meaning) == word
+    and game.help_given != :nothing
+}
+
 spec fn may_earn(game: Game, tokens: [Text], word: WordId) -> Bool {
   known = game.stage.lexicon
   match game.waiting {
     // Once she has hinted at a word, nearly isn't enough.
-    :quiz(quiz) if game.help_given != :nothing and known.word_for(quiz.meaning) == word =>
-      hearing.spells_out(known, tokens, word)
+    _ if has_hinted_at(game, word) => hearing.spells_out(known, tokens, word)
     :quiz(_) | :rummage | :play => may_say(known, tokens, word)
     :talk(talk) => may_say(known, hearing.with_nots(known, talk.topics(), tokens), word)
     :translation(reminiscence) =>
