@@ -20,6 +20,9 @@ table Prompt  | sign: Str {
   others      | "Try any others"
 }
 
+// What only a few games come to, so that a test can be sure that its game does.
+type Rarity = pointed_at_the_answer | hint_was_an_old_form | nearly_said_after_a_hint
+
 type Model {
   steps: List<Step> = [],
   prompt: Prompt = :name,
@@ -29,7 +32,9 @@ type Model {
   mine: List<WordId> = [],
   hers: List<WordId> = [],
   shown: List<WordId> = [],
-  lost: List<WordId> = [],  // those that she had to ask for on the telephone
+  lost: List<WordId> = [],    // those that she had to ask for on the telephone
+  hinted: List<WordId> = [],  // those that she has hinted at on the telephone
+  rarities: List<Rarity> = [],
 }
 
 fn Model.word(self, form: Str) -> WordId? { @steps.first_where(step => step.form == form)?.word }
@@ -74,6 +79,18 @@ fn Model.say(edit self, word: WordId) {
   if @prompt != :translation { @remember(word) }
 }
 
+// The form with a letter added that no word has. That's one slip from the form, and from any that
+// has one more letter, and counts as the latest of those.
+fn Model.say_nearly(edit self, form: Str) {
+  if form.char_count() < 2 { return }
+  word = @steps.last_where(
+    step => step.form.strip_prefix(form) is some(more) and more.char_count() <= 1
+  )?.word else panic("the form is one of ours")
+  if not @hinted.has(word) { return @say(word) }
+  if not @has_come_up(word) { @rarities.push(:nearly_said_after_a_hint) }
+  @show(word)
+}
+
 fn Model.show(edit self, word: WordId?) {
   if @is_on_the_phone { @shown.push(word else panic("only our words are shown")) }
 }
@@ -93,7 +110,13 @@ fn Model.read(edit self, line: Line) {
 fn Model.hear_wren(edit self, text: Str) {
   tokens = intent.tokens(text)
   if text.ends_with("...?") {
-    if @word(tokens[0]) == @wanted { @show(@wanted) }
+    word = @wanted else panic("she only hints at a word that she wants")
+    @hinted.push(word)
+    if @word(tokens[0]) == word {
+      @show(word)
+      if tokens[0] != @form(word) { @rarities.push(:hint_was_an_old_form) }
+    }
+
     return
   }
 
@@ -128,11 +151,14 @@ fn Model.read_prompt(edit self, text: Str) {
 type Move =
   | say
   | say_two
+  | say_nearly
+  | look
   | recall
   | doubt
   | refuse
   | translate
   | doubt_translation
+  | wonder
   | ask
   | act
   | point
@@ -168,19 +194,31 @@ fn Model.speak(edit self, edit rng: random.Rng) -> Text {
       @say(other.word)
       "{step.form} and {other.form}"
     }
+    :say_nearly => {
+      @say_nearly(step.form)
+      "{step.form}ж"
+    }
+    :look => {
+      if @is_on_the_phone or (@prompt == :word and step.word == @wanted) { @say(step.word) }
+      "look, it's {step.form}"
+    }
     :doubt => {
       if @prompt == :others or (@prompt == :word and step.word == @wanted) { @say(step.word) }
       "I'm not sure, is it {step.form}?"
     }
     :refuse => {
       if @prompt is not :slip | :stretch { @say(step.word) }
-      "not {step.form}"
+      "{["not", "it isn't", "it wasn't", "don't say"][rng.below(4)]} {step.form}"
     }
-    :translate | :doubt_translation => {
+    :translate | :doubt_translation | :wonder => {
       is_right = step.word == @wanted and step.meaning == @steps[step.word].meaning
       if @prompt == :translation and is_right { @remember(step.word) }
 
-      if move == :translate { "it was {english}" } else { "I forget, was it {english}?" }
+      match move {
+        :translate => "it was {english}"
+        :wonder => "what, the {english}?"
+        else => "I forget, was it {english}?"
+      }
     }
     :ask => "ask {step.form}"
     :act => "{["splash", "tease", "comfort"][rng.below(3)]} {step.form}"
@@ -188,6 +226,7 @@ fn Model.speak(edit self, edit rng: random.Rng) -> Text {
       thing = [Meaning.spider, :wrinkles, :tap][rng.below(3)]
       if @prompt == :translation and @wanted is some(word) and @steps[word].meaning == thing {
         @remember(word)
+        @rarities.push(:pointed_at_the_answer)
       }
 
       "point at the {thing.name}"
@@ -201,8 +240,10 @@ fn Model.speak(edit self, edit rng: random.Rng) -> Text {
 // In how many turns out of ten the player says something, and doesn't leave it to Wren.
 type Chatter = Int where 0 <= it <= 9
 
-// Plays a game, checks its ending against the model's, and returns the headings that it used.
-fn check_ending(seed: Int, in_the_bath: Chatter, on_the_phone: Chatter) -> List<Text> {
+data Checked { headings: List<Text>, rarities: List<Rarity> }
+
+// Plays a game, checks its ending against the model's, and returns what it came across.
+fn check_ending(seed: Int, in_the_bath: Chatter, on_the_phone: Chatter) -> Checked {
   var game = Game(seed), model = Model {}, rng = random.new(seed), seen = 0
   loop {
     lines = copy game.stage.transcript[seen..]
@@ -226,7 +267,7 @@ fn check_ending(seed: Int, in_the_bath: Chatter, on_the_phone: Chatter) -> List<
   }
 }
 
-fn Model.check(self, ending: [Line]) -> List<Text> {
+fn Model.check(self, ending: [Line]) -> Checked {
   var listed = List<(Text, Text)>(), heading = ""
   for line in ending {
     if line is :narration(text) { heading = text }
@@ -242,7 +283,7 @@ fn Model.check(self, ending: [Line]) -> List<Text> {
 
   births = @steps.filter(step => step.change is :born(_))
   expect listed.sorted() == births.map(step => (@form(step.word), @heading(step.word))).sorted()
-  listed.map(entry => entry.1)
+  Checked { headings: listed.map(entry => entry.1), rarities: @rarities }
 }
 
 test "the ending lists each word once, under whoever kept it" (
@@ -256,16 +297,20 @@ test "the ending lists each word once, under whoever kept it" (
 test "and so it does in games that between them use every heading" {
   var headings = Set<Text>()
   for seed in 0..20 {
-    headings.extend(check_ending(seed, 3 + seed % 7, 9 - seed % 4))
+    headings.extend(check_ending(seed, 3 + seed % 7, 9 - seed % 4).headings)
   }
 
   expect headings.size == 5
 }
 
-test "and when I point at the spider just as she asks what its word meant" {
-  _ = check_ending(4, 9, 5)
+test "and when I point at something just as she asks what its word meant" {
+  expect check_ending(239, 9, 9).rarities.has(:pointed_at_the_answer)
 }
 
-test "and when her hint for \"zz\" is \"z\", which is how I first said it" {
-  _ = check_ending(28, 4, 9)
+test "and when her hint for a word is how I first said it" {
+  expect check_ending(114, 4, 9).rarities.has(:hint_was_an_old_form)
+}
+
+test "and when I only nearly say a word that she has hinted at" {
+  expect check_ending(86, 4, 9).rarities.has(:nearly_said_after_a_hint)
 }
