@@ -326,13 +326,14 @@ fn ends_by_refusing(tokens: [Text]) -> Bool {
 // How many of the first tokens do nothing but refuse. The "course" of "of course not" is no yes.
 // One of our words may sound the same as a refusal, and then it's said too.
 fn refusal_size(lexicon: Lexicon, hers: Str, tokens: [Text]) -> Int? {
-  match tokens {
-    _ if first_word(lexicon, hers, tokens).size > 1 => none
+  size = match tokens {
     ["dont", "say", ..] | ["course", "not", ..] => 2
     ["not" | "isnt", ..] => 1
     ["wasnt", ..] if hers != "wasnt" and lexicon.find("wasnt") is none => 1
-    else => none
+    else => return none
   }
+
+  if first_word(lexicon, hers, tokens).size > 1 { none } else { size }
 }
 
 // The first token, or as many as are the pieces of one word.
