@@ -35,5 +35,23 @@ expect_text 'What was kept'
 expect_text 'gets it on the third go'
 expect_text 'The words work.'
 
+# Nor on a long no to a stretch, long talk on the telephone, or a long try after her hint.
+often() { yes "$1" | head -n 10000 | tr '\n' ' '; echo; }
+{
+  printf 'blib\nzing\nblib\nglug\nblib\nwoof\n\n\n\n\n'
+  often "of course not, it isn't blib,"
+  yes '' | head -n 34
+  often "What's wrong, love?"
+  often "Look, I'm sorry."
+  yes '' | head -n 8
+  echo wiff
+  often woo
+} | "$PROGRAM" --seed 2 > out
+expect_text 'some room left in it'
+expect_text 'Wren: Yes. Please.'
+expect_text 'it would be a Tuesday'
+expect_text 'Wren knows you mean "woof"'
+if grep -F 'You kept these for her' out; then echo 'her hint earned the word'; exit 1; fi
+
 "$PROGRAM" --help > out
 expect_text usage
