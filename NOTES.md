@@ -3,6 +3,8 @@
 ## Open questions
 - Should `of course not, blib` stretch "blib", when that's the word that Wren put forward? `no, blib` does,
   and "course not" is heard as `no`. But it may be refusing by name, so rule 9 wins and she's still waiting.
+- In a conversation on the telephone, should `what does woof mean? I forget` bring back a word that she
+  hasn't just used? It's taken to be the question that shows it, as rule 1 asks, and not the forgetting.
 
 ## Rules that must always hold
 1. Every word of ours comes from something we did, and asking about it brings that moment back.
