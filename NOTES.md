@@ -1,10 +1,7 @@
 # Notes
 
 ## Open questions
-- Should `of course not, blib` stretch "blib", when that's the word that Wren put forward? `no, blib` does,
-  and "course not" is heard as `no`. But it may be refusing by name, so rule 9 wins and she's still waiting.
-- In a conversation on the telephone, should `what does woof mean? I forget` bring back a word that she
-  hasn't just used? It's taken to be the question that shows it, as rule 1 asks, and not the forgetting.
+None.
 
 ## Rules that must always hold
 1. Every word of ours comes from something we did, and asking about it brings that moment back.
@@ -12,7 +9,8 @@
 3. A word keeps the mood it was born in, whatever happens to it later.
 4. Splashing, teasing and comforting always change the mood.
 5. Forgetting a word never upsets my twin, costs me a word or leaves me stuck. On the telephone,
-   forgetting in a conversation shows me no word that Wren hasn't just used.
+   forgetting in a conversation shows me no word that Wren hasn't just used, apart from one that the
+   same line asks about.
 6. No two of our words sound the same, and a way I once said a word is always understood.
 7. The English thins out bath by bath, until my twin speaks none in the last one.
 8. On the telephone, a word is mine if I give the right answer before I'm shown it, however unsure I
@@ -20,6 +18,13 @@
    all of it, in a way that it has really been said.
 9. A word never changes in a way that I've just refused by name, with "not", "isn't", "wasn't" or
    "don't say".
+10. However I split a game into sittings, I get the story and the ending that the same lines give in one.
+    Only `quit` and lines at the forty-year note don't count.
+11. Leaving and coming back never earns me a word, costs me one, or takes back anything that I was shown.
+12. A file that isn't my saved game is never changed.
+13. With `--save`, a line is saved before I see its answer. FILE always holds one whole game, even if the
+    program is killed or two sittings use it. Without `--save`, nothing is written.
+14. A saved game opens as I left it, or is refused. It never opens as a different one.
 
 ## Other rules that a player would notice
 - Only the twins' speech thins out. The narration, the prompts and the parents stay in English, and
@@ -45,6 +50,7 @@
   line, such as an "ok" or a tease, makes the change that it refuses.
 - At a stretch, "course not" still refuses a word straight after it, as in `of course not zing`. With a
   comma or another pause between them, the word is your offer, unless it's the one that Wren put forward.
+  So `of course not, blib` leaves her waiting if "blib" is hers, though `no, blib` stretches it.
 - A refusal lasts for its line only. After `not bwib`, an empty line still leaves it to her, and the word
   changes.
 - A stretched word keeps its old meanings.
@@ -60,7 +66,8 @@
 - Help in a conversation lists the words in what Wren has just put to you. In the bath, it also lists
   each one that she has a reply to.
 - `what does glug mean? I forget` brings the word back as well as getting help, unless it holds the
-  answer that she wants. When she asks for any others it always does, so it earns the word.
+  answer that she wants. When she asks for any others it always does, so it earns the word. In a
+  conversation on the telephone, it shows the word even if she hasn't just used it.
 - `glug?` is the same as `ask glug` in free play, and in a conversation where Wren has just used the
   word. So it neither earns the word nor counts as practice.
 - A question with none of your words in it is about the meaning that it ends with, worded as `words`
@@ -90,3 +97,23 @@
 - A translation is right only if it names what the word was first made for. After a wrong one, she
   tells it, as after an empty line. None of your own words is earned by saying it there.
 - The end of the input is the same as `quit`.
+
+## Other rules for `--save`
+- Coming back shows `(Carrying on where you left off.)`, the chapter's heading, the answer to the last line
+  that left Wren waiting for something new, and the prompt as `look` gives it. That answer is shown without
+  its own prompt, or anything before the heading. Before any such line, it's the start of the first bath.
+- Pointing at something new in free play leaves her waiting for something new, and so does naming it.
+- A finished game comes back at "What was kept". The empty line that ends the story is like `quit`.
+- At the forty-year note, whatever counts as an empty line goes on, such as `wait` or `go on`, and `quit`
+  or `exit` stops. Any other line, even `help`, only repeats the note. A sitting that ends there in any way
+  comes back at the call's heading, without the note.
+- Every goodbye is followed by `(Your game is saved.)`, including the one at the end of the story.
+- A refusal prints none of the story. It exits with 2 for a `--seed` that isn't the saved game's, and with 1
+  for a FILE that isn't a whole saved game, or can't be read or made.
+- If a line can't be saved, the game says so and exits with 1, without answering it.
+- A sitting only saves over what it last read or wrote. If another sitting has played on, or FILE has become
+  something else, its next line can't be saved. If FILE has been removed, it's made again.
+- A sitting that another has played on from can still `quit`, as all of its lines are in FILE. If they
+  aren't, and FILE can't be made again, it exits with 1 in place of the goodbye.
+- A version refuses a saved game, with exit 1, if the same lines would have shown anything else or left
+  anything standing differently. A change to the part of the story that's still to come doesn't count.
