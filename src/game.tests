@@ -1079,6 +1079,12 @@ test "forgetting what she said doesn't cost me a word that she never said" {
   expect game.ending_for("pidder", "pidder") == "You kept these for her:"
 }
 
+test "a word that I ask about as I forget is shown, though she never said it" {
+  var game = at_the_news()
+  expect game.type_line("what does woof mean? I forget").contains("\"woof\" means the towel")
+  expect game.tally.keeper(game.word_for(:towel)) == :together
+}
+
 // Our words in the last thing that Wren said, as they were printed.
 fn Game.just_used(self) -> List<WordId> {
   some(:speech(_, text)) =
