@@ -1,5 +1,6 @@
 // All that the player has been shown, and the language that it made. The lexicon can only be
 // changed from here, which is what keeps the two in step.
+import bytes { Bytes }
 import ./lexicon { Lexicon, Memory, Origin, Step, WordId, extends, word_said }
 import ./meaning { Meaning }
 import ./mood { Act, Mood, after }
@@ -13,6 +14,8 @@ pub type Line =
   | entry(form: Text, meanings: List<Meaning>, mood: Mood)
   | step(Step)      // the language changing, as it happens
   | recalled(Step)  // the same moment, brought back
+
+pub Line is Bytes
 
 pub type Stage {
   pub readonly transcript: List<Line>,
@@ -39,6 +42,12 @@ pub spec fn follows(now: Stage, before: Stage) -> Bool {
 
 pub fn Stage.new(title: Str, opening: Str) -> Stage {
   Stage { transcript: [:heading(title), :narration(opening)], lexicon: Lexicon(), scene: opening }
+}
+
+// All that isn't in the transcript, which has each step of the language.
+pub fn Stage.standing(self) -> List<u8> {
+  Stage { transcript: _, lexicon: _, age, mood, cause, scene } = self
+  bytes.encode((age, mood.name, cause?.name, scene))
 }
 
 pub fn Stage.begin_chapter(edit self, title: Str, age: Int) {

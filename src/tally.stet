@@ -1,4 +1,5 @@
 // Who still has each word after forty years.
+import bytes { Bytes }
 import ./lexicon { WordId }
 
 pub table Keeper | heading: Str {
@@ -19,6 +20,8 @@ pub type Tally {
   pub readonly helped: Set<WordId> = Set(),
 }
   claim every method { is_fair_after(self, old self) }
+
+pub Tally is Bytes
 
 // Nobody loses a word that they had, and nobody gains one once it has been shown.
 pub spec fn is_fair_after(now: Tally, before: Tally) -> Bool {

@@ -1,0 +1,92 @@
+import random
+
+const chatter: List<Text> = [
+  "blib",
+  "zing",
+  "glug",
+  "woof",
+  "bwib",
+  "not bwib",
+  "буль",
+  "woo",
+  "blib zing",
+  "blib?",
+  "splash",
+  "tease",
+  "comfort",
+  "ask blib",
+  "ask soap",
+  "words",
+  "look",
+  "help",
+  "I forget",
+  "point spider",
+  "tap",
+  "yes",
+  "no",
+  "the soap",
+  "What's wrong, love?",
+  "xyzzy",
+  "go on",
+]
+
+// The lines of a whole game, about a third of which are empty.
+pub fn random_lines(seed: Int) -> List<Text> {
+  var game = Game(seed), rng = random.new(seed), lines = List<Text>()
+  while not game.is_over() {
+    line: Text = if rng.below(3) == 0 { "" } else { chatter[rng.below(chatter.size)] }
+    game.respond(game.understand(line))
+    lines.push(line)
+  }
+
+  lines
+}
+
+fn played(lines: [Text], seed: Int = 2) -> Playthrough {
+  var playthrough = Playthrough(seed)
+  for line in lines { playthrough.hear(line) }
+  playthrough
+}
+
+fn restored(playthrough: Playthrough) -> Playthrough {
+  restore(playthrough.record) else panic("it was refused")
+}
+
+test "a restored game goes on as if it had never stopped" (seed: u32, stop: u8) {
+  lines = random_lines(seed)
+  at = stop % lines.size
+  var resumed = restored(played(lines[..at], seed))
+  for line in lines[at..] { resumed.hear(line) }
+  expect resumed.game.stage.transcript == played(lines, seed).game.stage.transcript
+}
+
+test "a goodbye isn't recorded, whether I quit or the story ends" {
+  expect played(["blib", each("quit", "Exit!")]).record == played(["blib"]).record
+
+  lines = random_lines(2)
+  expect played(lines).game.is_over()
+  expect played(lines).record == played(lines[..lines.size - 1]).record
+}
+
+// As if another version had heard `lines` the way that this one hears `as_heard`.
+fn misheard(lines: List<Text>, as_heard: [Text]) -> Record {
+  Record { ..played(as_heard).record, lines }
+}
+
+test "a record is refused if its lines were once heard as another word, or another kind of line" {
+  expect restore(misheard(["blib"], ["Blib!"])) is not none
+  expect restore(misheard(["blib"], [each("blub", "splash", "")])) is none
+  expect restore(misheard(["help", "blib"], ["words", "blib"])) is none
+  expect restore(misheard(["blib", "quit"], ["blib"])) is none
+}
+
+test "it's refused even if all that differs is Wren's practice, which is never shown" {
+  opening: List<Text> = ["blib", "zing", "blib", "glug"]
+  (once, and_another) = (opening + ["blib"], opening + ["blib and glug"])
+  expect played(once).game.stage.transcript == played(and_another).game.stage.transcript
+  expect restore(misheard(once, and_another)) is none
+}
+
+test "and if its seed once gave other luck" {
+  expect restore(Record { ..played(["blib"], 2).record, seed: 3 }) is none
+}
