@@ -83,6 +83,10 @@ pub fn Game.new(seed: Int) -> Game {
 
 pub fn Game.is_over(self) -> Bool { @waiting is :nothing }
 
+// This changes just when a line leaves Wren waiting for something new. It goes up when the player
+// points at something in free play.
+pub fn Game.beats_left(self) -> Int { @agenda.size }
+
 // All that decides how the game goes on, apart from the transcript and the story still to come.
 pub fn Game.standing(self) -> List<u8> {
   // Each field is named, so that a new one can't be missed.

@@ -1256,3 +1256,16 @@ test "her hint changes nothing for a near try at another word, or in the bath" {
   var whole = copy near
   expect near.type_line("bli").ends_with(whole.type_line("blib")) and near.tally == whole.tally
 }
+
+test "wherever we are, the beats left change just when Wren waits for something new" {
+  line = each("", "blib", "bwib", "woof", "eek", "tease", "yes", "no", "point tap", "I forget")
+  for game in prompts(2, false, now => now.waiting is not :afterward) {
+    var after_line = copy game
+    _ = after_line.type_line(line)
+    is_new = after_line.waiting != game.waiting
+    expect (after_line.beats_left() != game.beats_left()) == is_new
+    expect not is_new
+      or after_line.stage.transcript.last() is some(:aside(text))
+        and text.starts_with("The mood is")
+  }
+}

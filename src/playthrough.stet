@@ -2,17 +2,23 @@
 import bytes { Bytes }
 import crc
 import ./game { Game }
+import ./stage { Line }
 
 // The fingerprint sums up all that the lines showed, and how each of them left the game. A version
 // that hears them differently comes to another one.
 pub data Record { seed: Int, lines: List<Text>, fingerprint: u64 }
 
-pub type Playthrough { pub readonly game: Game, pub readonly record: Record }
+pub type Playthrough {
+  pub readonly game: Game,
+  pub readonly record: Record,
+  passage: List<Line>,  // what led to the present prompt
+}
 
 pub fn Playthrough.new(seed: Int) -> Playthrough {
   game = Game(seed)
   fingerprint = fingerprint_after(0, game, 0)
-  Playthrough { game, record: Record { seed, lines: [], fingerprint } }
+  passage = passage_in(game.stage.transcript)
+  Playthrough { game, record: Record { seed, lines: [], fingerprint }, passage }
 }
 
 // Plays the lines again. Returns none if they don't lead to the game that was recorded.
@@ -24,6 +30,7 @@ pub fn restore(record: Record) -> Playthrough? {
 
 pub fn Playthrough.hear(edit self, line: Str) {
   shown = @game.stage.transcript.size
+  beats_left = @game.beats_left()
   @game.respond(@game.understand(line))
 
   // The line that says goodbye is left out, so that the game comes back as it was just before it.
@@ -31,6 +38,23 @@ pub fn Playthrough.hear(edit self, line: Str) {
 
   @record.lines.push(line)
   @record.fingerprint = fingerprint_after(@record.fingerprint, @game, shown)
+  if @game.beats_left() != beats_left { @passage = passage_in(@game.stage.transcript[shown..]) }
+}
+
+// What a player who comes back is shown, in place of the opening.
+pub fn Playthrough.recap(self) -> List<Line> {
+  heading = @game.stage.transcript.last_where(line => line is :heading(_))
+    else panic("a game opens with its title")
+  var looking = copy @game
+  looking.respond(:look)
+  prompt = looking.stage.transcript[@game.stage.transcript.size..]
+  [Line.aside("Carrying on where you left off."), heading] + @passage + prompt
+}
+
+// What comes between an answer's last heading, if it has one, and the prompt that it ends with.
+fn passage_in(answer: [Line]) -> List<Line> {
+  start = if answer.find_last_where(line => line is :heading(_)) is some(at) { at + 1 } else { 0 }
+  copy answer[start..answer.size - 1]
 }
 
 // Adds the transcript from `shown` on, and how the game stands now.
