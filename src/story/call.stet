@@ -2,9 +2,10 @@
 import /src/script { Beat, Quiz, Talk }
 import ./reminiscences
 
+pub const title = "Forty years later"
 pub const age = 49
 
-pub const opening: List<Beat> = [:chapter("Forty years later", age, :calm), :tell(ringing)]
+pub const opening: List<Beat> = [:chapter(title, age, :calm), :tell(ringing)]
 
 pub const looking_back: List<Beat> = [Beat.mood(:calm), Beat.tell(how_many)]
   + reminiscences.all.map(each_one => Beat.reminisce(each_one))
