@@ -8,6 +8,8 @@ import ./stage { Line }
 // that hears them differently comes to another one.
 pub data Record { seed: Int, lines: List<Text>, fingerprint: u64 }
 
+pub Record is Bytes { is_saved = true }
+
 pub type Playthrough {
   pub readonly game: Game,
   pub readonly record: Record,
