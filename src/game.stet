@@ -2,7 +2,6 @@
 // come in through `understand` and `respond`, and go out on the stage's transcript.
 part naming, drifting, remembering, talking, playing, telephone, terms
 
-import bytes { Bytes }
 import random
 import unicode
 import ./hearing { Choice, Heard, may_name, may_say, names_plainly, says_plainly }
@@ -34,9 +33,6 @@ type Waiting =
   | nothing
 
 type Help = nothing | nudge | reminder
-
-Waiting is Bytes
-Help is Bytes
 
 pub type Game {
   pub readonly stage: Stage,
@@ -88,10 +84,10 @@ pub fn Game.is_over(self) -> Bool { @waiting is :nothing }
 pub fn Game.beats_left(self) -> Int { @agenda.size }
 
 // All that decides how the game goes on, apart from the transcript and the story still to come.
-pub fn Game.standing(self) -> List<u8> {
+pub fn Game.standing(self) -> Text {
   // Each field is named, so that a new one can't be missed.
   Game { stage, agenda: _, waiting, help_given, remarks_made, tally, rng } = self
-  concat([stage.standing(), bytes.encode((waiting, help_given, remarks_made, tally, rng))])
+  "{stage.standing()} {waiting} {help_given} {remarks_made} {tally.standing()} {rng.stand_in()}"
 }
 
 // Works out what kind of thing a line is. Some that are commands in the bath are talk on the phone.

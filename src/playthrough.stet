@@ -61,6 +61,5 @@ fn passage_in(answer: [Line]) -> List<Line> {
 
 // Adds the transcript from `shown` on, and how the game stands now.
 fn fingerprint_after(earlier: u64, game: Game, shown: Int) -> u64 {
-  answer = copy game.stage.transcript[shown..]
-  crc.crc64(crc.crc64(earlier, bytes.encode(answer)), game.standing())
+  crc.crc64(earlier, "{game.stage.transcript[shown..]}{game.standing()}")
 }

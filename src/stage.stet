@@ -1,6 +1,5 @@
 // All that the player has been shown, and the language that it made. The lexicon can only be
 // changed from here, which is what keeps the two in step.
-import bytes { Bytes }
 import ./lexicon { Lexicon, Memory, Origin, Step, WordId, extends, word_said }
 import ./meaning { Meaning }
 import ./mood { Act, Mood, after }
@@ -14,8 +13,6 @@ pub type Line =
   | entry(form: Text, meanings: List<Meaning>, mood: Mood)
   | step(Step)      // the language changing, as it happens
   | recalled(Step)  // the same moment, brought back
-
-pub Line is Bytes
 
 pub type Stage {
   pub readonly transcript: List<Line>,
@@ -45,9 +42,9 @@ pub fn Stage.new(title: Str, opening: Str) -> Stage {
 }
 
 // All that isn't in the transcript, which has each step of the language.
-pub fn Stage.standing(self) -> List<u8> {
+pub fn Stage.standing(self) -> Text {
   Stage { transcript: _, lexicon: _, age, mood, cause, scene } = self
-  bytes.encode((age, mood.name, cause?.name, scene))
+  "{(age, mood, cause, scene)}"
 }
 
 pub fn Stage.begin_chapter(edit self, title: Str, age: Int) {

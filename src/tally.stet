@@ -1,5 +1,4 @@
 // Who still has each word after forty years.
-import bytes { Bytes }
 import ./lexicon { WordId }
 
 pub table Keeper | heading: Str {
@@ -21,8 +20,6 @@ pub type Tally {
 }
   claim every method { is_fair_after(self, old self) }
 
-pub Tally is Bytes
-
 // Nobody loses a word that they had, and nobody gains one once it has been shown.
 pub spec fn is_fair_after(now: Tally, before: Tally) -> Bool {
   every word: WordId {
@@ -39,6 +36,11 @@ pub spec fn is_fair_after(now: Tally, before: Tally) -> Bool {
 }
 
 pub fn Tally.new() -> Tally { Tally {} }
+
+pub fn Tally.standing(self) -> Text {
+  Tally { practice, yours, hers, helped } = self
+  "{(practice, yours, hers, helped)}"
+}
 
 pub fn Tally.practise(edit self, word: WordId) { @practice.increment(word) }
 
