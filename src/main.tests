@@ -1,6 +1,8 @@
 // These tests run the real main on a simulated machine.
+import codec
 import server/scenarios {
-  becomes_true, main_host, read_file, read_file_bytes, run_command, start_command, write_file,
+  HostProcess, becomes_true, check_all_or_nothing, main_host, power_loss, read_file,
+  read_file_bytes, run_command, set_disk_fault, start_command, write_file,
 }
 
 fn with_tool(scene: fn()) { scenarios.run(main, autostart: false, scene) }
@@ -163,5 +165,123 @@ test "without --save, nothing is written" with scenarios {
   with_tool(() => {
     expect not output_of("", "\n".repeat(100)).contains("last bath")
     expect main_host().edit_disk(disk => disk.files.is_empty())
+  })
+}
+
+// Starts a sitting, and waits for its first prompt.
+fn sit(arguments: Str) -> HostProcess {
+  process = start_command(arguments)
+  expect becomes_true(1s, () => process.stdout().contains("The mood is"))
+  process
+}
+
+fn name_the_soap(process: HostProcess, word: Str) {
+  process.type_text("{word}\n")
+  expect becomes_true(1s, () => process.stdout().contains("\"{word}\" means the soap"))
+}
+
+fn recap() -> Text { output_of("--save bath.save", "") }
+
+test "a new game is saved before my first line" with scenarios {
+  with_tool(() => {
+    sit("--save bath.save").signal(:kill)
+    expect recap().starts_with(carrying_on + heading("Three years old"))
+  })
+}
+
+test "a line whose answer I saw outlasts a kill, a closed terminal or a power cut" with scenarios {
+  with_tool(() => {
+    process = sit("--save bath.save")
+    name_the_soap(process, "blib")
+    match each(0..3) {
+      0 => process.signal(:kill)
+      1 => process.signal(:hup)
+      else => power_loss()
+    }
+
+    expect recap().contains("\"blib\" means the soap")
+  })
+}
+
+test "whenever a save is cut short, the file has the game before the line or after it"
+    with scenarios {
+  with_tool(() => {
+    _ = output_of("--save bath.save --seed 2", "blib\n")
+    check_all_or_nothing("--save bath.save", input: "zing\n", reads: ["--save bath.save"])
+  })
+}
+
+test "a line that can't be saved isn't answered, and the last good save stays" with scenarios {
+  with_tool(() => {
+    process = sit("--save bath.save")
+    name_the_soap(process, "blib")
+    (printed, good) = (process.stdout(), read_file_bytes("bath.save"))
+    set_disk_fault(each(:full, :error))
+    process.type_text("zing\n")
+    expect process.wait_for_exit(1s) == 1 and process.stdout() == printed
+    expect process.stderr().contains("bath.save: saving failed")
+
+    set_disk_fault(:ok)
+    expect read_file_bytes("bath.save") == good
+  })
+}
+
+test "of two sittings that answer at once, one plays on and the other is told" with scenarios {
+  with_tool(() => {
+    sittings = [(sit("--save bath.save"), "blib"), (sit("--save bath.save"), "zing")]
+    exit_codes = simulate(only: [], () => {
+      for (process, word) in sittings { process.type_text("{word}\n{word}o\nquit\n") }
+      sittings.map(((process, _)) => process.wait_for_exit(1h) else panic("it hung"))
+    })
+
+    expect exit_codes.sorted() == [0, 1]
+    shown = output_of("--save bath.save", "words\n")
+    for at, (process, word) in sittings {
+      has_won = exit_codes[at] == 0
+      expect process.stdout().contains(word) == has_won
+      expect shown.contains(" {word} (calm): the soap\n    {word}o (calm)") == has_won
+      expect process.stderr().contains("another sitting") != has_won
+    }
+  })
+}
+
+test "of two new games that start at once, only the one that's saved is shown" with scenarios {
+  with_tool(() => {
+    printed = simulate(only: [], () => {
+      sittings =
+        [1, 2].map(seed => start_command("--save bath.save --seed {seed}", piped_input: ""))
+      for process in sittings { expect process.wait_for_exit(1h) is not none }
+      sittings.map(process => process.stdout())
+    })
+
+    expect printed.count(story => story.is_empty()) == 1
+    _ = output_of("--save bath.save --seed {if printed[0].is_empty() { 2 } else { 1 }}", "")
+  })
+}
+
+test "a game that this version would play differently is refused" with scenarios {
+  with_tool(() => {
+    _ = output_of("--save bath.save", "blib\n")
+    main_host().run_function(() => {
+      var file = SaveFile.open("bath.save")
+      record = file.record else panic("it was saved")
+      file.keep(playthrough.Record { ..record, lines: ["blub"] })
+    })
+
+    before = read_file_bytes("bath.save")
+    expect_refusal("--save bath.save", 1, "isn't a saved game that this version can play")
+    expect read_file_bytes("bath.save") == before
+  })
+}
+
+// If this fails, your change has the program refuse games that players have saved. That's allowed
+// where it hears their lines differently, but shouldn't happen by accident.
+test "a game that the first version with --save wrote still opens" with scenarios {
+  with_tool(() => {
+    rest = codec.from_hex(
+      "83d8c7e9ecf7fe6344626c6962447a696e67457465617365021f8bee4b20e96b727c3b150321158f38df"
+    ) else panic("it's hex")
+    write_file("bath.save", concat(["Our Word for Towel, saved game\n", rest]))
+    expect recap().contains("\"blib\" has turned into \"bwib\".")
   })
 }
