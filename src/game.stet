@@ -92,6 +92,8 @@ pub fn Game.standing(self) -> Text {
 
 // Works out what kind of thing a line is. Some that are commands in the bath are talk on the phone.
 pub fn Game.understand(self, line: Str) -> Intent {
+  claim (result is :quit) == (intent.parse(line) is :quit)
+
   typed = intent.parse(line)
   if typed is :say(speech) and @waiting is :stretch(proposal) {
     return :say(Speech { ..speech, tokens: @with_noes(proposal, line) })
@@ -171,6 +173,7 @@ pub fn Game.respond(edit self, typed: Intent) {
 
   // Nobody is ever stuck: an empty line always uses up some of the story.
   claim if typed is :wait { moved_on(self, old self) }
+  claim if typed is :quit { @is_over() }
 
   match typed {
     :say(speech) => @listen(speech)

@@ -38,6 +38,8 @@ fn next_line(edit input: io.Reader) -> Text {
 fn seed_or_any(seed: Int?) -> Int { seed else Random.below(1 << 32) }
 
 fn play(seed: Int) {
+  claim never uses files except [files.read]
+
   var game = Game(seed), input = io.stdin(), shown = 0
   loop {
     show(game.stage.transcript[shown..])
@@ -51,15 +53,25 @@ fn play(seed: Int) {
 type Refusal = other_seed(saved: Int) | other_version
 
 fn play_saved(path: Path, seed: Int?) {
+  claim never uses Console except [show_saved, next_line]
+  claim never uses files except [files.read, SaveFile.keep]
+
   var file = SaveFile.open(path), input = io.stdin()
   var current = sit_down(file.record, seed)
   loop {
     file.keep(current.playthrough.record)
-    show(current.showing)
+    show_saved(current, file)
     if current.is_over() { return }
 
     current.hear(next_line(edit input))
   }
+}
+
+// No answer is shown until the file has had the line that it's for.
+fn show_saved(current: Sitting, file: SaveFile) {
+  proved require file.record == current.playthrough.record
+
+  show(current.showing)
 }
 
 fn sit_down(saved: playthrough.Record?, seed: Int?) -> Sitting {

@@ -2,6 +2,7 @@
 import bytes { Bytes }
 import crc
 import ./game { Game }
+import ./intent
 import ./stage { Line }
 
 // The fingerprint sums up all that the lines showed, and how each of them left the game. A version
@@ -15,6 +16,23 @@ pub type Playthrough {
   pub readonly record: Record,
   passage: List<Line>,  // what led to the present prompt
 }
+  // Until its goodbye, the game is just what the record's lines give when they're typed in one go.
+  claim @game.is_over()
+    or (game_after(@record.seed, @record.lines) is some(whole) and identical(@game, whole))
+
+spec fn game_after(seed: Int, lines: [Text]) -> Game? {
+  last = lines.last() else return opened(seed)
+  answered(try game_after(seed, lines[..lines.size - 1]), last)
+}
+
+// These two are only for that claim. They're optional so that it needn't rule out a panic.
+fn opened(seed: Int) -> Game? { Game(seed) }
+
+fn answered(game: Game, line: Str) -> Game? {
+  var next = copy game
+  next.respond(next.understand(line))
+  next
+}
 
 pub fn Playthrough.new(seed: Int) -> Playthrough {
   game = Game(seed)
@@ -25,12 +43,30 @@ pub fn Playthrough.new(seed: Int) -> Playthrough {
 
 // Plays the lines again. Returns none if they don't lead to the game that was recorded.
 pub fn restore(record: Record) -> Playthrough? {
+  claim if result is some(restored) { restored.record == record }
+
   var replayed = Playthrough(record.seed)
-  for line in record.lines { replayed.hear(line) }
+  for line in record.lines {
+    replayed.hear(line)
+    if replayed.game.is_over() { return none }
+  }
+
   if replayed.record == record { replayed } else { none }
 }
 
 pub fn Playthrough.hear(edit self, line: Str) {
+  require not @game.is_over()
+
+  claim if intent.parse(line) is :quit { @game.is_over() }
+
+  // Every line is recorded, apart from one that ends the game.
+  claim @record.seed == old @record.seed
+  claim if @game.is_over() {
+    @record == old @record
+  } else {
+    @record.lines == old @record.lines + [line]
+  }
+
   shown = @game.stage.transcript.size
   beats_left = @game.beats_left()
   @game.respond(@game.understand(line))

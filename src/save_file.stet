@@ -30,10 +30,19 @@ pub fn SaveFile.open(path: Path) -> SaveFile { SaveFile { path, record: read(pat
 
 // Returns once the file has all of the record's lines.
 pub fn SaveFile.keep(edit self, record: Record) {
+  claim if succeeds {
+    @record == record and (old @record == record or io.update returned _)
+  }
+
   // A goodbye has nothing to add, and another sitting may have played on from here.
   if @record == record and read(@path) is some(found) and carries_on(found, record) { return }
 
   io.update(@path, found => {
+    // Nothing is saved over but the game that this sitting last read or wrote.
+    claim if succeeds and found is some(contents) {
+      @record is some(last) and contents.starts_with(mark) and decode(contents) == last
+    }
+
     if found is some(contents) and not is_file_of(contents, @record) { fail Problem.taken_over }
     encode(record)
   }) catch io.Error(e) {
@@ -78,3 +87,5 @@ fn decode(contents: [u8]) -> Record? {
   if crc.crc64(0, body) != checksum { return none }
   bytes.try_decode<Record>(try body.strip_prefix(mark))
 }
+
+pub proof fn a_record_is_read_back(record: Record) { claim decode(encode(record)) == record }

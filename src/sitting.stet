@@ -21,12 +21,28 @@ pub fn start(seed: Int) -> Sitting {
 }
 
 pub fn resume(take playthrough: Playthrough) -> Sitting {
+  claim identical(result.playthrough, playthrough)
+
   Sitting { showing: playthrough.recap(), playthrough }
 }
 
 pub fn Sitting.is_over(self) -> Bool { @playthrough.game.is_over() }
 
 pub fn Sitting.hear(edit self, line: Str) {
+  // Wren never hears a line at the note, and the call is only shown for an empty one.
+  claim if old @held_back is some(call_opening) {
+    @playthrough.record == old @playthrough.record and match intent.parse(line) {
+      :quit => @is_over()
+      :wait => identical(self, Sitting { ..old self, showing: call_opening, held_back: none })
+      else => identical(self, Sitting { ..old self, showing: [:aside(note)] })
+    }
+  }
+
+  // Anywhere else, each line but a goodbye is recorded.
+  claim if old @held_back is none and not @is_over() {
+    @playthrough.record.lines == old @playthrough.record.lines + [line]
+  }
+
   if @held_back is some(call_opening) {
     match intent.parse(line) {
       :quit => @pass_on(line)
