@@ -29,10 +29,17 @@ fn show(lines: [Line]) {
   for row in page.render(lines, page_width()) { Console.print(row) }
 }
 
+type Keyboard { input: io.Reader, is_interactive: Bool }
+
+fn Keyboard.new() -> Keyboard {
+  is_interactive = Terminal.is_terminal(:input) and Terminal.is_terminal(:output)
+  Keyboard { input: io.stdin(), is_interactive }
+}
+
 // The end of the input is the same as quitting.
-fn next_line(edit input: io.Reader) -> Text {
-  if Terminal.is_terminal(:input) and Terminal.is_terminal(:output) { io.write_stdout("\n> ") }
-  if input.read_line() is some(bytes) { bytes.utf8_lossy() } else { "quit" }
+fn Keyboard.next_line(edit self) -> Text {
+  if @is_interactive { io.write_stdout("\n> ") }
+  if @input.read_line() is some(bytes) { bytes.utf8_lossy() } else { "quit" }
 }
 
 fn seed_or_any(seed: Int?) -> Int { seed else Random.below(1 << 32) }
@@ -40,30 +47,30 @@ fn seed_or_any(seed: Int?) -> Int { seed else Random.below(1 << 32) }
 fn play(seed: Int) {
   claim never uses files except [files.read]
 
-  var game = Game(seed), input = io.stdin(), shown = 0
+  var game = Game(seed), keyboard = Keyboard(), shown = 0
   loop {
     show(game.stage.transcript[shown..])
     shown = game.stage.transcript.size
     if game.is_over() { return }
 
-    game.respond(game.understand(next_line(edit input)))
+    game.respond(game.understand(keyboard.next_line()))
   }
 }
 
 type Refusal = other_seed(saved: Int) | other_version
 
 fn play_saved(path: Path, seed: Int?) {
-  claim never uses Console except [show_saved, next_line]
+  claim never uses Console except [show_saved, Keyboard.next_line]
   claim never uses files except [files.read, SaveFile.keep]
 
-  var file = SaveFile.open(path), input = io.stdin()
+  var file = SaveFile.open(path), keyboard = Keyboard()
   var current = sit_down(file.record, seed)
   loop {
     file.keep(current.playthrough.record)
     show_saved(current, file)
     if current.is_over() { return }
 
-    current.hear(next_line(edit input))
+    current.hear(keyboard.next_line())
   }
 }
 
