@@ -111,9 +111,11 @@ None.
 - A refusal prints none of the story. It exits with 2 for a `--seed` that isn't the saved game's, and with 1
   for a FILE that isn't a whole saved game, or can't be read or made.
 - If a line can't be saved, the game says so and exits with 1, without answering it.
+- If the program is killed or the disk fails just after a line has reached FILE, that line counts, though I
+  never saw its answer.
 - A sitting only saves over what it last read or wrote. If another sitting has played on, or FILE has become
   something else, its next line can't be saved. If FILE has been removed, it's made again.
 - A sitting that another has played on from can still `quit`, as all of its lines are in FILE. If they
   aren't, and FILE can't be made again, it exits with 1 in place of the goodbye.
 - A version refuses a saved game, with exit 1, if the same lines would have shown anything else or left
-  anything standing differently. A change to the part of the story that's still to come doesn't count.
+  anything standing differently. A change to a scene that hasn't begun doesn't count.
