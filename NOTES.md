@@ -1,7 +1,11 @@
 # Notes
 
 ## Open questions
-None.
+- Should Wren say why she won't take `I meant zing`, when "zing" is another of our words, or what she has
+  just called one? It can't be a correction, by rule 6. For now it's heard as any other line, so it may
+  answer her, and where she wants a name, `oops I meant zing` makes the word "oopsimeantzing".
+- Should `I meant to say blib` drop its "to say", as a name does? WORD is the rest of the line, so for now
+  it gives "tosayblib", which can be corrected again.
 
 ## Rules that must always hold
 1. Every word of ours comes from something we did, and asking about it brings that moment back.
@@ -25,6 +29,9 @@ None.
 13. With `--save`, a line is saved before I see its answer. FILE always holds one whole game, even if the
     program is killed or two sittings use it. Without `--save`, nothing is written.
 14. A saved game opens as I left it, or is refused. It never opens as a different one.
+15. A correction changes the sound of that one word. Its meanings, the mood it was born in, the present mood
+    and where the story stands are as they were. It isn't an answer to Wren, or practice for her.
+16. A game that was saved before there were corrections, with no such line in it, still opens.
 
 ## Other rules that a player would notice
 - Only the twins' speech thins out. The narration, the prompts and the parents stay in English, and
@@ -98,11 +105,23 @@ None.
   tells it, as after an empty line. None of your own words is earned by saying it there.
 - The end of the input is the same as `quit`.
 
+## Other rules for `I meant WORD`
+- The sound that was corrected is still understood as that word, so no other word can have it.
+- A word can be corrected back to an earlier sound of its own, and a worn-down compound to its full one.
+- Two old words as WORD are only closed up, and never worn down.
+- WORD is English if Wren would wrinkle her nose at it as a name, either as it's typed or closed up. A line
+  that says that you forget, such as `I meant... no idea`, still gets help.
+- A word can be corrected to the way that Wren has just mispronounced it. She still waits for your answer,
+  and whatever that is, the word has no further change to make.
+- A wrong answer, a hint, or a word that she won't stretch doesn't end the chance to correct. A name that she
+  turns down does, even if that line began with "I meant".
+
 ## Other rules for `--save`
 - Coming back shows `(Carrying on where you left off.)`, the chapter's heading, the answer to the last line
   that left Wren waiting for something new, and the prompt as `look` gives it. That answer is shown without
   its own prompt, or anything before the heading. Before any such line, it's the start of the first bath.
-- Pointing at something new in free play leaves her waiting for something new, and so does naming it.
+- Pointing at something new in free play leaves her waiting for something new, and so does naming it. A correction
+  doesn't, so the answer that you come back to has the word as it was first typed.
 - A finished game comes back at "What was kept". The empty line that ends the story is like `quit`.
 - At the forty-year note, whatever counts as an empty line goes on, such as `wait` or `go on`, and `quit`
   or `exit` stops. Any other line, even `help`, only repeats the note. A sitting that ends there in any way
