@@ -15,7 +15,12 @@ pub data Memory {
 }
 
 pub type Origin = coined | glued(head: Text, tail: Text)
-pub type Change = born(Origin) | mispronounced(was: Text) | stretched(was: Meaning)
+
+pub type Change =
+  | born(Origin)
+  | corrected(was: Text)
+  | mispronounced(was: Text)
+  | stretched(was: Meaning)
 
 // `form` and `meaning` are how the word was said and what it meant once the step was taken.
 pub data Step { word: WordId, change: Change, form: Text, meaning: Meaning, memory: Memory }
@@ -28,6 +33,11 @@ pub spec fn is_said_as(step: Step, sound: [u8]) -> Bool {
 // A sound belongs to the first word that was said that way.
 pub spec fn word_said(history: [Step], sound: [u8]) -> WordId? {
   history.first_where(step => is_said_as(step, sound))?.word
+}
+
+// Whether the sound is no other word's. It may be a way that this one has been said.
+pub spec fn is_free_for(history: [Step], sound: [u8], word: WordId) -> Bool {
+  word_said(history, sound) is none or word_said(history, sound) == word
 }
 
 pub type Lexicon { pub readonly history: List<Step> = [] }
@@ -130,6 +140,22 @@ pub fn Lexicon.coin(
   claim result.form == form and result.meaning == meaning and result.memory == memory
 
   step = Step { word: @history.size, change: :born(origin), form, meaning, memory }
+  @history.push(step)
+  step
+}
+
+pub fn Lexicon.correct(edit self, word: WordId, form: Str, memory: Memory) -> Step {
+  require @has(word)
+  proved require is_free_for(@history, form, word)
+  claim @history == old @history + [result]
+
+  // Only the sound changes, and the step says what it was.
+  claim result.word == word and result.form == form and result.memory == memory
+  claim result.change == :corrected((old self).latest(word).form)
+  claim result.meaning == (old self).latest(word).meaning
+
+  before = @latest(word)
+  step = Step { word, change: :corrected(before.form), form, meaning: before.meaning, memory }
   @history.push(step)
   step
 }

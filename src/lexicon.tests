@@ -14,3 +14,15 @@ test "a word drifts, and keeps its mood, its old sound and its old meaning" {
   expect lexicon.meanings(word) == [:plughole, :leaving]
   expect lexicon.word_for(:leaving) == word and lexicon.word_for(:soap) is none
 }
+
+test "a word is corrected, and can be corrected back" {
+  var lexicon = Lexicon()
+  word = lexicon.coin(:coined, "gulg", :plughole, memory(:giddy)).word
+  expect lexicon.correct(word, "glug", memory(:cross)).change == :corrected("gulg")
+  expect lexicon.form(word) == "glug" and lexicon.find("gulg") == word
+
+  expect lexicon.correct(word, "gulg", memory(:sad)).change == :corrected("glug")
+  expect lexicon.form(word) == "gulg" and lexicon.find("glug") == word
+  expect lexicon.words() == [word]
+  expect lexicon.meanings(word) == [:plughole] and lexicon.mood(word) == :giddy
+}

@@ -44,7 +44,7 @@ fn describe(step: Step) -> Text {
     :born(:coined) => "\"{step.form}\" means {meant}. It was born {mood}."
     :born(:glued(head, tail)) =>
       "\"{step.form}\" ({head} + {tail}) means {meant}. It was born {mood}."
-    :mispronounced(was) => "\"{was}\" has turned into \"{step.form}\"."
+    :corrected(was) | :mispronounced(was) => "\"{was}\" has turned into \"{step.form}\"."
     :stretched(was) => "\"{step.form}\" has stretched from {was.quoted()} to {meant}."
   }
 }

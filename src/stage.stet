@@ -1,6 +1,6 @@
 // All that the player has been shown, and the language that it made. The lexicon can only be
 // changed from here, which is what keeps the two in step.
-import ./lexicon { Lexicon, Memory, Origin, Step, WordId, extends, word_said }
+import ./lexicon { Lexicon, Memory, Origin, Step, WordId, extends, is_free_for, word_said }
 import ./meaning { Meaning }
 import ./mood { Act, Mood, after }
 import ./passage { Speaker }
@@ -108,6 +108,16 @@ pub fn Stage.coin(edit self, origin: Origin, form: Str, meaning: Meaning, outcom
 
   memory = @witness(outcome)
   step = @lexicon.coin(origin, form, meaning, memory)
+  @transcript.push(:step(step))
+}
+
+// Another scene may have begun by now, so this is remembered by that of the word's birth.
+pub fn Stage.correct(edit self, word: WordId, form: Str, outcome: Str) {
+  proved require is_free_for(@lexicon.history, form, word)
+
+  var memory = @witness(outcome)
+  memory.scene = @lexicon.birth(word).memory.scene
+  step = @lexicon.correct(word, form, memory)
   @transcript.push(:step(step))
 }
 
