@@ -22,7 +22,7 @@ fn Game.begin_slip(edit self, slip: Slip) {
   @waiting = :slip(Attempt { word, form })
 }
 
-fn Game.hear_correction(edit self, attempt: Attempt, choice: Choice, heard: Heard) {
+fn Game.hear_slip_answer(edit self, attempt: Attempt, choice: Choice, heard: Heard) {
   proved require identical(@waiting, :slip(attempt))
   claim if choice.refused.has(attempt.form) { kept_their_sounds(self, old self) }
 

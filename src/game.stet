@@ -310,7 +310,7 @@ fn Game.listen(edit self, take speech: Speech) {
 
   match copy @waiting {
     :name(naming) => @hear_name(naming, speech)
-    :slip(attempt) => @hear_correction(attempt, choice, heard)
+    :slip(attempt) => @hear_slip_answer(attempt, choice, heard)
     :stretch(proposal) => @hear_stretch(proposal, choice, heard)
     :quiz(quiz) => @hear_quiz_answer(quiz, heard)
     :talk(talk) => @hear_reply(talk, speech, heard)
