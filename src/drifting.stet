@@ -56,6 +56,9 @@ fn Game.adopt(edit self, attempt: Attempt, outcome: Str) {
   proved require identical(@waiting, :slip(attempt))
 
   @waiting = :nothing
+
+  // The player may have corrected the word to her way already.
+  if attempt.form == @form(attempt.word) { return @stage.narrate(outcome) }
   @stage.mispronounce(attempt.word, attempt.form, outcome)
 }
 
@@ -86,7 +89,10 @@ const searches = [
 fn Game.begin_stretch(edit self, stretching: Stretching) {
   word = @word_to_stretch(stretching)
   @stage.set_scene(stretching.scene)
-  @stage.narrate(searches[@stage.lexicon.history.size % searches.size])
+
+  // The story is told in the same words whether or not a typo had to be corrected.
+  steps = @stage.lexicon.history.count(step => step.change is not :corrected(_))
+  @stage.narrate(searches[steps % searches.size])
   @stage.wren_says("{@form(word)}?")
   @waiting = :stretch(Proposal { word, stretching })
 }

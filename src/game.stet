@@ -1,12 +1,12 @@
 // Plays the story's beats in order, stopping wherever one needs the player. It uses no ports: lines
 // come in through `understand` and `respond`, and go out on the stage's transcript.
-part naming, drifting, remembering, talking, playing, telephone, terms
+part naming, correcting, drifting, remembering, talking, playing, telephone, terms
 
 import random
 import unicode
 import ./hearing { Choice, Heard, may_name, may_say, names_plainly, says_plainly }
 import ./intent { Intent, Speech }
-import ./lexicon { Lexicon, Step, WordId, word_said }
+import ./lexicon { Lexicon, Step, WordId, is_free_for, word_said }
 import ./meaning { Meaning }
 import ./mood { Act, Mood, after }
 import ./passage
@@ -39,12 +39,15 @@ pub type Game {
   agenda: List<Beat>,  // the beats still to come, with the next one last
   waiting: Waiting = :nothing,
   help_given: Help = :nothing,  // with what Wren is waiting for now
+  correctable: WordId? = none,  // the word that the player has just made
   remarks_made: Map<Text, Int> = Map(),
   tally: Tally = Tally(),
   rng: random.Rng,
 }
   // While a mispronunciation is undecided, no other word takes its sound.
-  claim if @waiting is :slip(attempt) { word_said(@stage.lexicon.history, attempt.form) is none }
+  claim if @waiting is :slip(attempt) {
+    is_free_for(@stage.lexicon.history, attempt.form, attempt.word)
+  }
   claim every method { follows(@stage, old @stage) }
   claim every method { is_fair_after(@tally, old @tally) }
   // Nothing but hearing the player can make a word theirs.
@@ -85,8 +88,9 @@ pub fn Game.beats_left(self) -> Int { @agenda.size }
 
 // All that decides how the game goes on, apart from the transcript and the story still to come.
 pub fn Game.standing(self) -> Text {
-  // Each field is named, so that a new one can't be missed.
-  Game { stage, agenda: _, waiting, help_given, remarks_made, tally, rng } = self
+  // Each field is named, so that a new one can't be missed. Whether a word can be corrected is
+  // plain from the transcript, and adding it here would have every earlier saved game refused.
+  Game { stage, agenda: _, waiting, help_given, correctable: _, remarks_made, tally, rng } = self
   "{stage.standing()} {waiting} {help_given} {remarks_made} {tally.standing()} {rng.stand_in()}"
 }
 
@@ -95,6 +99,7 @@ pub fn Game.understand(self, line: Str) -> Intent {
   claim (result is :quit) == (intent.parse(line) is :quit)
 
   typed = intent.parse(line)
+  if typed is :say(speech) and @correction_in(speech.tokens) is some(form) { return :correct(form) }
   if typed is :say(speech) and @waiting is :stretch(proposal) {
     return :say(Speech { ..speech, tokens: @with_noes(proposal, line) })
   }
@@ -119,7 +124,7 @@ pub fn Game.respond(edit self, typed: Intent) {
   }
 
   // The word that Wren is waiting for is born in the mood that the player made.
-  claim is_born_in_the_mood(self, old self)
+  claim if typed is not :correct(_) { is_born_in_the_mood(self, old self) }
 
   // And it is born, if the player offers a new noise or leaves it to her.
   claim if old @waiting is :name(_) {
@@ -178,6 +183,7 @@ pub fn Game.respond(edit self, typed: Intent) {
   match typed {
     :say(speech) => @listen(speech)
     :act(act, tokens) => @act(act, tokens)
+    :correct(form) => @correct(form)
     :wait => @leave_it_to_wren()
     :ask(tokens) => @ask(tokens)
     :recall(speech) => @hear_recalling(speech)
@@ -205,6 +211,7 @@ fn Game.move_on(edit self) {
 
   @waiting = :nothing
   @help_given = :nothing
+  @correctable = none
   while @waiting is :nothing {
     invariant @agenda.is_prefix_of(old @agenda) and moved_on(self, old self)
 

@@ -372,3 +372,10 @@ pub fn offer(lexicon: Lexicon, tokens: [Text]) -> Offer {
 fn without_lead_in(tokens: [Text]) -> [Text] {
   tokens[tokens.find_where(token => not intent.is_small_word(token)) else tokens.size..]
 }
+
+// The WORD of "I meant WORD", unless it's missing or is English. Unlike a name, it has no lead-in.
+pub fn meant_sound(lexicon: Lexicon, tokens: [Text]) -> Text? {
+  rest = try intent.after_i_meant(tokens)
+  form = unicode.nfc(rest.join(""))
+  if offer(lexicon, rest) is :english or intent.is_english(form) { none } else { form }
+}

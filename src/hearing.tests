@@ -59,3 +59,22 @@ test "a near miss needs three letters, and may be of any way that the word has b
   expect hear(known, [each("sop", "zub")]) == Heard { words: [0], slips: [0] }
   expect hear(known, ["zu"]) == Heard { strangers: 1 }
 }
+
+fn meant(line: Str) -> Text? { meant_sound(three_words(), intent.tokens(line)) }
+
+test "a correction's word is the rest of the line, closed up" {
+  opening = each("I meant", "no I meant", "Oops, i MEANT:", "Sorry... I meant")
+  expect meant("{opening} {each("blib", "\"BLIB\"?", "bl-ib", "b lib!")}") == "blib"
+  expect meant("{opening} a-choo") == "achoo" and meant("{opening} soop glug") == "soopglug"
+  expect meant("{opening} cafe \u{301}") == "café"
+}
+
+test "no other wording is a correction" {
+  opening = each("", "meant", "I mean", "no no I meant", "oops sorry I meant", "well, I meant")
+  expect meant("{opening} blib") is none
+}
+
+test "a correction has to have a word, and not an English one" {
+  expect meant("I meant {each("", "123", "ducks", "the sign", "eat the soap", "quit", "a gain")}")
+    is none
+}

@@ -12,6 +12,7 @@ pub type Intent =
   | point(List<Text>)
   | recall(Speech)            // what follows "I remember"
   | forget(rest: List<Text>)  // the rest of the line may hold a guess
+  | correct(form: Text)       // only the game can tell this from speech
   | wait
   | look
   | words
@@ -109,6 +110,12 @@ pub fn besides_forgetting(said: [Text]) -> List<Text>? {
   }
 
   if rest.size < said.size { rest } else { none }
+}
+
+// What follows "I meant", if the line is worded as a correction.
+pub fn after_i_meant(all: [Text]) -> [Text]? {
+  said = if all is ["no" | "oops" | "sorry", ..] { all[1..] } else { all }
+  if said is ["i", "meant", ..] { said[2..] } else { none }
 }
 
 // How many tokens the phrase takes, if they open with it.

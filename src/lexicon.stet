@@ -162,7 +162,7 @@ pub fn Lexicon.correct(edit self, word: WordId, form: Str, memory: Memory) -> St
 
 pub fn Lexicon.mispronounce(edit self, word: WordId, form: Str, memory: Memory) -> Step {
   require @has(word)
-  proved require word_said(@history, form) is none
+  proved require is_free_for(@history, form, word)
   claim @history == old @history + [result]
 
   // Only the sound changes, and the step says what it was.

@@ -10,6 +10,9 @@ fn Game.hear_name(edit self, naming: Naming, speech: Speech) {
   proved require identical(@waiting, :name(naming))
   claim is_born_in_the_mood(self, old self) and leaves_the_mood_to_the_story(self, old self)
 
+  // Even a name that she turns down ends the chance to correct the one before.
+  @correctable = none
+  next_word: WordId = @stage.lexicon.history.size
   match hearing.offer(@stage.lexicon, speech.tokens) {
     :fresh(form) => {
       outcome = "You say \"{form}\". Wren says it back {@stage.mood.manner}."
@@ -32,6 +35,7 @@ fn Game.hear_name(edit self, naming: Naming, speech: Speech) {
   }
 
   @move_on()
+  @correctable = next_word
 }
 
 fn Game.let_wren_name(edit self, naming: Naming) {

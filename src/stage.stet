@@ -122,7 +122,7 @@ pub fn Stage.correct(edit self, word: WordId, form: Str, outcome: Str) {
 }
 
 pub fn Stage.mispronounce(edit self, word: WordId, form: Str, outcome: Str) {
-  proved require word_said(@lexicon.history, form) is none
+  proved require is_free_for(@lexicon.history, form, word)
 
   memory = @witness(outcome)
   step = @lexicon.mispronounce(word, form, memory)

@@ -117,7 +117,7 @@ spec fn tokens_of(typed: Intent) -> [Text] {
   match typed {
     :say(speech) | :recall(speech) => speech.tokens
     :ask(tokens) | :point(tokens) | :forget(tokens) | :act(_, tokens) => tokens
-    :wait | :look | :words | :help | :quit => []
+    :correct(_) | :wait | :look | :words | :help | :quit => []
   }
 }
 
@@ -222,10 +222,10 @@ spec fn forgetting_costs_no_other(now: Game, before: Game, rest: [Text]) -> Bool
   }
 }
 
-// Whether no word has been mispronounced in between.
+// Whether no word has been mispronounced or corrected in between.
 spec fn kept_their_sounds(now: Game, before: Game) -> Bool {
   every at in before.stage.lexicon.history.size..now.stage.lexicon.history.size {
-    now.stage.lexicon.history[at].change is not :mispronounced(_)
+    now.stage.lexicon.history[at].change is not :mispronounced(_) | :corrected(_)
   }
 }
 

@@ -1,0 +1,24 @@
+// Putting right the word that the player has just made, with "I meant blib".
+part of game
+
+// The new sound, if the line is a correction and Wren will take it now.
+fn Game.correction_in(self, tokens: [Text]) -> Text? {
+  form = try hearing.meant_sound(@stage.lexicon, tokens)
+  if @can_correct_to(form) { form } else { none }
+}
+
+// No two words may sound the same, and a mispronunciation that she's trying out may yet stick.
+fn Game.can_correct_to(self, form: Str) -> Bool {
+  word = @correctable else return false
+  if @stage.lexicon.find(form) is some(owner) and owner != word { return false }
+  if @waiting is :slip(attempt) and attempt.form == form and attempt.word != word { return false }
+  form != @stage.lexicon.form(word)
+}
+
+fn Game.correct(edit self, form: Str) {
+  require @can_correct_to(form)
+
+  word = @correctable else panic("there is a word to correct")
+  @stage.correct(word, form, "You try it again, and Wren lets you.")
+  @prompt()
+}
