@@ -274,14 +274,58 @@ test "a game that this version would play differently is refused" with scenarios
   })
 }
 
+fn write_old_save(hex: Str) {
+  rest = codec.from_hex(hex) else panic("it's hex")
+  write_file("bath.save", concat(["Our Word for Towel, saved game\n", rest]))
+}
+
 // If this fails, your change has the program refuse games that players have saved. That's allowed
 // where it hears their lines differently, but shouldn't happen by accident.
 test "a game that the first version with --save wrote still opens" with scenarios {
   with_tool(() => {
-    rest = codec.from_hex(
+    write_old_save(
       "83d8c7e9ecf7fe6344626c6962447a696e67457465617365021f8bee4b20e96b727c3b150321158f38df"
-    ) else panic("it's hex")
-    write_file("bath.save", concat(["Our Word for Towel, saved game\n", rest]))
+    )
     expect recap().contains("\"blib\" has turned into \"bwib\".")
+  })
+}
+
+// Its lines are blib, zing, blib, glug, "I meant blib" as an answer, woof, two empty ones, quack
+// and one more empty one.
+test "a game from before corrections opens, if none of its lines is one" with scenarios {
+  with_tool(() => {
+    write_old_save(
+      "83d8c7e9ecf7fe6a44626c6962447a696e6744626c696244676c75674c49206d65616e7420626c6962"
+        + "44776f6f66404045717561636b40021ff70a5f465a53e45299054f57ca4dc683"
+    )
+    expect recap().contains("Say \"blib\" to let it mean 'no'")
+  })
+}
+
+// Its lines are bilb and "no I meant blib", at which Wren wrinkled her nose.
+test "and is refused if one is, since it would open as a different game" with scenarios {
+  with_tool(() => {
+    write_old_save(
+      "83d8c7e9ecf7fe624462696c624f6e6f2049206d65616e7420626c6962"
+        + "021f227105d7b669b4145b2bb517b31c66a8"
+    )
+    expect_refusal("--save bath.save", 1, "isn't a saved game that this version can play")
+  })
+}
+
+test "a correction is saved, and so is the chance to make another" with scenarios {
+  with_tool(() => {
+    (first, second) = ("bilb\nI meant blob\n", "I meant blib\nzing\n")
+    expect output_of("--save typo.save --seed 2", first) == output_of("--seed 2", first) + saved
+
+    corrected = answers(first, second)
+    expect corrected.contains("\"blob\" has turned into \"blib\".")
+    expect output_of("--save typo.save", second)
+      == carrying_on
+        + heading("Three years old")
+        + answers("", "bilb\n")
+        + corrected
+        + goodbye
+        + saved
   })
 }
