@@ -175,6 +175,13 @@ fn Model.choose_name(self, edit rng: random.Rng) -> Text {
   "{@steps[rng.below(@steps.size)].form} {@steps[rng.below(@steps.size)].form}"
 }
 
+// Corrects the word that I've just made to a sound that's like no other, or else back again.
+// Neither says anything to Wren.
+fn Model.correction(self, word: WordId) -> Text {
+  first = @steps[word].form
+  if @form(word) == first { "I meant x{"q".repeat(2 * word)}ix" } else { "I meant {first}" }
+}
+
 // Chooses a line to type, and notes what it says to Wren.
 fn Model.speak(edit self, edit rng: random.Rng) -> Text {
   // Half of the time, the line is about the word that she wants, in any way that it has been said.
@@ -243,7 +250,12 @@ type Chatter = Int where 0 <= it <= 9
 data Checked { headings: List<Text>, rarities: List<Rarity> }
 
 // Plays a game, checks its ending against the model's, and returns what it came across.
-fn check_ending(seed: Int, in_the_bath: Chatter, on_the_phone: Chatter) -> Checked {
+fn check_ending(
+  seed: Int,
+  in_the_bath: Chatter,
+  on_the_phone: Chatter,
+  makes_typos: Bool = false,
+) -> Checked {
   var game = Game(seed), model = Model {}, rng = random.new(seed), seen = 0
   loop {
     lines = copy game.stage.transcript[seen..]
@@ -255,7 +267,9 @@ fn check_ending(seed: Int, in_the_bath: Chatter, on_the_phone: Chatter) -> Check
 
     expect not game.is_over()
     chatter = if model.is_on_the_phone { on_the_phone } else { in_the_bath }
-    typed = if model.prompt == :name {
+    typed = if makes_typos and word_just_made(lines) is some(word) and rng.below(2) == 0 {
+      model.correction(word)
+    } else if model.prompt == :name {
       model.choose_name(edit rng)
     } else if rng.below(10) < chatter {
       model.speak(edit rng)
@@ -264,6 +278,16 @@ fn check_ending(seed: Int, in_the_bath: Chatter, on_the_phone: Chatter) -> Check
     }
 
     game.respond(game.understand(typed))
+  }
+}
+
+// The word that an answer begins by showing me make, or correct.
+fn word_just_made(answer: [Line]) -> WordId? {
+  [:narration(outcome), :step(step), ..] = answer else return none
+  if step.change is :born(_) | :corrected(_) and outcome.starts_with("You") {
+    step.word
+  } else {
+    none
   }
 }
 
@@ -290,8 +314,9 @@ test "the ending lists each word once, under whoever kept it" (
   seed: u32,
   in_the_bath: Chatter,
   on_the_phone: Chatter,
+  makes_typos: Bool,
 ) {
-  _ = check_ending(seed, in_the_bath, on_the_phone)
+  _ = check_ending(seed, in_the_bath, on_the_phone, makes_typos)
 }
 
 test "and so it does in games that between them use every heading" {

@@ -699,6 +699,8 @@ type Move =
   | wait(u8)
   | act(Act)
   | make_up(Noise)
+  | correct(Noise)
+  | correct_to_old(u8)
   | say(u8)
   | say_two(u8, u8)
   | english(Meaning)
@@ -718,6 +720,8 @@ fn Game.lines_for(self, move: Move) -> List<Text> {
     :wait(times) => List.filled(1 + Int(times) % 12, "")
     :act(act) => [act.name]
     :make_up(noise) => [noise.text]
+    :correct(noise) => ["I meant {noise.text}"]
+    :correct_to_old(choice) => ["I meant {@some_word(choice)}"]
     :say(choice) => [@some_word(choice)]
     :say_two(one, other) => ["{@some_word(one)} {@some_word(other)}"]
     :english(meant) => [meant.gloss]
@@ -765,6 +769,8 @@ test "a restless player gets through the whole story" {
       :wait(0),
       :act(Act.all[rng.below(3)]),
       :make_up(Noise.all[rng.below(Noise.all.size)]),
+      :correct(Noise.all[rng.below(Noise.all.size)]),
+      :correct_to_old(one),
       :say(one),
       :say_two(one, other),
       :english(meant),
@@ -783,6 +789,7 @@ test "a restless player gets through the whole story" {
 }
 
 // Its scene was told since the step before, its outcome just now, and its age is the chapter's.
+// A correction has the scene of the word's birth.
 fn expect_each_step_remembers_its_own_moment(game: Game) {
   ages = ["Three", "Four", "Five", "Six", "Seven", "Eight", "Nine"]
   var chapter = "", told = List<Text>()
@@ -790,9 +797,14 @@ fn expect_each_step_remembers_its_own_moment(game: Game) {
     if line is :heading(title) { chapter = title }
     if line is :narration(text) { told.push(text) }
     if line is :step(step) {
-      expect told.has(step.memory.scene) and told.last() == step.memory.outcome
+      expect told.last() == step.memory.outcome
       expect chapter == "{ages[step.memory.age - 3]} years old"
-      told.clear()
+      if step.change is :corrected(_) {
+        expect step.memory.scene == game.stage.lexicon.birth(step.word).memory.scene
+      } else {
+        expect told.has(step.memory.scene)
+        told.clear()
+      }
     }
   }
 }
@@ -1398,4 +1410,33 @@ test "it's too late once she has turned down a name or moved on, and her own wor
 test "with no word, English, the same word or a doubt, the line is heard as any other" {
   game = each(played(["glug"]), played(["blib", "glug"]), at_first_quiz())
   game.expect_no_correction("I meant {each("", "the sign", "help", "glug", "gl-ug", "no idea")}")
+}
+
+test "whatever I name, I can correct it until she turns down a name or waits for something new" {
+  between =
+    each("look", "help", "words", "ask kwirp", "I forget", "tease", "no", "zing", "point tap", "")
+  for naming in prompts(2, false, now => now.waiting is :name(_)) {
+    var named = copy naming
+    _ = named.type_line("kwirp")
+    var game = copy named
+    shown = game.type_line(between)
+    is_turned_down = shown.contains("wrinkles her nose") or shown.contains("shakes her head")
+    if game.waiting == named.waiting and not is_turned_down {
+      game.expect_correction("I meant kwip", "kwirp", "kwip")
+    } else {
+      expect not game.type_line("I meant kwip").contains("\"kwirp\" has turned")
+    }
+  }
+}
+
+// What's shown after these lines if the rest is left to Wren, apart from moments brought back.
+fn story_after(lines: [Str]) -> List<Text> {
+  var game = played(lines)
+  shown = game.stage.transcript.size
+  game.skip_until(now => now.is_over())
+  page.render(game.stage.transcript[shown..].filter(line => line is not :recalled(_)), 10_000)
+}
+
+test "after a correction, the story is the one that I'd have had without the typo" {
+  expect story_after(["bilb", "I meant blib"]) == story_after(["blib"])
 }

@@ -9,6 +9,8 @@ const chatter: List<Text> = [
   "woof",
   "bwib",
   "not bwib",
+  "I meant blib",
+  "oops, I meant kwip",
   "буль",
   "woo",
   "blib zing",

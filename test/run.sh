@@ -53,5 +53,18 @@ expect_text 'it would be a Tuesday'
 expect_text 'Wren knows you mean "woof"'
 if grep -F 'You kept these for her' out; then echo 'her hint earned the word'; exit 1; fi
 
+# Nor on the length of a correction, or on how many there are.
+{
+  echo bilb
+  yes 'I meant blob
+I meant blib' | head -n 1000
+  printf 'I meant '
+  often blub
+  yes '' | head -n 100
+} | "$PROGRAM" --seed 2 > out
+expect_text '"blob" has turned into "blib".'
+expect_text 'bwubbwubbwub'
+expect_text 'What was kept'
+
 "$PROGRAM" --help > out
 expect_text usage
