@@ -17,6 +17,18 @@ fn Game.can_correct_to(self, form: Str) -> Bool {
 
 fn Game.correct(edit self, form: Str) {
   require @can_correct_to(form)
+  claim only_corrected(self, old self, form)
+
+  // Every other word sounds as it did, and each keeps its mood and all that it has meant.
+  claim every step in old @stage.lexicon.history {
+    @stage.lexicon.mood(step.word) == (old @stage).lexicon.mood(step.word)
+      and @stage.lexicon.form(step.word)
+        == if step.word == @correctable { form } else { (old @stage).lexicon.form(step.word) }
+  }
+
+  claim every meant: Meaning {
+    @stage.lexicon.word_for(meant) == (old @stage).lexicon.word_for(meant)
+  }
 
   word = @correctable else panic("there is a word to correct")
   @stage.correct(word, form, "You try it again, and Wren lets you.")

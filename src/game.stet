@@ -97,6 +97,7 @@ pub fn Game.standing(self) -> Text {
 // Works out what kind of thing a line is. Some that are commands in the bath are talk on the phone.
 pub fn Game.understand(self, line: Str) -> Intent {
   claim (result is :quit) == (intent.parse(line) is :quit)
+  claim if result is :correct(form) { @can_correct_to(form) }
 
   typed = intent.parse(line)
   if typed is :say(speech) and @correction_in(speech.tokens) is some(form) { return :correct(form) }
@@ -131,11 +132,11 @@ pub fn Game.respond(edit self, typed: Intent) {
     if typed is :wait { first_new_step(self, old self) is not none }
   }
 
-  claim if old @waiting is :name(_)
-      and typed is :say(speech)
-      and hearing.offer(old @stage.lexicon, speech.tokens) is :fresh(form) {
-    first_new_step(self, old self) is some(step) and step.form == form
-  }
+  claim if typed is :say(speech) { takes_a_new_noise(self, old self, speech.tokens) }
+
+  // A correction changes the sound of the word that the player has just made, and nothing else.
+  claim if typed is :correct(form) { only_corrected(self, old self, form) }
+  claim keeps_to_the_last_name(self, old self)
 
   // Asking about a word brings back its birth and every change since, wherever we are.
   claim if typed is :ask(tokens) and (old self).subject(tokens) is some(word) {
@@ -208,6 +209,7 @@ fn Game.move_on(edit self) {
   claim @agenda.is_prefix_of(old @agenda) and moved_on(self, old self)
   claim kept_their_sounds(self, old self) and identical(@tally.helped, old @tally.helped)
   claim @stage.mood == old @stage.mood or story_set_the_mood(self, old self)
+  claim @correctable is none
 
   @waiting = :nothing
   @help_given = :nothing
@@ -290,6 +292,8 @@ fn Game.prompt(edit self) {
 
 fn Game.listen(edit self, take speech: Speech) {
   claim is_born_in_the_mood(self, old self)
+  claim takes_a_new_noise(self, old self, speech.tokens)
+  claim keeps_to_the_last_name(self, old self)
   claim takes_a_right_answer(self, old self, speech.tokens)
   claim earns_only_by(self, old self, speech.tokens)
   claim heeds_refusal(self, old self, speech.tokens)

@@ -138,6 +138,7 @@ pub fn Lexicon.coin(
   proved require word_said(@history, form) is none
   claim @history == old @history + [result]
   claim result.form == form and result.meaning == meaning and result.memory == memory
+  claim result.word == (old @history).size
 
   step = Step { word: @history.size, change: :born(origin), form, meaning, memory }
   @history.push(step)

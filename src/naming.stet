@@ -9,6 +9,8 @@ fn Game.begin_naming(edit self, naming: Naming) {
 fn Game.hear_name(edit self, naming: Naming, speech: Speech) {
   proved require identical(@waiting, :name(naming))
   claim is_born_in_the_mood(self, old self) and leaves_the_mood_to_the_story(self, old self)
+  claim takes_a_new_noise(self, old self, speech.tokens)
+  claim @correctable == first_new_step(self, old self)?.word
 
   // Even a name that she turns down ends the chance to correct the one before.
   @correctable = none

@@ -18,6 +18,44 @@ spec fn is_born_in_the_mood(now: Game, before: Game) -> Bool {
   }
 }
 
+// If Wren was waiting for a name and this is a new noise, whether it's the word, and can be
+// corrected.
+spec fn takes_a_new_noise(now: Game, before: Game, tokens: [Text]) -> Bool {
+  if before.waiting is :name(_) and hearing.offer(before.stage.lexicon, tokens) is :fresh(form) {
+    first_new_step(now, before) is some(step) and step.form == form and now.correctable == step.word
+  } else {
+    true
+  }
+}
+
+// Whether all that has happened is one step, which gives the word that could be corrected this
+// sound.
+spec fn only_corrected(now: Game, before: Game, form: Str) -> Bool {
+  known = before.stage.lexicon
+  identical(now, Game { ..before, stage: now.stage })
+    and now.stage.mood == before.stage.mood
+    and now.stage.age == before.stage.age
+    and now.stage.lexicon.history.size == known.history.size + 1
+    and first_new_step(now, before) is some(step)
+    and step.word == before.correctable
+    and step.change is :corrected(_)
+    and step.form == form
+    and step.meaning == known.history.last_where(earlier => earlier.word == step.word)?.meaning
+    and step.memory.age == before.stage.age
+    and step.memory.mood == before.stage.mood
+    and step.memory.scene == known.history[step.word].memory.scene
+}
+
+// If a word can be corrected, whether it has just been named, or else could be corrected before and
+// Wren is waiting for the same thing.
+spec fn keeps_to_the_last_name(now: Game, before: Game) -> Bool {
+  now.correctable is none
+    or (before.waiting is :name(_) and now.correctable == first_new_step(now, before)?.word)
+    or (now.correctable == before.correctable
+      and identical(now.agenda, before.agenda)
+      and (identical(now.waiting, before.waiting) or now.is_over()))
+}
+
 spec fn sets_mood(beat: Beat, mood: Mood) -> Bool {
   beat is :mood(set) | :chapter(_, _, set) and set == mood
 }
@@ -114,6 +152,9 @@ spec fn may_be_right(game: Game, tokens: [Text]) -> Bool {
 }
 
 spec fn tokens_of(typed: Intent) -> [Text] {
+  // They're short enough to be passed to ordinary code.
+  claim every token in result { token.size <= Size.max_items() }
+
   match typed {
     :say(speech) | :recall(speech) => speech.tokens
     :ask(tokens) | :point(tokens) | :forget(tokens) | :act(_, tokens) => tokens
