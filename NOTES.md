@@ -120,8 +120,8 @@
 - Coming back shows `(Carrying on where you left off.)`, the chapter's heading, the answer to the last line
   that left Wren waiting for something new, and the prompt as `look` gives it. That answer is shown without
   its own prompt, or anything before the heading. Before any such line, it's the start of the first bath.
-- Pointing at something new in free play leaves her waiting for something new, and so does naming it. A correction
-  doesn't, so the answer that you come back to has the word as it was first typed.
+- Pointing at something new in free play leaves her waiting for something new, and so does naming it.
+  A correction doesn't, so the answer that you come back to has the word as it was first typed.
 - A finished game comes back at "What was kept". The empty line that ends the story is like `quit`.
 - At the forty-year note, whatever counts as an empty line goes on, such as `wait` or `go on`, and `quit`
   or `exit` stops. Any other line, even `help`, only repeats the note. A sitting that ends there in any way
