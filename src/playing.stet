@@ -4,6 +4,8 @@ part of game
 const fluent_age = 8
 
 fn Game.hear_play(edit self, speech: Speech, heard: Heard) {
+  claim keeps_to_the_last_name(self, old self)
+
   // A try that has none of our words in it leaves the mood alone.
   claim if heard.words.is_empty() and (old self).nameless_in(speech.tokens) is none {
     stood_still(self, old self)

@@ -2,6 +2,8 @@
 part of game
 
 fn Game.hear_reply(edit self, talk: Talk, speech: Speech, heard: Heard) {
+  claim keeps_to_the_last_name(self, old self)
+
   @forgive_slips(heard)
   meant = heard.spoken().flat_map(word => @stage.lexicon.meanings(word).reversed())
   if talk.reply_to(meant) is some((_, reply)) {
