@@ -15,6 +15,7 @@ fn Game.can_correct_to(self, form: Str) -> Bool {
   form != @stage.lexicon.form(word)
 }
 
+// allow(slow-guard): a correction reads through the history anyway
 fn Game.correct(edit self, form: Str) {
   require @can_correct_to(form)
   claim only_corrected(self, old self, form)
