@@ -1440,3 +1440,24 @@ fn story_after(lines: [Str]) -> List<Text> {
 test "after a correction, the story is the one that I'd have had without the typo" {
   expect story_after(["bilb", "I meant blib"]) == story_after(["blib"])
 }
+
+fn Game.after_empty_lines(self, count: Int) -> Game {
+  var game = copy self
+  for _ in 0..count { game.respond(:wait) }
+  game
+}
+
+test "not really remembering her word, or asking what it means, doesn't make it mine" {
+  game = Game(2).after_empty_lines(44)
+  (line, plain) = each(
+    ("I don't really remember gurra", "I forget"),
+    ("I can't quite recall gurra", "I forget"),
+    ("gurra? what does gurra mean?", "ask gurra"),
+  )
+  expect game.ending_for(line, "gurra") == "She kept these for you:"
+  game.expect_alike(line, plain)
+}
+
+test "a question about two of her words asks, even after a \"sorry\"" {
+  Game(2).after_empty_lines(45).expect_alike("sorry, what does lala giddlethith mean?", "ask lala")
+}
