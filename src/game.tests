@@ -1461,3 +1461,49 @@ test "not really remembering her word, or asking what it means, doesn't make it 
 test "a question about two of her words asks, even after a \"sorry\"" {
   Game(2).after_empty_lines(45).expect_alike("sorry, what does lala giddlethith mean?", "ask lala")
 }
+
+// The doubt in each of its wordings: with "recall" for "remember", and with a word inside it.
+fn wordings_of(doubt: Str) -> List<Text> {
+  var wordings: List<Text> = [doubt]
+  wordings.push_unique(doubt.replace("remember", "recall"))
+  for wording in copy wordings {
+    (most, some(last)) = wording.cut_last(' ') else continue
+    for hedge in ["really", "even", "quite"] { wordings.push("{most} {hedge} {last}") }
+  }
+
+  wordings
+}
+
+test "wherever we are, every wording of forgetting gets the same help" {
+  for game in prompts(2, false, now => now.waiting is not :nothing) {
+    for wording in doubts.flat_map(wordings_of) { game.expect_alike(wording, "hint") }
+  }
+}
+
+const preambles = ["sorry,", "no, love,", "blib?", "xyzzy... um,", "I remember woof, but"]
+
+test "in any conversation, \"what does it mean\" asks, whatever speech comes before it" {
+  for game in prompts(2, false, now => now.waiting is :talk(_)) {
+    for words in ["glug", "gl-ug", "glugx", "glug zing"] {
+      for question in ["what does {words} mean?", "what does {words} mean? I forget"] {
+        for preamble in preambles { game.expect_alike("{preamble} {question}", question) }
+      }
+    }
+  }
+}
+
+test "whatever she says on the telephone, owning up to not knowing it shows it and earns nothing" {
+  for game in call_prompts(each(0..3)).filter(now => now.waiting is :talk(_)) {
+    for word in game.just_used() {
+      form = game.form(word)
+      lines = doubts.flat_map(wordings_of).map(wording => "{wording} {form}")
+        + (preambles[..] + ["look,"]).map(preamble => "{preamble} what does {form} mean, Wren?")
+      for line in lines {
+        var lost = copy game
+        lost.respond(lost.understand(line))
+        expect (line, lost.tally.yours) == (line, game.tally.yours)
+        expect lost.tally.helped.has(word) and lost.waiting == game.waiting
+      }
+    }
+  }
+}
