@@ -1,6 +1,6 @@
 // Plays the story's beats in order, stopping wherever one needs the player. It uses no ports: lines
 // come in through `understand` and `respond`, and go out on the stage's transcript.
-part naming, correcting, drifting, remembering, talking, playing, telephone, terms
+part understanding, naming, correcting, drifting, remembering, talking, playing, telephone, terms
 
 import random
 import unicode
@@ -92,28 +92,6 @@ pub fn Game.standing(self) -> Text {
   // plain from the transcript, and adding it here would have every earlier saved game refused.
   Game { stage, agenda: _, waiting, help_given, correctable: _, remarks_made, tally, rng } = self
   "{stage.standing()} {waiting} {help_given} {remarks_made} {tally.standing()} {rng.stand_in()}"
-}
-
-// Works out what kind of thing a line is. Some that are commands in the bath are talk on the phone.
-pub fn Game.understand(self, line: Str) -> Intent {
-  claim (result is :quit) == (intent.parse(line) is :quit)
-  claim if result is :correct(form) { @can_correct_to(form) }
-
-  typed = intent.parse(line)
-  if typed is :say(speech) and @correction_in(speech.tokens) is some(form) { return :correct(form) }
-  if typed is :say(speech) and @waiting is :stretch(proposal) {
-    return :say(Speech { ..speech, tokens: @with_noes(proposal, line) })
-  }
-
-  if not @is_mid_call() { return typed }
-
-  speech = intent.speech(line)
-  match typed {
-    :ask(tokens) if intent.is_everyday_question(speech.tokens) and @asks_by_english(tokens) =>
-      :say(speech)
-    :point(_) if intent.opens_with_look(speech.tokens) => :say(speech)
-    else => typed
-  }
 }
 
 pub fn Game.respond(edit self, typed: Intent) {

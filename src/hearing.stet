@@ -262,6 +262,30 @@ pub fn closing_gloss(tokens: [Text]) -> Meaning? {
   })
 }
 
+// The WORDS of the line's first "what does WORDS mean" in which they're all ours, or nearly.
+pub fn asked_about(lexicon: Lexicon, tokens: [Text]) -> [Text]? {
+  var at = 0
+  while at < tokens.size {
+    if tokens[at..] is not ["what", "does", ..] {
+      at += 1
+      continue
+    }
+
+    start = at + 2
+    at = start
+    while word_size(lexicon, tokens[at..]) is some(size) { at += size }
+    if at > start and tokens[at..] is ["mean", ..] { return tokens[start..at] }
+  }
+
+  none
+}
+
+// How many tokens one of our words takes, if they open with one, or with a near miss.
+fn word_size(lexicon: Lexicon, tokens: [Text]) -> Int? {
+  if longest_word(lexicon, tokens) is some((_, size)) { return size }
+  if hear(lexicon, tokens.first_items(1)).words.is_empty() { none } else { 1 }
+}
+
 const contractions = "cant cannot wont isnt arent dont doesnt"
 
 // Turns the likes of "can't" into "not", where it comes straight before English for a topic.

@@ -38,7 +38,11 @@ const asking = "ask what whats why remind remember"
 const forgetting = [
   "forget", "forgot", "forgotten", "dunno", "no idea", "not sure", "dont know", "not know",
   "dont remember", "cant remember", "cannot remember", "not remember", "dont understand",
+  "dont recall", "cant recall", "cannot recall", "not recall",
 ]
+
+// One of these may stand inside a wording of forgetting, as in "don't really know".
+const hedges = ["really", "even", "quite"]
 
 const yielding = ["you pick", "you choose", "you decide", "get out", "go on", "carry on"]
 
@@ -99,7 +103,7 @@ fn is_part_of_word(letter: Char) -> Bool {
 pub fn besides_forgetting(said: [Text]) -> List<Text>? {
   var rest = List<Text>(), at = 0
   while at < said.size {
-    if forgetting.filter_map(phrase => opening_size(said[at..], phrase)).first() is some(size) {
+    if forgetting_size(said[at..]) is some(size) {
       // The "I do" of "I do not know" goes too, or it could be heard as a word "ido".
       while rest.last() is some(token) and is_small_word(token) { _ = rest.pop() }
       at += size
@@ -110,6 +114,15 @@ pub fn besides_forgetting(said: [Text]) -> List<Text>? {
   }
 
   if rest.size < said.size { rest } else { none }
+}
+
+// How many tokens a wording of forgetting takes, if they open with one.
+fn forgetting_size(said: [Text]) -> Int? {
+  if said is [first, hedge, last, ..] and hedges.has(hedge) and forgetting.has("{first} {last}") {
+    return 3
+  }
+
+  forgetting.filter_map(phrase => opening_size(said, phrase)).first()
 }
 
 // What follows "I meant", if the line is worded as a correction.

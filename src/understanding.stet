@@ -1,0 +1,39 @@
+// Sorting a line, where that depends on what Wren is waiting for, or on which words are ours.
+part of game
+
+// Works out what kind of thing a line is.
+pub fn Game.understand(self, line: Str) -> Intent {
+  claim (result is :quit) == (intent.parse(line) is :quit)
+  claim if result is :correct(form) { @can_correct_to(form) }
+
+  speech = intent.speech(line)
+  var typed = intent.parse(line)
+  if typed is :say(_) and @correction_in(speech.tokens) is some(form) { return :correct(form) }
+  if @is_mid_call() and @is_just_talk(typed, speech.tokens) { typed = :say(speech) }
+
+  match @waiting {
+    :stretch(proposal) if typed is :say(_) =>
+      :say(Speech { ..speech, tokens: @with_noes(proposal, line) })
+    :talk(_) => @in_conversation(typed, speech.tokens)
+    else => typed
+  }
+}
+
+// Some lines that are commands in the bath are talk on the telephone.
+fn Game.is_just_talk(self, typed: Intent, all: [Text]) -> Bool {
+  match typed {
+    :ask(tokens) => intent.is_everyday_question(all) and @asks_by_english(tokens)
+    :point(_) => intent.opens_with_look(all)
+    else => false
+  }
+}
+
+// "What does glug mean?" is that question, whatever is said before it.
+fn Game.in_conversation(self, typed: Intent, all: [Text]) -> Intent {
+  words = hearing.asked_about(@stage.lexicon, all) else return typed
+  match typed {
+    :say(_) | :recall(_) => :ask(words)
+    :forget(rest) if not intent.opens_by_asking(rest) => :forget(["what"] + words)
+    else => typed
+  }
+}
