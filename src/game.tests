@@ -1507,3 +1507,15 @@ test "whatever she says on the telephone, owning up to not knowing it shows it a
     }
   }
 }
+
+test "\"what about bundo?\" answers her, and earns the word" {
+  game = Game(1).after_empty_lines(54)
+  line = each("what about bundo?", "what was it... bundo?", "why, bundo of course")
+  expect game.ending_for(line, "bundo") == "You kept these for her:"
+}
+
+test "\"what about\" offers another word, or a name" {
+  game = Game(1).after_empty_lines(52)
+  expect game.ending_for("what about hoosh?", "hoosh") == "You kept these for her:"
+  expect played(["what about blib"]).said_for(:soap) == "blib"
+}
