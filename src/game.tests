@@ -1519,3 +1519,44 @@ test "\"what about\" offers another word, or a name" {
   expect game.ending_for("what about hoosh?", "hoosh") == "You kept these for her:"
   expect played(["what about blib"]).said_for(:soap) == "blib"
 }
+
+test "whichever word she asks for, a line that wonders about it answers, unless it asks what it means" {
+  opening = each("what", "what about", "What was it...", "what's", "why,", "what did we call it,")
+  for game in prompts(2, false, now => now.waiting is :quiz(_)) {
+    answer = game.plain_answer() else panic("she is asking")
+    for said in [answer, "{answer[..2]} {answer[2..]}", "{answer}x"] {
+      game.expect_alike("{opening} {said}?", said)
+      for verb in ["mean", "means"] {
+        game.expect_alike("{opening} {said} {verb}?", "ask {answer}")
+      }
+    }
+
+    other = if answer == "blib" { "glug" } else { "blib" }
+    game.expect_alike("{opening} {other}?", "ask {other}")
+  }
+}
+
+test "the first piece of my answer may be a \"what\" or a \"why\"" {
+  (towel, answer) = each(("whatsit", "what's it"), ("whyzee", "why-zee"))
+  var game = played(["blib", "zing", "blib", "glug", "blib", towel])
+  game.skip_until(
+    now => now.is_on_the_phone() and now.waiting is :quiz(Quiz { meaning: :towel, .. })
+  )
+  game.expect_alike(answer, towel)
+}
+
+test "when she wants a name or any others, \"what about\" is \"how about\", whatever is round it" {
+  for game in prompts(2, false, now => now.waiting is :name(_) | :rummage) {
+    for rest in ["", "kwirp", "glug?", "zing glug", "the duck", "the flannel", "glug? I forget"] {
+      for before in ["", "well,"] {
+        game.expect_alike("{before} what about {rest}", "{before} how about {rest}")
+      }
+    }
+  }
+}
+
+test "anywhere else, \"what about\" asks about a word that she doesn't want" {
+  for game in prompts(2, false, now => now.waiting is not :name(_) | :rummage) {
+    game.expect_alike("what about glug?", "ask glug")
+  }
+}
