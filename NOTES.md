@@ -70,6 +70,9 @@
   if it also says that you're unsure or have forgotten. When she asks for any others, every word is a
   right answer. A question such as `what does woof mean?` still asks, and a line that starts with a
   splash, a tease or a comfort still does that.
+- When Wren asks for one word, a line that begins with "what", "what's" or "why" and holds it is that
+  answer, unless it has "mean" or "means" in it. When she wants a name or any others, "what about" is heard
+  as "how about".
 - In a conversation, `what does WORDS mean` asks about the first of WORDS, whatever speech is round it,
   if each of them is ours or a near try. Nothing in that line counts as said to her.
 - Help in a conversation lists the words in what Wren has just put to you. In the bath, it also lists

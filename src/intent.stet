@@ -61,10 +61,15 @@ pub fn opens_by_asking(said: [Text]) -> Bool { said is [verb, ..] and asking.wor
 
 // Whether it may be a question for Wren, such as "what's wrong, love?", and not one about a word.
 pub fn is_everyday_question(all: [Text]) -> Bool {
-  without_i(all) is ["what" | "whats" | "why", ..]
-    and not has_phrase(all, "word for")
-    and not has_phrase(all, "we call")
+  opens_by_wondering(all) and not has_phrase(all, "word for") and not has_phrase(all, "we call")
 }
+
+// Whether it may offer a word, as "what was it... glug?" does, and not ask about it.
+pub fn may_be_a_guess(all: [Text]) -> Bool {
+  opens_by_wondering(all) and not all.has("mean") and not all.has("means")
+}
+
+fn opens_by_wondering(all: [Text]) -> Bool { without_i(all) is ["what" | "whats" | "why", ..] }
 
 pub fn opens_with_look(all: [Text]) -> Bool { without_i(all) is ["look", ..] }
 
@@ -151,13 +156,23 @@ fn has_phrase(said: [Text], phrase: Str) -> Bool {
 }
 
 // A verb may have an "I" in front of it.
-fn without_i(all: [Text]) -> [Text] {
+pub fn without_i(all: [Text]) -> [Text] {
   if all is ["i", _, ..] { all[1..] } else { all }
 }
 
 // The whole line, taken as something that's said.
 pub fn speech(line: Str) -> Speech {
   Speech { tokens: tokens(line), is_question: line.contains("?") }
+}
+
+// Turns each "what about" into "how about".
+pub fn Speech.with_how_about(self) -> Speech {
+  var reworded = copy self
+  for at in 0..@tokens.size {
+    if @tokens[at..] is ["what", "about", ..] { reworded.tokens[at] = "how" }
+  }
+
+  reworded
 }
 
 pub fn parse(line: Str) -> Intent {

@@ -15,6 +15,14 @@ pub fn Game.understand(self, line: Str) -> Intent {
     :stretch(proposal) if typed is :say(_) =>
       :say(Speech { ..speech, tokens: @with_noes(proposal, line) })
     :talk(_) => @in_conversation(typed, speech.tokens)
+    :quiz(_) if typed is :ask(_) and intent.may_be_a_guess(speech.tokens) => if @holds_answer(
+      speech.tokens
+    ) {
+      :say(speech)
+    } else {
+      typed
+    }
+    :name(_) | :rummage => as_suggestion(typed, speech)
     else => typed
   }
 }
@@ -34,6 +42,17 @@ fn Game.in_conversation(self, typed: Intent, all: [Text]) -> Intent {
   match typed {
     :say(_) | :recall(_) => :ask(words)
     :forget(rest) if not intent.opens_by_asking(rest) => :forget(["what"] + words)
+    else => typed
+  }
+}
+
+// Where any word will do, "what about" is "how about".
+fn as_suggestion(typed: Intent, speech: Speech) -> Intent {
+  suggestion = speech.with_how_about()
+  match typed {
+    :say(_) => :say(suggestion)
+    :ask(_) if intent.without_i(suggestion.tokens) is ["how", ..] => :say(suggestion)
+    :forget(tokens) => :forget(Speech { tokens }.with_how_about().tokens)
     else => typed
   }
 }
