@@ -1560,3 +1560,8 @@ test "anywhere else, \"what about\" asks about a word that she doesn't want" {
     game.expect_alike("what about glug?", "ask glug")
   }
 }
+
+test "\"snuggle up? I'm not sure\" earns \"snuggleup\"" {
+  game = played(["", "", "", "", "", "snuggle up"]).after_empty_lines(48)
+  expect game.ending_for("snuggle up? I'm not sure", "snuggleup") == "You kept these for her:"
+}
