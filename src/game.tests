@@ -1536,13 +1536,17 @@ test "whichever word she asks for, a line that wonders about it answers, unless 
   }
 }
 
+// The towel has this name. Wren is asking for any others, and then for the towel's word.
+fn asked_for_the_towel(towel: Str) -> List<Game> {
+  var game = played(["blib", "zing", "blib", "glug", "blib", towel])
+  expect game.said_for(:towel) == towel
+  game.skip_until(now => now.waiting is :rummage)
+  [game, game.after_empty_lines(2)]
+}
+
 test "the first piece of my answer may be a \"what\" or a \"why\"" {
   (towel, answer) = each(("whatsit", "what's it"), ("whyzee", "why-zee"))
-  var game = played(["blib", "zing", "blib", "glug", "blib", towel])
-  game.skip_until(
-    now => now.is_on_the_phone() and now.waiting is :quiz(Quiz { meaning: :towel, .. })
-  )
-  game.expect_alike(answer, towel)
+  asked_for_the_towel(towel)[1].expect_alike(answer, towel)
 }
 
 test "when she wants a name or any others, \"what about\" is \"how about\", whatever is round it" {
@@ -1564,4 +1568,53 @@ test "anywhere else, \"what about\" asks about a word that she doesn't want" {
 test "\"snuggle up? I'm not sure\" earns \"snuggleup\"" {
   game = played(["", "", "", "", "", "snuggle up"]).after_empty_lines(48)
   expect game.ending_for("snuggle up? I'm not sure", "snuggleup") == "You kept these for her:"
+}
+
+fn Game.earns(self, line: Str, meant: Meaning) -> Bool {
+  var game = copy self
+  game.respond(game.understand(line))
+  game.tally.yours.has(game.word_for(meant))
+}
+
+const curt_doubts = ["not sure", "no idea", "do not know", "can't remember", "forgotten"]
+
+// The answer with each doubt before it, and then after it.
+fn with_doubts(answer: Str, pause: Str) -> List<Text> {
+  (doubts[..] + curt_doubts + ["I'm not really sure", "oh, I just can't recall"]).flat_map(
+    doubt => ["{doubt}{pause} {answer}", "{answer}{pause} {doubt}"]
+  )
+}
+
+test "a right answer is mine, whatever English its pieces are, with any doubt before or after it" {
+  name = each("snuggle up", "wrap me", "a choo", "zip it up", "so so", "forget me not", "point y")
+  for game in asked_for_the_towel(name.replace(" ", "")) {
+    for answer in ["", " ", "-"].map(gap => name.replace(" ", gap)) {
+      lines = ["?", ",", ""].flat_map(pause => with_doubts(answer, pause)) + [answer]
+      expect lines.filter(line => not game.earns(line, :towel)) == []
+    }
+  }
+}
+
+test "even pieces that could begin the doubt are my answer, if a pause or a hyphen shows it" {
+  name = each("i do", "fizz im", "kiw i", "we have")
+  for game in asked_for_the_towel(name.replace(" ", "")) {
+    lines = with_doubts(name, "?") + with_doubts(name.replace(" ", "-"), "")
+    expect lines.filter(line => not game.earns(line, :towel)) == []
+  }
+}
+
+test "no part of a doubt is ever heard as my word, or as the end of half of it" {
+  doubt = each(doubts[..] + curt_doubts + ["I don't really know", "I can't quite recall"])
+
+  // "Zo" is too short to be a near try by itself.
+  tokens = intent.tokens("zo {doubt}")
+  for start in 0..tokens.size {
+    for end in max(start + 1, 2)..=tokens.size {
+      towel = tokens[start..end].join("")
+      if intent.is_english(towel) { continue }
+      for game in asked_for_the_towel(towel) {
+        expect not game.earns(doubt, :towel) and not game.earns("zo? {doubt}", :towel)
+      }
+    }
+  }
 }
