@@ -17,9 +17,10 @@
    same line asks about.
 6. No two of our words sound the same, and a way I once said a word is always understood.
 7. The English thins out bath by bath, until my twin speaks none in the last one.
-8. On the telephone, a word is mine if I give the right answer before I'm shown it, however unsure I
-   sound, and saying that I don't know never makes it mine. After her hint, a word is mine only if I say
-   all of it, in a way that it has really been said.
+8. On the telephone, a word is mine if I give the right answer before I'm shown it, whole or in pieces,
+   with doubt before or after it. Saying that I don't know, in the wordings that README.md lists, never
+   makes it mine by itself. After her hint, a word is mine only if I say all of it, in a way that it has
+   really been said.
 9. A word never changes in a way that I've just refused by name, with "not", "isn't", "wasn't" or
    "don't say".
 10. However I split a game into sittings, I get the story and the ending that the same lines give in one.
@@ -70,6 +71,8 @@
   if it also says that you're unsure or have forgotten. When she asks for any others, every word is a
   right answer. A question such as `what does woof mean?` still asks, and a line that starts with a
   splash, a tease or a comfort still does that.
+- A doubt's own first words, such as the "I'm" of "I'm not sure", are never a piece of an answer. So
+  `fizz I'm not sure` doesn't say "fizzim", though `fizz im, not sure` and `fizz-im not sure` do.
 - When Wren asks for one word, a line that begins with "what", "what's" or "why" and holds it is that
   answer, unless it has "mean" or "means" in it. When she wants a name or any others, "what about" is heard
   as "how about".

@@ -1,6 +1,6 @@
 // Picks the private words out of what the player says.
 import unicode
-import ./intent
+import ./intent { Speech }
 import ./lexicon { Lexicon, Step, WordId, is_said_as, word_said }
 import ./meaning { Meaning }
 import ./sounds
@@ -260,6 +260,27 @@ pub fn closing_gloss(tokens: [Text]) -> Meaning? {
     gloss = intent.tokens(meant.gloss)
     tokens.last_items(gloss.size) == gloss
   })
+}
+
+// All of the line but its doubts, if it has any. One that's inside a longer word of ours, as in
+// "forget-me-not", stays.
+pub fn guess(lexicon: Lexicon, speech: Speech) -> List<Text>? {
+  doubts = speech.doubts()
+  if doubts.is_empty() { return none }
+
+  tokens = speech.tokens
+  word_ends =
+    List.filled_by(tokens.size, at => at + (longest_word(lexicon, tokens[at..])?.1 else 0))
+  var kept = List<Text>(), done = 0
+  for (start, end) in doubts {
+    begins_a_word = word_ends[start] > end and not speech.breaks.has(end)
+    continues_one =
+      word_ends[done..start].any(reach => reach >= end) and not speech.breaks.has(start)
+    kept.extend(tokens[done..if begins_a_word or continues_one { end } else { start }])
+    done = end
+  }
+
+  kept + tokens[done..]
 }
 
 // The WORDS of the line's first "what does WORDS mean" in which they're all ours, or nearly.

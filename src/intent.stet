@@ -3,7 +3,12 @@ import unicode
 import ./meaning
 import ./mood { Act }
 
-pub data Speech { tokens: List<Text>, is_question: Bool = false }
+pub data Speech {
+  tokens: List<Text>,
+  is_question: Bool = false,
+  hyphens: Set<Int> = Set(),  // the position of each token that a hyphen joins to the one before
+  breaks: Set<Int> = Set(),   // and of each that some other mark sets apart from it
+}
 
 pub type Intent =
   | say(Speech)
@@ -83,13 +88,7 @@ pub fn is_english(token: Str) -> Bool {
 }
 
 // The line's runs of letters, in lower case and without apostrophes.
-pub fn tokens(line: Str) -> List<Text> {
-  plain = unicode.nfc(unicode.lower(line).replace("'", "").replace("’", ""))
-  unicode
-    .split_where(plain, letter => not is_part_of_word(letter))
-    .filter(token => not token.is_empty())
-    .map(token => "{token}")
-}
+pub fn tokens(line: Str) -> List<Text> { speech(line).tokens }
 
 // The same tokens, grouped by the pauses between them.
 pub fn clauses(line: Str) -> List<List<Text>> {
@@ -119,6 +118,39 @@ pub fn besides_forgetting(said: [Text]) -> List<Text>? {
   }
 
   if rest.size < said.size { rest } else { none }
+}
+
+// Where each doubt starts and ends, with its own first words, such as the "I do" of "I do not
+// know".
+pub fn Speech.doubts(self) -> List<(Int, Int)> {
+  var found = List<(Int, Int)>(), at = 0
+  while at < @tokens.size {
+    if forgetting_size(@tokens[at..]) is some(size) {
+      found.push((@doubt_start(at, earliest: found.last()?.1 else 0), at + size))
+      at += size
+    } else {
+      at += 1
+    }
+  }
+
+  found
+}
+
+const subjects = ["i", "id", "ill", "im", "ive", "we", "were"]
+
+// A doubt goes back over small words to its subject, but not past a break or into a hyphenated
+// word.
+fn Speech.doubt_start(self, wording: Int, earliest: Int) -> Int {
+  for at in reverse earliest..wording {
+    ends_a_word = @hyphens.has(at) and not @hyphens.has(at + 1)
+    if @breaks.has(at + 1) or ends_a_word or not is_small_word(@tokens[at]) { break }
+
+    // There may be no subject, as in "do not know".
+    is_alone = at == wording - 1 and (at == 0 or @breaks.has(at))
+    if subjects.has(@tokens[at]) or is_alone { return at }
+  }
+
+  wording
 }
 
 // How many tokens a wording of forgetting takes, if they open with one.
@@ -162,7 +194,28 @@ pub fn without_i(all: [Text]) -> [Text] {
 
 // The whole line, taken as something that's said.
 pub fn speech(line: Str) -> Speech {
-  Speech { tokens: tokens(line), is_question: line.contains("?") }
+  plain = unicode.nfc(unicode.lower(line).replace("'", "").replace("’", ""))
+  var said = Speech { tokens: [], is_question: line.contains("?") }, gap = ""
+  for letter in plain.chars {
+    if not is_part_of_word(letter) {
+      gap.push_char(letter)
+      continue
+    }
+
+    if said.tokens.is_empty() or not gap.is_empty() { said.begin_token(gap) }
+    said.tokens[said.tokens.size - 1].push_char(letter)
+    gap.clear()
+  }
+
+  said
+}
+
+// `gap` is all that stands between the last token and this one.
+fn Speech.begin_token(edit self, gap: Str) {
+  at = @tokens.size
+  @tokens.push("")
+  if at == 0 or gap.is_blank() { return }
+  if gap is "-" | "\u{2010}" | "\u{2011}" { @hyphens.add(at) } else { @breaks.add(at) }
 }
 
 // Turns each "what about" into "how about".
@@ -176,7 +229,8 @@ pub fn Speech.with_how_about(self) -> Speech {
 }
 
 pub fn parse(line: Str) -> Intent {
-  Speech { tokens: all, is_question } = speech(line)
+  whole = speech(line)
+  (all, is_question) = (whole.tokens, whole.is_question)
   if line.replace(".", "").is_blank() { return :wait }
   if all.is_empty() {
     return if is_question { :forget([]) } else { :look }
@@ -192,5 +246,5 @@ pub fn parse(line: Str) -> Intent {
   if command(verb) is some(intent) and rest.is_empty() { return intent }
   if verb == "point" or verb == "look" { return :point(rest) }
   if opens_by_asking(said) and not rest.is_empty() { return :ask(rest) }
-  :say(Speech { tokens: all, is_question })
+  :say(whole)
 }

@@ -11,9 +11,16 @@ pub fn Game.understand(self, line: Str) -> Intent {
   if typed is :say(_) and @correction_in(speech.tokens) is some(form) { return :correct(form) }
   if @is_mid_call() and @is_just_talk(typed, speech.tokens) { typed = :say(speech) }
 
+  // The small words before a doubt are taken as part of it, unless they're pieces of the answer.
+  if typed is :forget(_)
+      and hearing.guess(@stage.lexicon, speech) is some(guess)
+      and @holds_answer(guess) {
+    return :forget(guess)
+  }
+
   match @waiting {
     :stretch(proposal) if typed is :say(_) =>
-      :say(Speech { ..speech, tokens: @with_noes(proposal, line) })
+      :say(Speech { tokens: @with_noes(proposal, line), is_question: speech.is_question })
     :talk(_) => @in_conversation(typed, speech.tokens)
     :quiz(_) if typed is :ask(_) and intent.may_be_a_guess(speech.tokens) => if @holds_answer(
       speech.tokens
@@ -31,7 +38,7 @@ pub fn Game.understand(self, line: Str) -> Intent {
 fn Game.is_just_talk(self, typed: Intent, all: [Text]) -> Bool {
   match typed {
     :ask(tokens) => intent.is_everyday_question(all) and @asks_by_english(tokens)
-    :point(_) => intent.opens_with_look(all)
+    :point(_) => intent.opens_with_look(all) or @holds_answer(all)
     else => false
   }
 }
