@@ -1618,3 +1618,10 @@ test "no part of a doubt is ever heard as my word, or as the end of half of it" 
     }
   }
 }
+
+test "\"me-ow\" calls the cat \"meow\"" {
+  (line, name) = each(("me-ow", "meow"), ("a-choo", "achoo"), ("let's call it a-choo", "achoo"))
+  var game = Game(1).after_empty_lines(13)
+  _ = game.type_line(line)
+  expect game.said_for(:cat) == name
+}
