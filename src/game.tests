@@ -1625,3 +1625,29 @@ test "\"me-ow\" calls the cat \"meow\"" {
   _ = game.type_line(line)
   expect game.said_for(:cat) == name
 }
+
+const name_pieces = ["a", "me", "I", "remember", "what", "about", "call", "blib", "kwirp"]
+
+test "a hyphenated name that Wren accepts has all of its pieces, whatever leads in to it" {
+  lead_in = each("", "let's call it", "what about", "oh-oh, it's a", "I remember blib, so")
+  (first, second) = (each(name_pieces), each(name_pieces))
+
+  // The soap is "blib", and she wants a word for the sign.
+  for ending in ["", "-zog", "-blib-zog"] {
+    name = "{first}-{second}{ending}"
+    known = played(["blib", "{lead_in} {name}"]).stage.lexicon
+    if known.word_for(:sign) is some(word) {
+      expect known.form(word).ends_with(name.replace("-", "").lower_ascii())
+    }
+  }
+}
+
+test "and she accepts one that isn't mostly English, without its lead-in" {
+  lead_in = each("well,", "let's call it", "what about", "oh-oh, it's a", "it's -")
+  for first in name_pieces {
+    expect played(["{lead_in} {first}-zog"]).said_for(:soap) == "{first.lower_ascii()}zog"
+  }
+
+  expect Game(1).type_line("{lead_in} up-a-daisy").contains("wrinkles her nose")
+  expect played(["meow"]).type_line("{lead_in} me-ow").contains("That one is the soap already.")
+}
