@@ -33,11 +33,14 @@
 15. A correction changes the sound of that one word. Its meanings, the mood it was born in, the present mood
     and where the story stands are as they were. It isn't an answer to Wren, or practice for her.
 16. A game that was saved before there were corrections, with no such line in it, still opens.
+17. A hyphenated name that Wren accepts as a new noise has all of its pieces.
 
 ## Other rules that a player would notice
 - Only the twins' speech thins out. The narration, the prompts and the parents stay in English, and
   the player's English is still understood.
 - A word is letters of any script, in lower case. Spaces and hyphens in a new word are closed up.
+- A name's lead-in, such as "let's call it", is dropped, but never a piece that a hyphen joins to the name.
+  Wren turns a name down if more than half of its pieces are English, as with `up-a-daisy`.
 - The English for a thing or a person is also known with an s on, as in "ducks" or "the cat's name".
 - A new word can't be a command, or English that the game knows. Two old words make a compound,
   of the sounds that you typed, even if one of them has been mispronounced since.
@@ -117,8 +120,8 @@
 - The sound that was corrected is still understood as that word, so no other word can have it.
 - A word can be corrected back to an earlier sound of its own, and a worn-down compound to its full one.
 - Two old words as WORD are only closed up, and never worn down.
-- WORD is English if Wren would wrinkle her nose at it as a name, either as it's typed or closed up. A line
-  that says that you forget, such as `I meant... no idea`, still gets help.
+- WORD is English if Wren would wrinkle her nose at it as a name, either with spaces between its pieces or
+  closed up. A line that says that you forget, such as `I meant... no idea`, still gets help.
 - A word can be corrected to the way that Wren has just mispronounced it. She still waits for your answer,
   and whatever that is, the word has no further change to make.
 - A wrong answer, a hint, or a word that she won't stretch doesn't end the chance to correct. A name that she

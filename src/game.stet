@@ -110,7 +110,7 @@ pub fn Game.respond(edit self, typed: Intent) {
     if typed is :wait { first_new_step(self, old self) is not none }
   }
 
-  claim if typed is :say(speech) { takes_a_new_noise(self, old self, speech.tokens) }
+  claim if typed is :say(speech) { takes_a_new_noise(self, old self, speech) }
 
   // A correction changes the sound of the word that the player has just made, and nothing else.
   claim if typed is :correct(form) { only_corrected(self, old self, form) }
@@ -270,7 +270,7 @@ fn Game.prompt(edit self) {
 
 fn Game.listen(edit self, take speech: Speech) {
   claim is_born_in_the_mood(self, old self)
-  claim takes_a_new_noise(self, old self, speech.tokens)
+  claim takes_a_new_noise(self, old self, speech)
   claim keeps_to_the_last_name(self, old self)
   claim takes_a_right_answer(self, old self, speech.tokens)
   claim earns_only_by(self, old self, speech.tokens)

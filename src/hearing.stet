@@ -398,10 +398,9 @@ pub fn Choice.refused_words(self, lexicon: Lexicon) -> List<WordId> {
 // What the player has offered as a name.
 pub type Offer = fresh(Text) | pair(head: Text, tail: Text) | taken(WordId) | english
 
-pub fn offer(lexicon: Lexicon, tokens: [Text]) -> Offer {
+pub fn offer(lexicon: Lexicon, name: [Text]) -> Offer {
   claim if result is :fresh(form) { word_said(lexicon.history, form) is none }
 
-  name = without_lead_in(tokens)
   form = unicode.nfc(name.join(""))
   if lexicon.find(form) is some(word) { return :taken(word) }
   if name is [head, tail] and lexicon.find(head) is not none and lexicon.find(tail) is not none {
@@ -413,14 +412,12 @@ pub fn offer(lexicon: Lexicon, tokens: [Text]) -> Offer {
   :fresh(form)
 }
 
-// Drops the likes of "let's call it".
-fn without_lead_in(tokens: [Text]) -> [Text] {
-  tokens[tokens.find_where(token => not intent.is_small_word(token)) else tokens.size..]
-}
-
 // The WORD of "I meant WORD", unless it's missing or is English. Unlike a name, it has no lead-in.
 pub fn meant_sound(lexicon: Lexicon, tokens: [Text]) -> Text? {
   rest = try intent.after_i_meant(tokens)
   form = unicode.nfc(rest.join(""))
-  if offer(lexicon, rest) is :english or intent.is_english(form) { none } else { form }
+
+  // The small words that it begins with aren't held against it.
+  judged = rest[intent.lead_in_size(rest)..]
+  if offer(lexicon, judged) is :english or intent.is_english(form) { none } else { form }
 }

@@ -11,7 +11,7 @@ fn three_words() -> Lexicon {
 }
 
 fn heard(line: Str) -> Heard { hear(three_words(), intent.tokens(line)) }
-fn offered(line: Str) -> Offer { offer(three_words(), intent.tokens(line)) }
+fn offered(line: Str) -> Offer { offer(three_words(), intent.speech(line).name()) }
 
 test "words are picked out of a sentence" {
   expect heard("the soop is in the glug") == Heard { words: [0, 1] }
@@ -66,6 +66,7 @@ test "a correction's word is the rest of the line, closed up" {
   opening = each("I meant", "no I meant", "Oops, i MEANT:", "Sorry... I meant")
   expect meant("{opening} {each("blib", "\"BLIB\"?", "bl-ib", "b lib!")}") == "blib"
   expect meant("{opening} a-choo") == "achoo" and meant("{opening} soop glug") == "soopglug"
+  expect meant("{opening} up-a-daisy") == "upadaisy"
   expect meant("{opening} cafe \u{301}") == "café"
 }
 

@@ -218,11 +218,41 @@ fn Speech.begin_token(edit self, gap: Str) {
   if gap is "-" | "\u{2010}" | "\u{2011}" { @hyphens.add(at) } else { @breaks.add(at) }
 }
 
-// Turns each "what about" into "how about".
+fn Speech.is_hyphenated(self, at: Int) -> Bool { @hyphens.has(at) or @hyphens.has(at + 1) }
+
+// What's said after the first few tokens.
+fn Speech.after(self, count: Int) -> Speech {
+  Speech {
+    tokens: @tokens[count..],
+    is_question: @is_question,
+    hyphens: moved_back(@hyphens, count),
+    breaks: moved_back(@breaks, count),
+  }
+}
+
+fn moved_back(positions: Set<Int>, count: Int) -> Set<Int> {
+  Set.of(positions.keys().filter(at => at > count).map(at => at - count))
+}
+
+// How many tokens the likes of "let's call it" take.
+pub fn lead_in_size(said: [Text]) -> Int {
+  said.find_where(token => not is_small_word(token)) else said.size
+}
+
+// The line as a name, without its lead-in. A piece that a hyphen joins to the name is part of it.
+pub fn Speech.name(self) -> [Text] {
+  var start = lead_in_size(@tokens)
+  while @hyphens.has(start) { start -= 1 }
+  @tokens[start..]
+}
+
+// Turns each "what about" into "how about", unless it may be part of a name.
 pub fn Speech.with_how_about(self) -> Speech {
   var reworded = copy self
   for at in 0..@tokens.size {
-    if @tokens[at..] is ["what", "about", ..] { reworded.tokens[at] = "how" }
+    if @tokens[at..] is ["what", "about", ..] and not @is_hyphenated(at) {
+      reworded.tokens[at] = "how"
+    }
   }
 
   reworded
@@ -230,10 +260,10 @@ pub fn Speech.with_how_about(self) -> Speech {
 
 pub fn parse(line: Str) -> Intent {
   whole = speech(line)
-  (all, is_question) = (whole.tokens, whole.is_question)
+  all = whole.tokens
   if line.replace(".", "").is_blank() { return :wait }
   if all.is_empty() {
-    return if is_question { :forget([]) } else { :look }
+    return if whole.is_question { :forget([]) } else { :look }
   }
 
   said = without_i(all)
@@ -242,7 +272,7 @@ pub fn parse(line: Str) -> Intent {
   if command(verb) is some(:act(act, _)) { return :act(act, rest) }
   if besides_forgetting(all) is some(guess) { return :forget(guess) }
   if yielding.has(all.join(" ")) { return :wait }
-  if all is ["i", "remember", _, ..] { return :recall(Speech { tokens: all[2..], is_question }) }
+  if all is ["i", "remember", _, ..] { return :recall(whole.after(2)) }
   if command(verb) is some(intent) and rest.is_empty() { return intent }
   if verb == "point" or verb == "look" { return :point(rest) }
   if opens_by_asking(said) and not rest.is_empty() { return :ask(rest) }

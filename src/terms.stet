@@ -20,8 +20,9 @@ spec fn is_born_in_the_mood(now: Game, before: Game) -> Bool {
 
 // If Wren was waiting for a name and this is a new noise, whether it's the word, and can be
 // corrected.
-spec fn takes_a_new_noise(now: Game, before: Game, tokens: [Text]) -> Bool {
-  if before.waiting is :name(_) and hearing.offer(before.stage.lexicon, tokens) is :fresh(form) {
+spec fn takes_a_new_noise(now: Game, before: Game, speech: Speech) -> Bool {
+  if before.waiting is :name(_)
+      and hearing.offer(before.stage.lexicon, speech.name()) is :fresh(form) {
     first_new_step(now, before) is some(step) and step.form == form and now.correctable == step.word
   } else {
     true

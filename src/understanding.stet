@@ -29,6 +29,9 @@ pub fn Game.understand(self, line: Str) -> Intent {
     } else {
       typed
     }
+
+    // Even "I remember" stays, if a hyphen joins it to a name.
+    :name(_) if typed is :recall(_) and speech.hyphens.has(2) => :recall(speech)
     :name(_) | :rummage => as_suggestion(typed, speech)
     else => typed
   }
