@@ -1651,3 +1651,9 @@ test "and she accepts one that isn't mostly English, without its lead-in" {
   expect Game(1).type_line("{lead_in} up-a-daisy").contains("wrinkles her nose")
   expect played(["meow"]).type_line("{lead_in} me-ow").contains("That one is the soap already.")
 }
+
+test "Wren keeps a word that I said her way twice, though it's nothing like the old sound" {
+  var game = Game(2)
+  for line in ["slib", "zing", "wib", "glug", "wib"] { _ = game.type_line(line) }
+  expect game.after_empty_lines(41).ending_for("the soap", "wib") == "You both still had:"
+}
