@@ -1570,10 +1570,14 @@ test "\"snuggle up? I'm not sure\" earns \"snuggleup\"" {
   expect game.ending_for("snuggle up? I'm not sure", "snuggleup") == "You kept these for her:"
 }
 
-fn Game.earns(self, line: Str, meant: Meaning) -> Bool {
+fn Game.tally_after(self, line: Str) -> Tally {
   var game = copy self
   game.respond(game.understand(line))
-  game.tally.yours.has(game.word_for(meant))
+  game.tally
+}
+
+fn Game.earns(self, line: Str, meant: Meaning) -> Bool {
+  @tally_after(line).yours.has(@word_for(meant))
 }
 
 const curt_doubts = ["not sure", "no idea", "do not know", "can't remember", "forgotten"]
@@ -1656,4 +1660,30 @@ test "Wren keeps a word that I said her way twice, though it's nothing like the 
   var game = Game(2)
   for line in ["slib", "zing", "wib", "glug", "wib"] { _ = game.type_line(line) }
   expect game.after_empty_lines(41).ending_for("the soap", "wib") == "You both still had:"
+}
+
+test "whatever she makes of a word, saying it her way is just the practice that my way would be" {
+  // Her way may be near mine, far from it, a stammer, or one slip from the sign's "wub".
+  name = each("blib", "slib", "skiddle", "shush", "nanny", "oo", "буль")
+  for meant in [Meaning.soap, :sign, :rain] {
+    var game = Game(1)
+    while not (game.waiting is :slip(attempt) and game.first_meaning(attempt.word) == meant) {
+      _ = game.type_line(match game.waiting {
+        :name(naming) if naming.meaning == meant => name
+        :name(Naming { meaning: :sign, .. }) => "wub"
+        else => ""
+      })
+    }
+
+    (hers, mine) = game.hers_and_other() else panic("there's a choice")
+    other = game.said_for(if meant == :soap { :sign } else { :soap })
+    for line in ["*", "*?", "*, yes, *", "{mine} or *", "{other} and *", "*, not {other}"] {
+      expect game.tally_after(line.replace("*", hers)) == game.tally_after(line.replace("*", mine))
+    }
+
+    var once = copy game.tally
+    once.practise(game.word_for(meant))
+    for line in [hers, "{hers[..2]}-{hers[2..]}"] { expect game.tally_after(line) == once }
+    for line in ["not {hers}", "tease", ""] { expect game.tally_after(line) == game.tally }
+  }
 }
