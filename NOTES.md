@@ -53,7 +53,8 @@
 - A try of three letters or more that's one slip from a word counts as that word. If it's one slip from
   two, it's the one that was made or changed last.
 - A mispronunciation sticks if you repeat it, tease, splash or say nothing. It doesn't if you say the
-  word properly or comfort her.
+  word properly or comfort her. Each repeat of it counts as saying that word once, and no other, however
+  unlike the old sound it is.
 - To name a feeling, Wren picks a thing that's like it, and prefers a word born in the present mood. You
   may offer any other thing's word that has no feeling yet, apart from the towel's.
 - When Wren mispronounces a word or offers to stretch one, a word that you refuse doesn't count as said

@@ -293,8 +293,10 @@ fn Game.listen(edit self, take speech: Speech) {
   }
 
   @note_near_try(speech.tokens, heard)
-  if @waiting is not :name(_) | :translation(_) | :afterward | :nothing {
-    @note_spoken(heard.spoken())
+  match @waiting {
+    :name(_) | :translation(_) | :afterward | :nothing => {}
+    :slip(attempt) => @note_practice(@spoken_at_slip(attempt, choice, heard))
+    else => @note_spoken(heard.spoken())
   }
 
   match copy @waiting {

@@ -22,13 +22,16 @@ fn Game.note_spoken(edit self, words: [WordId]) {
         or (@is_on_the_phone() and words.has(word) and not (old @tally).helped.has(word)))
   }
 
+  if not @is_on_the_phone() { return @note_practice(words) }
+  for word in words { @tally.you_remember(word) }
+}
+
+fn Game.note_practice(edit self, words: [WordId]) {
+  claim identical(self, Game { ..old self, tally: @tally })
+
   for word in words {
-    if @is_on_the_phone() {
-      @tally.you_remember(word)
-    } else if @stage.lexicon.word_for(:towel) != word {
-      // No amount of practice saves the towel's, since it's the one that she rings to ask for.
-      @tally.practise(word)
-    }
+    // No amount of practice saves the towel's, since it's the one that she rings to ask for.
+    if @stage.lexicon.word_for(:towel) != word { @tally.practise(word) }
   }
 }
 
