@@ -1687,3 +1687,9 @@ test "whatever she makes of a word, saying it her way is just the practice that 
     for line in ["not {hers}", "tease", ""] { expect game.tally_after(line) == game.tally }
   }
 }
+
+test "\"I'll never forget her\" is said to Wren, and doesn't cost me Mum's word" {
+  game = Game(2).after_empty_lines(45)
+  expect game.tally_after("I'll never forget her") == game.tally
+  game.expect_alike("I'll never forget her", "I'll miss her")
+}
