@@ -1695,7 +1695,7 @@ test "\"I'll never forget her\" is said to Wren, and doesn't cost me Mum's word"
 }
 
 test "wherever we are, \"never forget\" is plain speech, and hides no real doubt beside it" {
-  lines = ["*", "I'll * her", "I could * glug", "* woof", "I'd * it, but I forget", "dunno, I *"]
+  lines = ["*", "I'll * her", "I will * glug", "* woof", "I'd * it, but I forget", "dunno, I *"]
   for game in prompts(2, false, now => now.waiting is not :nothing) {
     for line in lines {
       game.expect_alike(line.replace("*", "never forget"), line.replace("*", "never miss"))

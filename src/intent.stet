@@ -107,7 +107,7 @@ fn is_part_of_word(letter: Char) -> Bool {
 pub fn besides_forgetting(said: [Text]) -> List<Text>? {
   var rest = List<Text>(), at = 0
   while at < said.size {
-    if forgetting_size(said[at..]) is some(size) {
+    if forgetting_size(said, at) is some(size) {
       // The "I do" of "I do not know" goes too, or it could be heard as a word "ido".
       while rest.last() is some(token) and is_small_word(token) { _ = rest.pop() }
       at += size
@@ -125,7 +125,7 @@ pub fn besides_forgetting(said: [Text]) -> List<Text>? {
 pub fn Speech.doubts(self) -> List<(Int, Int)> {
   var found = List<(Int, Int)>(), at = 0
   while at < @tokens.size {
-    if forgetting_size(@tokens[at..]) is some(size) {
+    if forgetting_size(@tokens, at) is some(size) {
       found.push((@doubt_start(at, earliest: found.last()?.1 else 0), at + size))
       at += size
     } else {
@@ -153,8 +153,10 @@ fn Speech.doubt_start(self, wording: Int, earliest: Int) -> Int {
   wording
 }
 
-// How many tokens a wording of forgetting takes, if they open with one.
-fn forgetting_size(said: [Text]) -> Int? {
+// How many tokens a wording of forgetting takes, if one starts here.
+fn forgetting_size(all: [Text], at: Int) -> Int? {
+  said = all[at..]
+  if all[..at] is [.., "never"] and said is ["forget", ..] { return none }
   if said is [first, hedge, last, ..] and hedges.has(hedge) and forgetting.has("{first} {last}") {
     return 3
   }
