@@ -1702,3 +1702,13 @@ test "wherever we are, \"never forget\" is plain speech, and hides no real doubt
     }
   }
 }
+
+test "the talk round a correction isn't part of its word" {
+  var game = played(["bilb"])
+  line = each("I meant to say blib", "I meant blib not bilb", "I meant blib, sorry")
+  game.expect_correction(line, "bilb", "blib")
+}
+
+test "putting her right about one word doesn't rename another" {
+  at_first_slip().expect_alike("no, I meant blib, not bwib", "blib")
+}
