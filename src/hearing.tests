@@ -79,3 +79,18 @@ test "a correction has to have a word, and not an English one" {
   expect meant("I meant {each("", "123", "ducks", "the sign", "eat the soap", "quit", "a gain")}")
     is none
 }
+
+test "whatever the word is, \"to say\" before it and \"not\" or \"sorry\" after it change nothing" {
+  opening = each("I meant", "no, I meant", "oops I meant", "sorry, I meant")
+  word = each("blib", "b lib", "a-choo", "to sing zog-zig", "blib-not", "", "ducks", "the sign")
+  for before in ["", "to say", "to say:"] {
+    for after in ["", " not bilb", ", sorry", "! Sorry, not bilb", " - not b-ilb, sorry", " not"] {
+      expect meant("{opening} {before} {word}{after}") == meant("I meant {word}")
+    }
+  }
+}
+
+test "but with a hyphen, each of those is a piece of the word" {
+  word = each("blib-not", "not-blib", "zog-sorry-zig", "zog not-zig", "to-say-blib", "to say-blib")
+  expect meant("I meant {word}") == word.replace("-", "").replace(" ", "")
+}
