@@ -4,8 +4,6 @@
 - Should Wren say why she won't take `I meant zing`, when "zing" is another of our words, or what she has
   just called one? It can't be a correction, by rule 6. For now it's heard as any other line, so it may
   answer her, and where she wants a name, `oops I meant zing` makes the word "oopsimeantzing".
-- Should `I meant to say blib` drop its "to say", as a name does? WORD is the rest of the line, so for now
-  it gives "tosayblib", which can be corrected again.
 
 ## Rules that must always hold
 1. Every word of ours comes from something we did, and asking about it brings that moment back.

@@ -413,8 +413,8 @@ pub fn offer(lexicon: Lexicon, name: [Text]) -> Offer {
 }
 
 // The WORD of "I meant WORD", unless it's missing or is English. Unlike a name, it has no lead-in.
-pub fn meant_sound(lexicon: Lexicon, tokens: [Text]) -> Text? {
-  rest = try intent.after_i_meant(tokens)
+pub fn meant_sound(lexicon: Lexicon, speech: Speech) -> Text? {
+  rest = try speech.meant()
   form = unicode.nfc(rest.join(""))
 
   // The small words that it begins with aren't held against it.

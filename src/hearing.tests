@@ -60,7 +60,7 @@ test "a near miss needs three letters, and may be of any way that the word has b
   expect hear(known, ["zu"]) == Heard { strangers: 1 }
 }
 
-fn meant(line: Str) -> Text? { meant_sound(three_words(), intent.tokens(line)) }
+fn meant(line: Str) -> Text? { meant_sound(three_words(), intent.speech(line)) }
 
 test "a correction's word is the rest of the line, closed up" {
   opening = each("I meant", "no I meant", "Oops, i MEANT:", "Sorry... I meant")

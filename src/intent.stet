@@ -164,10 +164,23 @@ fn forgetting_size(all: [Text], at: Int) -> Int? {
   forgetting.filter_map(phrase => opening_size(said, phrase)).first()
 }
 
-// What follows "I meant", if the line is worded as a correction.
-pub fn after_i_meant(all: [Text]) -> [Text]? {
-  said = if all is ["no" | "oops" | "sorry", ..] { all[1..] } else { all }
-  if said is ["i", "meant", ..] { said[2..] } else { none }
+// The WORD of "I meant WORD", if the line is worded as a correction. It may have more round it, as
+// in "I meant to say blib, not bilb".
+pub fn Speech.meant(self) -> List<Text>? {
+  opening = if @tokens is ["no" | "oops" | "sorry", ..] { 1 } else { 0 }
+  start = match @tokens[opening..] {
+    ["i", "meant", "to", "say", ..] if not @hyphens.has(opening + 4) => opening + 4
+    ["i", "meant", ..] => opening + 2
+    else => return none
+  }
+
+  var word = List<Text>()
+  for at in start..@tokens.size {
+    if @tokens[at] is "not" | "sorry" and not @is_hyphenated(at) { break }
+    word.push(@tokens[at])
+  }
+
+  word
 }
 
 // How many tokens the phrase takes, if they open with it.

@@ -8,7 +8,7 @@ pub fn Game.understand(self, line: Str) -> Intent {
 
   speech = intent.speech(line)
   var typed = intent.parse(line)
-  if typed is :say(_) and @correction_in(speech.tokens) is some(form) { return :correct(form) }
+  if typed is :say(_) and @correction_in(speech) is some(form) { return :correct(form) }
   if @is_mid_call() and @is_just_talk(typed, speech.tokens) { typed = :say(speech) }
 
   // The small words before a doubt are taken as part of it, unless they're pieces of the answer.
