@@ -1712,3 +1712,8 @@ test "the talk round a correction isn't part of its word" {
 test "putting her right about one word doesn't rename another" {
   at_first_slip().expect_alike("no, I meant blib, not bwib", "blib")
 }
+
+test "\"oops I meant blib\" doesn't call the sign \"oopsimeantblib\"" {
+  var game = played(["blib"])
+  expect game.type_line("oops I meant blib").contains("That one is the soap already.")
+}
