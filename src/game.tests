@@ -1717,3 +1717,16 @@ test "\"oops I meant blib\" doesn't call the sign \"oopsimeantblib\"" {
   var game = played(["blib"])
   expect game.type_line("oops I meant blib").contains("That one is the soap already.")
 }
+
+test "at every naming, an \"oops\" before \"I meant\" makes no difference, correction or not" {
+  for game in prompts(2, false, now => now.waiting is :name(_)) {
+    for rest in ["", "blib", "kwirp", "to say kwirp", "a-choo", "blib zing", "the duck"] {
+      game.expect_alike("Oops, I meant {rest}", "I meant {rest}")
+    }
+  }
+}
+
+test "any other \"oops\" is a noise like the rest" {
+  name = each("oops", "oops a daisy kins", "oops-i-meant-zig-zog")
+  expect played([name]).said_for(:soap) == name.replace(" ", "").replace("-", "")
+}
