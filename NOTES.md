@@ -1,9 +1,7 @@
 # Notes
 
 ## Open questions
-- Should Wren say why she won't take `I meant zing`, when "zing" is another of our words, or what she has
-  just called one? It can't be a correction, by rule 6. For now it's heard as any other line, so it may
-  answer her, and where she wants a name, `oops I meant zing` makes the word "oopsimeantzing".
+None.
 
 ## Rules that must always hold
 1. Every word of ours comes from something we did, and asking about it brings that moment back.
@@ -117,6 +115,8 @@
 
 ## Other rules for `I meant WORD`
 - The sound that was corrected is still understood as that word, so no other word can have it.
+- Another word's sound is no correction, and Wren doesn't say why. The line is heard as any other, and as
+  a name it's heard without its "oops".
 - A word can be corrected back to an earlier sound of its own, and a worn-down compound to its full one.
 - Two old words as WORD are only closed up, and never worn down.
 - WORD is English if Wren would wrinkle her nose at it as a name, either with spaces between its pieces or

@@ -256,7 +256,8 @@ pub fn lead_in_size(said: [Text]) -> Int {
 
 // The line as a name, without its lead-in. A piece that a hyphen joins to the name is part of it.
 pub fn Speech.name(self) -> [Text] {
-  var start = lead_in_size(@tokens)
+  var start = if @tokens is ["oops", "i", "meant", ..] { 1 } else { 0 }
+  start += lead_in_size(@tokens[start..])
   while @hyphens.has(start) { start -= 1 }
   @tokens[start..]
 }
