@@ -22,13 +22,7 @@ pub fn Game.understand(self, line: Str) -> Intent {
     :stretch(proposal) if typed is :say(_) =>
       :say(Speech { tokens: @with_noes(proposal, line), is_question: speech.is_question })
     :talk(_) => @in_conversation(typed, speech.tokens)
-    :quiz(_) if typed is :ask(_) and intent.may_be_a_guess(speech.tokens) => if @holds_answer(
-      speech.tokens
-    ) {
-      :say(speech)
-    } else {
-      typed
-    }
+    :quiz(_) if typed is :ask(_) and @is_a_right_guess(speech.tokens) => :say(speech)
 
     // Even "I remember" stays, if a hyphen joins it to a name.
     :name(_) if typed is :recall(_) and speech.hyphens.has(2) => :recall(speech)
@@ -54,6 +48,10 @@ fn Game.in_conversation(self, typed: Intent, all: [Text]) -> Intent {
     :forget(rest) if not intent.opens_by_asking(rest) => :forget(["what"] + words)
     else => typed
   }
+}
+
+fn Game.is_a_right_guess(self, all: [Text]) -> Bool {
+  intent.may_be_a_guess(all) and @holds_answer(all)
 }
 
 // Where any word will do, "what about" is "how about".
