@@ -256,6 +256,10 @@ pub fn lead_in_size(said: [Text]) -> Int {
 
 // The line as a name, without its lead-in. A piece that a hyphen joins to the name is part of it.
 pub fn Speech.name(self) -> [Text] {
+  // It's all of the line from some token on, and no hyphen joins that one to what was dropped.
+  claim result == @tokens.last_items(result.size)
+  claim not @hyphens.has(@tokens.size - result.size)
+
   var start = if @tokens is ["oops", "i", "meant", ..] { 1 } else { 0 }
   start += lead_in_size(@tokens[start..])
   while @hyphens.has(start) { start -= 1 }
