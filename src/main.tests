@@ -313,6 +313,18 @@ test "and is refused if one is, since it would open as a different game" with sc
   })
 }
 
+// Its lines are blib, zing, "bwib, zing", "rub-a-dub" and "blib? not sure".
+test "an earlier game opens if its practice, its hyphens and its doubts count as they did"
+    with scenarios {
+  with_tool(() => {
+    write_old_save(
+      "83d8c7e9ecf7fe6544626c6962447a696e674a627769622c207a696e67497275622d612d647562"
+        + "4e626c69623f206e6f742073757265021f01385d53efb2ce8698841d6af2dccc5f"
+    )
+    expect recap().contains("Make up a word for the towel.")
+  })
+}
+
 test "a correction is saved, and so is the chance to make another" with scenarios {
   with_tool(() => {
     (first, second) = ("bilb\nI meant blob\n", "I meant blib\nzing\n")

@@ -53,6 +53,24 @@ expect_text 'it would be a Tuesday'
 expect_text 'Wren knows you mean "woof"'
 if grep -F 'You kept these for her' out; then echo 'her hint earned the word'; exit 1; fi
 
+# Nor on a hyphenated name, repeating her, a question after speech, or an unsure answer in pieces.
+{
+  echo slib
+  often a-zog | tr ' ' -
+  often wib
+  printf 'glug\n\nsnuggle up\n'
+  yes '' | head -n 38
+  often 'glug? what does glug mean?'
+  yes '' | head -n 8
+  often 'what about wib?'
+  printf '\n\n'
+  often "snuggle up? I'm not really sure."
+} | "$PROGRAM" --seed 2 > out
+expect_text '"azogazog'
+expect_text 'Wren says "glug" slowly'
+expect_text 'Wib. Do you know what that was'
+grep -A 2 -F 'You kept these for her' out | grep -qF snuggleup
+
 # Nor on the length of a correction, or on how many there are.
 {
   echo bilb
