@@ -1,7 +1,9 @@
 # Notes
 
 ## Open questions
-None.
+- Should `what does bundo mean? I forget` earn "bundo" when that's the word that Wren wants? For now it does,
+  as a right answer with a doubt after it, though the question by itself asks.
+- Should "never forgot" and "never forgotten" be speech, as "never forget" is? For now they get help.
 
 ## Rules that must always hold
 1. Every word of ours comes from something we did, and asking about it brings that moment back.
@@ -28,7 +30,7 @@ None.
 14. A saved game opens as I left it, or is refused. It never opens as a different one.
 15. A correction changes the sound of that one word. Its meanings, the mood it was born in, the present mood
     and where the story stands are as they were. It isn't an answer to Wren, or practice for her.
-16. A game that was saved before there were corrections, with no such line in it, still opens.
+16. A saved game whose lines all count as they did when it was saved still opens.
 17. A hyphenated name that Wren accepts as a new noise has all of its pieces.
 
 ## Other rules that a player would notice
@@ -89,7 +91,8 @@ None.
   shows it, or else about its last key word.
 - During the call, until the ending is up, a line that begins with "what", "what's" or "why" only brings
   a word back by its English if it has "word for" or "we call" in it, as whole words. Any other that
-  would have done so is plain speech. One that names nothing with a word is still a question.
+  would have done so is plain speech. One that names nothing with a word is still a question, apart from
+  "what about" when she asks for any others.
 - During the call, until the ending is up, "look" or "I look" with more after it is never pointing.
 - "I remember" with one of your words after it says that word. With anything else it asks, unless
   that's the translation that she wants.
