@@ -325,6 +325,24 @@ test "an earlier game opens if its practice, its hyphens and its doubts count as
   })
 }
 
+// This game comes to every kind of prompt, change and mood, and has a word for every meaning. So it
+// also fails if you rename something that's in the fingerprint (see `fingerprint_after`).
+test "a whole game that an earlier version saved still opens, at its ending" with scenarios {
+  with_tool(() => {
+    write_old_save(
+      "83d8c7e9ecf7fe784b4673706c6173684462696c624c49206d65616e7420626c6962457465617365447a69"
+        + "6e67446277696247636f6d666f727444676c75674578797a7a794578797a7a79446277696244776f6f6646"
+        + "6d6972726f72404673706964657240437461704047666c616e6e656c404766696e67657273497a696e6720"
+        + "676c75674861736b20626c6962404040404040404040404040404040404040404040404040404040404040"
+        + "404040404040404044676c75674044736f61704040404040404044776f6f66404040021f1f13c51085f6ea"
+        + "50ec0e9ac1f7a15209"
+    )
+    (_, kept) = cut_at(recap(), "What was kept")
+    expect kept.contains("You both still had:\n\n    bwib (giddy): the soap; no")
+    expect kept.contains("You kept these for her:\n\n    woof (tender): the towel")
+  })
+}
+
 test "a correction is saved, and so is the chance to make another" with scenarios {
   with_tool(() => {
     (first, second) = ("bilb\nI meant blob\n", "I meant blib\nzing\n")
