@@ -2,6 +2,7 @@
 part of game
 
 // A change that Wren has tried out, which isn't part of the language until it's settled.
+// The names here are in a save's fingerprint, so don't change them. See `fingerprint_after`.
 data Attempt { word: WordId, form: Text }
 data Proposal { word: WordId, stretching: Stretching }
 

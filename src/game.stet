@@ -20,6 +20,8 @@ import ./story/reasons
 import ./story/remarks
 import ./tally { Keeper, Tally, is_fair_after }
 
+// The names in Waiting and Help are in a save's fingerprint, so don't change them. See
+// `fingerprint_after`.
 type Waiting =
   | name(Naming)
   | slip(Attempt)

@@ -6,6 +6,8 @@ import ./mood { Act, Mood }
 // A word is known by the position in the history of the step in which it was born.
 pub type WordId = Size
 
+// The names in Memory, Origin, Change and Step are in a save's fingerprint, so don't change them.
+// See `fingerprint_after`.
 pub data Memory {
   age: Int,
   mood: Mood,

@@ -3,6 +3,7 @@
 pub type Kind = thing | someone | feeling
 
 // `english` has the ordinary words for it that a player might type, the plainest first.
+// The names here are in a save's fingerprint, so don't change them. See `fingerprint_after`.
 pub table Meaning | kind: Kind | gloss: Str           | english: Str {
   soap            | :thing     | "the soap"           | "soap"
   sign            | :thing     | "the pink sign"      | "sign pink light shop neon blinking"

@@ -1,5 +1,7 @@
 // The mood in the tub, and the three things that the player can do to change it.
 
+// The names in Mood and Act are in a save's fingerprint, so don't change them. See
+// `fingerprint_after`.
 pub table Mood | is_upset: Bool | manner: Str {
   calm         | false          | "slowly, like someone floating"
   giddy        | false          | "with a giggle coming up through it"

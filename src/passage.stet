@@ -10,6 +10,7 @@ import unicode
 import ./lexicon { Lexicon }
 import ./meaning { Meaning }
 
+// The names here are in a save's fingerprint, so don't change them. See `fingerprint_after`.
 pub table Speaker | label: Str {
   wren            | "Wren"
   mum             | "Mum"

@@ -96,6 +96,11 @@ fn passage_in(answer: [Line]) -> List<Line> {
 }
 
 // Adds the transcript from `shown` on, and how the game stands now.
+//
+// WARNING: this sums up values as Stet prints them, with the names of their records, fields and
+// cases. If you rename one of those, or add or reorder a field, players' saved games are refused.
+// That goes for every type that a `Line` or a `Waiting` holds, and for `Help`. Each has a comment
+// that points here, and the old saves in main.tests catch a change.
 fn fingerprint_after(earlier: u64, game: Game, shown: Int) -> u64 {
   crc.crc64(earlier, "{game.stage.transcript[shown..]}{game.standing()}")
 }

@@ -1,4 +1,7 @@
 // The kinds of beat that the story is made of. Each Text that the player sees is a passage.
+//
+// The names in Naming, Stretching, Quiz, Talk and Reminiscence are in a save's fingerprint, so
+// don't change them. See `fingerprint_after`.
 import ./meaning { Meaning }
 import ./mood { Mood }
 import ./sounds { Impediment }

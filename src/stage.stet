@@ -5,6 +5,7 @@ import ./meaning { Meaning }
 import ./mood { Act, Mood, after }
 import ./passage { Speaker }
 
+// The names here are in a save's fingerprint, so don't change them. See `fingerprint_after`.
 pub type Line =
   | heading(Text)
   | narration(Text)
