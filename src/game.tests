@@ -26,8 +26,8 @@ test "Wren's own words steer round the player's, and round English" {
   expect game.unused("glug") == "glugo" and game.unused("duck") == "ducko"
 }
 
-fn played(lines: [Str]) -> Game {
-  var game = Game(1)
+fn played(lines: [Str], seed: Int = 1) -> Game {
+  var game = Game(seed)
   for line in lines { _ = game.type_line(line) }
   game
 }
@@ -44,13 +44,13 @@ test "asking about a word, in either language, brings back its moment" {
 }
 
 test "a meaning can be asked about in the words that the list gives for it" {
-  var game = at_the_call(2)
+  var game = at_the_call()
   expect game.type_line("ask don't go").contains("means 'don't go'")
   expect game.type_line("ask you-and-me").contains("to 'you-and-me'")
 }
 
 test "wherever we are, asking by a meaning as it's shown is asking for its word" {
-  for game in prompts(2, false, now => now.waiting is not :nothing) {
+  for game in every_prompt() {
     for meant in Meaning.all {
       word = game.stage.lexicon.word_for(meant) else continue
       for question in ["ask {meant.gloss}", "What's our word for {meant.quoted()}?"] {
@@ -61,19 +61,18 @@ test "wherever we are, asking by a meaning as it's shown is asking for its word"
 }
 
 test "wherever we are, asking about something that I could point at holds my place" {
-  for game in prompts(2, false, now => now.waiting is not :nothing) {
+  for game in every_prompt() {
     for naming in game.nameless() { game.expect_alike("ask {naming.meaning.gloss}", "ask xyzzy") }
   }
 }
 
 test "asking about something that we never named isn't my answer to her" {
-  var game = at_the_call(2)
+  var game = at_the_call()
   expect game.type_line("ask spider").contains("No moment comes back")
 }
 
 test "a mood that the story made isn't put down to what I did earlier" {
-  var game =
-    played(["splash", "blib", "zing", "blib", "glug", "blib", "woof", "woof", "zing", "quack"])
+  var game = played(["splash"] + first_words[..] + ["blib", "woof", "woof", "zing", "quack"])
   expect game.type_line("ask quack").contains("You are 4, and the mood is cheeky. ")
 }
 
@@ -119,28 +118,21 @@ test "the old way of saying a word is still understood" {
   expect game.type_line("slippy").contains("The words work.")
 }
 
-fn Game.skip_to_stretch(edit self, feeling: Meaning) {
-  while not (@waiting is :stretch(proposal) and proposal.stretching.feeling == feeling) {
-    expect not @is_over()
-    @respond(:wait)
-  }
-}
-
 test "Wren stretches a word that was born in the mood she's in" {
-  var calm = played(["blib", "zing", "blib", "glug"])
-  calm.skip_to_stretch(:no)
+  var calm = played(first_words)
+  calm.skip_until(now => now.is_stretching_to(:no))
   expect calm.type_line("ok").contains("\"blib\" has stretched from the soap to 'no'")
 
   var cross = played(["blib", "zing", "blib", "tease", "tease", "glug"])
-  cross.skip_to_stretch(:no)
+  cross.skip_until(now => now.is_stretching_to(:no))
   expect cross.type_line("").contains("\"glug\" has stretched from the draining water to 'no'")
 }
 
 test "the player can offer another word, but not one that has a feeling already" {
-  var game = played(["blib", "zing", "blib", "glug"])
-  game.skip_to_stretch(:no)
+  var game = played(first_words)
+  game.skip_until(now => now.is_stretching_to(:no))
   _ = game.type_line("zing")
-  game.skip_to_stretch(:yes)
+  game.skip_until(now => now.is_stretching_to(:yes))
   expect game.type_line("zing").contains("some room left in it")
   expect game.type_line("zing, glug").contains("Nobody else would see")
   expect game.said_for(:no) == "zing" and game.said_for(:yes) == "glug"
@@ -207,11 +199,7 @@ test "a worn-down compound, said in full, can't be given to something else" {
 }
 
 // Wren is asking whether Dad will really come back.
-fn at_first_talk() -> Game {
-  var game = at_first_play()
-  while game.waiting is not :talk(_) { game.respond(:wait) }
-  game
-}
+fn at_first_talk() -> Game { at_first_play().when(now => now.waiting is :talk(_)) }
 
 test "the word for the draining water comes to mean anyone leaving" {
   var game = at_first_talk()
@@ -239,19 +227,14 @@ test "an answer that can't be made out gets the words, and never holds things up
 
 test "in the power cut, two words are glued and the towel comes to mean more" {
   var game = at_first_talk()
-  while game.stage.age < 7 { game.respond(:wait) }
+  game.skip_until(now => now.stage.age >= 7)
   expect game.said_for(:safe) == "woof"
   shown = game.type_line("ask blib glug")
   expect shown.contains("\"blibglug\" (blib + glug) means 'don't go'. It was born scared.")
 }
 
-// Wren has just tried an old word. The words are those of `at_first_play`, and her own.
-fn at_the_call(seed: Int) -> Game {
-  var game = Game(seed)
-  for line in ["blib", "zing", "blib", "glug", "blib", "woof"] { _ = game.type_line(line) }
-  while not game.is_on_the_phone() { game.respond(:wait) }
-  game
-}
+// Wren has just tried an old word. The words are those of `after_the_opening`, and her own.
+fn at_the_call(seed: Int = usual_seed) -> Game { after_the_opening(seed: seed).when_she_rings() }
 
 fn Game.wait_to_the_end(edit self) -> Text {
   var shown = ""
@@ -270,7 +253,7 @@ test "there are three reasons to ring, and each begins with one old word" {
 }
 
 test "Wren asks for the towel, unless the player has already said it" {
-  var silent = at_the_call(each(0..6))
+  var silent = at_the_call(seed: each(0..6))
   var comforting = copy silent
   expect not silent.type_line("I forget").contains("woof")
   expect silent.wait_to_the_end().contains("What was our word for towel?")
@@ -279,21 +262,21 @@ test "Wren asks for the towel, unless the player has already said it" {
 }
 
 test "not knowing her word is met kindly" {
-  var game = at_the_call(each(0..6))
+  var game = at_the_call(seed: each(0..6))
   shown = game.type_line(each("", "what's wrong?", "Wren, talk to me"))
   expect shown.contains("It's all right. It's been forty years.")
 }
 
 test "on the telephone there's no list to look at, but asking still works" {
-  var game = at_the_call(1)
+  var game = at_the_call(seed: 1)
   expect not game.type_line("words").contains("the soap")
   expect game.type_line("ask soap").contains("Wren squeezes the soap")
   expect game.type_line("words").contains("blib (calm): the soap; no")
 }
 
 test "Wren keeps a word that was said to her often, and asks what it meant" {
-  var game = at_the_call(1)
-  while game.waiting is not :translation(_) { game.respond(:wait) }
+  var game = at_the_call(seed: 1)
+  game.skip_until(now => now.waiting is :translation(_))
   var forgetful = copy game
   soap = game.word_for(:soap)
 
@@ -304,8 +287,7 @@ test "Wren keeps a word that was said to her often, and asks what it meant" {
 }
 
 test "the ending says who kept each word" {
-  var game = at_the_call(1)
-  while game.waiting is not :rummage { game.respond(:wait) }
+  var game = at_the_rummage(seed: 1)
   expect game.type_line("woof").contains("She had lost that one.")
   expect game.type_line("no, that's all").contains("There's a train")
   (_, some(reckoning)) = game.wait_to_the_end().cut_text("What was kept") else panic("no ending")
@@ -319,26 +301,22 @@ test "Wren has lost the towel's word, however many baths I ended with it" {
     _ = game.type_line(if game.waiting is :play { "woof" } else { "" })
   }
 
-  game.skip_until(now => now.waiting is :quiz(quiz) and quiz.meaning == :towel)
-  expect game.ending_for("woof", "woof") == "You kept these for her:"
+  expect game.when_asked_for(:towel).ending_for("woof", "woof") == "You kept these for her:"
 }
 
 test "a hint that's the whole word has shown it to me" {
-  var game = played(["blib", "zing", "blib", "glug", "blib", "z"])
-  game.skip_until(
-    now => now.waiting is :quiz(quiz) and now.is_on_the_phone() and quiz.meaning == :towel
-  )
+  var game = after_the_opening(towel: "z").when_asked_for(:towel)
   expect game.type_line("xyzzy").contains("Wren: Z...?")
   expect game.ending_for("z", "z") == "You found these together:"
 }
 
 test "a word that I had to ask about, by echoing it, isn't one that I remembered" {
-  expect at_the_call(2).ending_for("Glug?", "glug") == "She kept these for you:"
+  expect at_the_call().ending_for("Glug?", "glug") == "She kept these for you:"
 }
 
 test "wherever a line is taken as a question about a word, it counts for what `ask` does" {
   var echoes = 0
-  for game in prompts(each(0..3), false, now => now.waiting is not :nothing) {
+  for game in every_prompt(seed: each(0..3)) {
     for word in game.stage.lexicon.words() {
       form = game.form(word)
       var asking = copy game
@@ -359,7 +337,7 @@ test "wherever a line is taken as a question about a word, it counts for what `a
 }
 
 test "a word that's read off the ending doesn't become mine" {
-  var game = at_the_call(1)
+  var game = at_the_call(seed: 1)
   game.skip_until(now => now.waiting is :afterward)
   expect game.type_line("glug").contains("you are back there")
   expect game.tally.keeper(game.word_for(:plughole)) is not :you | :both
@@ -390,11 +368,7 @@ fn Game.ending_for(self, line: Str, form: Str) -> Text {
 }
 
 // Wren is asking what "blib" was to begin with. It has also come to mean 'no'.
-fn at_first_translation() -> Game {
-  var game = at_the_call(2)
-  game.skip_until(now => now.waiting is :translation(_))
-  game
-}
+fn at_first_translation() -> Game { at_the_call().when(now => now.waiting is :translation(_)) }
 
 test "a plain no isn't a translation, even of the word that came to mean 'no'" {
   game = at_first_translation()
@@ -403,14 +377,18 @@ test "a plain no isn't a translation, even of the word that came to mean 'no'" {
 }
 
 // The game as it is at each prompt that's wanted, for a player who names the spider and the
-// wrinkles and leaves the rest to Wren. If they were `talkative`, she keeps every word for life.
-fn prompts(seed: Int, talkative: Bool, is_wanted: fn(Game) -> Bool) -> List<Game> {
+// wrinkles and leaves the rest to Wren. With a talkative one, she keeps every word for life.
+fn prompts(
+  is_wanted: fn(Game) -> Bool,
+  seed: Int = usual_seed,
+  is_talkative: Bool = false,
+) -> List<Game> {
   var game = Game(seed), found = List<Game>()
-  lines = ["blib", "zing", "blib", "glug", "blib", "woof", "spider", "", "fingers", ""]
+  lines = first_words[..] + ["blib", "woof", "spider", "", "fingers", ""]
   var typed = 0
   while not game.is_over() {
     if is_wanted(game) { found.push(game) }
-    if talkative and not game.is_on_the_phone() { game.note_spoken(game.stage.lexicon.words()) }
+    if is_talkative and not game.is_on_the_phone() { game.note_spoken(game.stage.lexicon.words()) }
     game.respond(game.understand(lines.get(typed) else ""))
     typed += 1
   }
@@ -420,7 +398,7 @@ fn prompts(seed: Int, talkative: Bool, is_wanted: fn(Game) -> Bool) -> List<Game
 }
 
 test "of all the English there is, only what a word was made for translates it" {
-  for game in prompts(2, true, now => now.waiting is :translation(_)) {
+  for game in translations() {
     :translation(reminiscence) = game.waiting else panic("she wants a translation")
     word = game.word_for(reminiscence.meaning)
     credited = Meaning.all.flat_map(meant => meant.english.words().list()).filter(english => {
@@ -434,12 +412,13 @@ test "of all the English there is, only what a word was made for translates it" 
 }
 
 test "\"it was the cat's name\" is the right translation of the cat's name" {
-  found = prompts(2, true, now => now.waiting is :translation(wanted) and wanted.meaning == :cat)
+  found =
+    translations().filter(now => now.waiting is :translation(wanted) and wanted.meaning == :cat)
   found[0].expect_alike("It was the cat's name", "cat")
 }
 
 test "whatever she asks about, its name is a translation with an s on too" {
-  for game in prompts(2, true, now => now.waiting is :translation(_)) {
+  for game in translations() {
     english = game.plain_answer() else panic("she is asking")
     if english.ends_with("s") { continue }
     for line in ["{english}'s name", "it was the {english}’s", "it was for {english}s"] {
@@ -449,8 +428,7 @@ test "whatever she asks about, its name is a translation with an s on too" {
 }
 
 test "an unsure player who has the towel's word has kept it" {
-  var game = at_the_call(2)
-  game.skip_until(now => now.waiting is :quiz(quiz) and quiz.meaning == :towel)
+  var game = at_the_call().when_asked_for(:towel)
   expect game.ending_for("I'm not sure, is it woof?", "woof") == "You kept these for her:"
   game.expect_alike("I'm not sure, is it woof?", "woof")
 }
@@ -460,8 +438,7 @@ test "an unsure translation is a translation" {
 }
 
 test "\"I remember\" offers a word when she asks for any others" {
-  var game = at_the_call(2)
-  game.skip_until(now => now.waiting is :rummage)
+  var game = at_the_rummage()
   game.expect_alike("I remember woof!", "woof")
 }
 
@@ -487,12 +464,13 @@ fn Game.plain_answer(self) -> Text? {
   }
 }
 
-fn questions(talkative: Bool) -> List<Game> {
-  prompts(2, talkative, now => now.plain_answer() is not none)
+// Each prompt at which Wren asks for a word or a translation.
+fn requests(is_talkative: Bool) -> List<Game> {
+  prompts(now => now.plain_answer() is not none, is_talkative: is_talkative)
 }
 
 test "whatever she asks for, the right answer counts however it's put" {
-  for game in questions(each(false, true)) {
+  for game in requests(is_talkative: each(false, true)) {
     answer = game.plain_answer() else panic("she is asking")
     for doubt in doubts {
       game.expect_alike("{doubt}, is it {answer}?", answer)
@@ -506,7 +484,7 @@ test "whatever she asks for, the right answer counts however it's put" {
 }
 
 test "whatever she asks for, doubt without the right answer gets help, and a question asks" {
-  for game in questions(each(false, true)) {
+  for game in requests(is_talkative: each(false, true)) {
     for doubt in doubts { game.expect_alike("{doubt}, is it the flannel?", "hint") }
     if game.waiting is not :rummage { game.expect_alike("I'm not sure, is it glug?", "hint") }
 
@@ -527,7 +505,7 @@ test "whatever she asks for, doubt without the right answer gets help, and a que
 
 test "not knowing never makes a word mine, even one that sounds like not knowing" {
   towel = each("idea", "noidea", "understand", "forgit", "dunna", "cannon", "ido", "ihave")
-  var game = played(["blib", "zing", "blib", "glug", "blib", towel])
+  var game = after_the_opening(towel: towel)
   expect game.said_for(:towel) == towel
   while not game.is_over() {
     if game.is_on_the_phone() and game.plain_answer() is not none {
@@ -543,7 +521,7 @@ test "not knowing never makes a word mine, even one that sounds like not knowing
 }
 
 test "\"I remember\" and one of our words says it, wherever we are" {
-  for game in prompts(2, false, now => now.stage.age > 3) {
+  for game in prompts(now => now.stage.age > 3) {
     game.expect_alike("I remember glug", "glug")
     game.expect_alike("I remember glug?", "glug?")
   }
@@ -553,11 +531,7 @@ test "\"I remember\" and one of our words says it, wherever we are" {
 fn at_first_slip() -> Game { played(["blib", "zing"]) }
 
 // Wren is offering "blib" for 'no'.
-fn at_first_stretch() -> Game {
-  var game = played(["blib", "zing", "blib", "glug", "blib", "woof"])
-  game.skip_to_stretch(:no)
-  game
-}
+fn at_first_stretch() -> Game { after_the_opening().when(now => now.is_stretching_to(:no)) }
 
 test "a mispronunciation that's refused by name doesn't stick" {
   game = at_first_slip()
@@ -582,7 +556,7 @@ fn Game.hers_and_other(self) -> (Text, Text)? {
   }
 }
 
-fn choices() -> List<Game> { prompts(2, false, now => now.hers_and_other() is not none) }
+fn choices() -> List<Game> { prompts(now => now.hers_and_other() is not none) }
 
 test "wherever there's a choice, the rest of the line decides it" {
   for game in choices() {
@@ -621,8 +595,7 @@ fn Game.would_change(self, line: Str, form: Str) -> Bool {
 
 // Wren is asking the player to come home.
 fn at_last_talk() -> Game {
-  var game = at_the_call(2)
-  game.skip_until(now => now.waiting is :rummage)
+  var game = at_the_rummage()
   game.respond(:wait)
   game
 }
@@ -646,7 +619,7 @@ test "\"can't\" is no refusal before anything else" {
 
 test "in every conversation, each contraction is \"not\" before just the English that she answers" {
   contractions = ["can't", "cannot", "won't", "isn't", "aren't", "don't", "doesn't"]
-  for game in prompts(each(0..3), false, now => now.waiting is :talk(_)) {
+  for game in prompts(now => now.waiting is :talk(_), seed: each(0..3)) {
     :talk(talk) = game.waiting else panic("it's a conversation")
     for (topic, _) in talk.replies {
       for english in topic.english.words() {
@@ -663,8 +636,7 @@ test "in every conversation, each contraction is \"not\" before just the English
 }
 
 test "a private word that looks like a contraction is still that word" {
-  var game = played(["blib", "zing", "blib", "glug", "blib", "cannot"])
-  game.skip_until(now => now.is_on_the_phone())
+  var game = after_the_opening(towel: "cannot").when_she_rings()
   expect game.type_line("cannot, no").contains("since the power cut")
 }
 
@@ -677,8 +649,7 @@ test "wherever an accent ends up, every word is read back as it's written" {
   letter = Char(u8(each(97..=122)))
   accent = each("\u{301}", "\u{323}")
   soap = each("{letter}{accent}", "{letter} {accent}", "{letter}{letter}a")
-  var game = played([soap, "{accent}{letter}", "", "{accent}o"])
-  while not game.is_on_the_phone() { game.respond(:wait) }
+  var game = played([soap, "{accent}{letter}", "", "{accent}o"]).when_she_rings()
   for step in game.stage.lexicon.history { expect intent.tokens(step.form) == [step.form] }
 }
 
@@ -840,9 +811,8 @@ test "wherever a word is wanted, forgetting it gets it back and leaves the mood 
 
 test "in a conversation in the bath, forgetting gets each word that she used or is listening for" {
   for game in prompts(
-    each(0..3),
-    false,
     now => now.waiting is :talk(_) and not now.is_on_the_phone(),
+    seed: each(0..3),
   ) {
     :talk(talk) = game.waiting else panic("it's a conversation")
     var forgetful = copy game
@@ -854,21 +824,13 @@ test "in a conversation in the bath, forgetting gets each word that she used or 
 }
 
 test "when she asks for any others, forgetting finds them one at a time, but never the towel" {
-  var game = at_the_call(2)
-  game.skip_until(now => now.waiting is :rummage)
+  var game = at_the_rummage()
   for word in game.stage.lexicon.words() {
     if game.tally.has_come_up(word) or game.form(word) == "woof" { continue }
     expect game.type_line("I forget").contains(" {game.form(word)} (")
   }
 
   expect game.type_line("I forget").contains("nothing that you need to remember")
-}
-
-// Wren is asking "Have you got any more?"
-fn at_the_rummage() -> Game {
-  var game = at_the_call(2)
-  game.skip_until(now => now.waiting is :rummage)
-  game
 }
 
 test "telling her whether I've got any more gives no word away" {
@@ -922,7 +884,7 @@ test "each way of typing an act is that act, and Wren's reaction is shown" {
     ("hug", Act.comfort),
     ("cuddle", Act.comfort),
   )
-  var in_the_bath = Game(1), grown_up = at_the_call(1)
+  var in_the_bath = Game(1), grown_up = at_the_call(seed: 1)
   expect in_the_bath.type_line("{verb} her").contains(mood.in_the_tub(:calm, act))
   shown = grown_up.type_line("I {verb} her")
   expect shown.contains(mood.on_the_phone(grown_up.stage.mood, act))
@@ -938,7 +900,7 @@ test "a question about a word is answered, even if I add that I've forgotten" {
 }
 
 test "wherever we are, a doubt after an act or a question doesn't undo it" {
-  for game in prompts(2, false, now => now.stage.age > 3) {
+  for game in prompts(now => now.stage.age > 3) {
     for doubt in doubts {
       for act in Act.all { game.expect_alike("{act.name}, {doubt}", act.name) }
 
@@ -952,7 +914,7 @@ test "wherever we are, a doubt after an act or a question doesn't undo it" {
 }
 
 test "a doubt with English round it shows no more than the doubt does" {
-  at_the_call(2).expect_alike(each("What? Sorry, I forget", "What, love? No idea"), "I forget")
+  at_the_call().expect_alike(each("What? Sorry, I forget", "What, love? No idea"), "I forget")
 }
 
 test "a word by itself brings back even an upset mood, but a near miss brings back none" {
@@ -970,7 +932,7 @@ test "only a thing's word can be stretched, and never the towel's" {
 
 test "our own word for yes agrees to a stretch" {
   var game = at_first_stretch()
-  game.skip_to_stretch(:leaving)
+  game.skip_until(now => now.is_stretching_to(:leaving))
   var in_english = copy game
   expect game.type_line(game.said_for(:yes)) == in_english.type_line("yes")
 }
@@ -981,7 +943,7 @@ test "a word with a question mark is an answer, unless she has just used it" {
 }
 
 test "from the age of eight, Wren has no English even in free play" {
-  for game in prompts(2, false, now => now.waiting is :play and now.stage.age >= 8) {
+  for game in prompts(now => now.waiting is :play and now.stage.age >= 8) {
     var chatting = copy game
     for word in game.stage.lexicon.words().filter(word => game.form(word) != "woof") {
       for _ in 0..3 { _ = chatting.type_line(game.form(word)) }
@@ -1001,7 +963,7 @@ test "the noise that's suggested isn't one that I've used already" {
 }
 
 test "at every naming, the noise that's suggested will do, even if I've used Wren's first choice" {
-  for later in prompts(2, false, now => now.waiting is :name(_))[1..] {
+  for later in prompts(now => now.waiting is :name(_))[1..] {
     :name(naming) = later.waiting else panic("it's a naming")
     var game = played([naming.noises[0]])
     while game.waiting != later.waiting {
@@ -1023,7 +985,7 @@ test "`help` lists what can be typed" {
 }
 
 test "\"What's wrong, love?\" is said to her, and doesn't show the towel's word" {
-  var game = at_the_call(2)
+  var game = at_the_call()
   expect game.type_line("What's wrong, love?").contains("Wren: Yes. Please.")
   expect not game.type_line("words").contains("woof")
   expect game.type_line("What was our word for love?").contains("Wren says \"woof\"")
@@ -1034,13 +996,13 @@ test "\"what, the soap?\" is a right translation" {
 }
 
 // Each prompt from when the telephone rings until the ending is up.
-fn call_prompts(seed: Int) -> List<Game> {
-  prompts(seed, false, now => now.is_on_the_phone() and now.waiting is not :afterward)
+fn call_prompts(seed: Int = usual_seed) -> List<Game> {
+  prompts(now => now.is_on_the_phone() and now.waiting is not :afterward, seed)
 }
 
 // Each prompt in the baths, and the one under the ending.
 fn other_prompts() -> List<Game> {
-  prompts(2, false, now => not now.is_on_the_phone() or now.waiting is :afterward)
+  prompts(now => not now.is_on_the_phone() or now.waiting is :afterward)
 }
 
 // Everything that has a word, by a key word and as it's listed.
@@ -1051,7 +1013,7 @@ fn Game.english(self) -> List<Text> {
 
 test "all through the call, English after \"what\" or \"why\" is plain speech" {
   opening = each("What,", "What's that,", "why")
-  for game in call_prompts(2) {
+  for game in call_prompts() {
     for english in game.english() {
       game.expect_alike("{opening} {english}?", "well, {english}?")
     }
@@ -1060,7 +1022,7 @@ test "all through the call, English after \"what\" or \"why\" is plain speech" {
 
 test "but it asks if it says that it's after a word, and so does a question with a word in it" {
   question = each("what's our word for", "what did we call", "remind me of", "why blib and")
-  for game in call_prompts(2) {
+  for game in call_prompts() {
     for english in game.english() {
       game.expect_alike("{question} {english}?", "ask {question} {english}")
     }
@@ -1068,7 +1030,7 @@ test "but it asks if it says that it's after a word, and so does a question with
 }
 
 test "and a question about nothing that has a word still holds my place" {
-  for game in call_prompts(2) { game.expect_alike("what, the flannel?", "ask xyzzy") }
+  for game in call_prompts() { game.expect_alike("what, the flannel?", "ask xyzzy") }
 }
 
 test "before the call and after it, \"what\" asks by any English" {
@@ -1078,11 +1040,7 @@ test "before the call and after it, \"what\" asks by any English" {
 }
 
 // Wren has just said "Humma blibthing", which is that Mum is gone for good.
-fn at_the_news() -> Game {
-  var game = at_the_call(2)
-  game.respond(:wait)
-  game
-}
+fn at_the_news() -> Game { at_the_call().when_she_breaks_the_news() }
 
 test "forgetting what she said doesn't cost me a word that she never said" {
   var game = at_the_news()
@@ -1105,7 +1063,7 @@ fn Game.just_used(self) -> List<WordId> {
 }
 
 test "in a conversation on the telephone, any way to get help lists just the words that she used" {
-  for game in call_prompts(each(0..6)) {
+  for game in call_prompts(seed: each(0..6)) {
     :talk(talk) = game.waiting else continue
     var lines = ["?", "what?", "hint", "ask", "xyzzy", "I'm not sure, is it woof?"] + doubts[..]
     if talk.topics().has(:yes) { lines.push("we aren't sure") }
@@ -1120,8 +1078,7 @@ test "in a conversation on the telephone, any way to get help lists just the wor
 }
 
 test "\"it isn't pidder, it's pitter\" keeps the word as it was" {
-  var game =
-    copy prompts(2, false, now => now.waiting is :slip(tried) and tried.form == "pidder")[0]
+  var game = copy prompts(now => now.waiting is :slip(tried) and tried.form == "pidder")[0]
   expect game.type_line("it isn't pidder, it's pitter").contains("gets it on the third go")
   expect game.said_for(:rain) == "pitter"
 }
@@ -1152,7 +1109,7 @@ test "wherever there's a choice, each way of refusing a word does just what \"no
 }
 
 test "at every stretch, \"course not\" is a no, and still refuses a word straight after it" {
-  for game in prompts(2, false, now => now.waiting is :stretch(_)) {
+  for game in prompts(now => now.waiting is :stretch(_)) {
     (hers, other) = game.hers_and_other() else panic("there's a choice")
     for before in ["", "of", "no, of", "{other}, of", "{hers}? Of"] {
       game.expect_alike("{before} course not", "{before} no")
@@ -1166,7 +1123,7 @@ test "at every stretch, \"course not\" is a no, and still refuses a word straigh
 
 test "after \"course not\" and a pause, another word is my offer, but hers is still refused" {
   pause = each(",", "!", "...", " —")
-  for game in prompts(2, false, now => now.waiting is :stretch(_)) {
+  for game in prompts(now => now.waiting is :stretch(_)) {
     (hers, other) = game.hers_and_other() else panic("there's a choice")
     game.expect_alike("of course not{pause} {other}", "no, {other}")
     game.expect_alike("of course not{pause} not {other}", "no")
@@ -1179,7 +1136,7 @@ test "after \"course not\" and a pause, another word is my offer, but hers is st
 test "a private word that looks like a refusal is still that word" {
   (name, typed) = each(("wasnt", "wasn't"), ("dontsay", "don't say"), ("coursenot", "course not"))
   var game = played(["blib", name, "blib", "glug", "blib", "woof"])
-  game.skip_to_stretch(:no)
+  game.skip_until(now => now.is_stretching_to(:no))
   _ = game.type_line("{typed}, please")
   expect game.said_for(:no) == name
 }
@@ -1192,7 +1149,7 @@ test "\"Look, I'm sorry\" is said to her, and isn't pointing" {
 
 test "all through the call, whatever follows \"look\" is plain speech" {
   opening = each("Look,", "look at", "I look")
-  for game in call_prompts(2) {
+  for game in call_prompts() {
     ours = game.stage.lexicon.words().map(word => game.form(word))
     for rest in game.english() + ours + ours.map(form => "{form}?") {
       game.expect_alike("{opening} {rest}", "well, {rest}")
@@ -1201,7 +1158,7 @@ test "all through the call, whatever follows \"look\" is plain speech" {
 }
 
 test "but \"look\" by itself still repeats the prompt, and \"point\" still points" {
-  for game in call_prompts(2) {
+  for game in call_prompts() {
     game.expect_alike("Look!", "again")
     var pointing = copy game
     expect pointing.type_line("point at the tap").contains("You catch yourself pointing")
@@ -1213,8 +1170,7 @@ test "before the call and after it, \"look at\" points" {
 }
 
 test "saying her hint back doesn't mean that I kept the word" {
-  var game = at_the_call(2)
-  game.skip_until(now => now.waiting is :quiz(quiz) and quiz.meaning == :towel)
+  var game = at_the_call().when_asked_for(:towel)
   expect game.type_line("wiff").contains("Wren: Woo...?")
   expect game.ending_for("woof", "woof") == "You kept these for her:"
   expect game.ending_for("woo", "woof") == "You found these together:"
@@ -1223,15 +1179,14 @@ test "saying her hint back doesn't mean that I kept the word" {
 }
 
 test "before any hint, a near try earns the word" {
-  var game = at_the_call(2)
-  game.skip_until(now => now.waiting is :quiz(quiz) and quiz.meaning == :duck)
+  var game = at_the_call().when_asked_for(:duck)
   expect game.ending_for("bobo", "bobbo") == "You kept these for her:"
 }
 
 test "whatever she has hinted at, a near try moves on and shows it, and only all of it is mine" {
   (before, after) =
     each(("", ""), ("I'm not sure, is it ", "?"), ("I remember ", ""), ("look, ", ""))
-  for asked in call_prompts(2) {
+  for asked in call_prompts() {
     :quiz(quiz) = asked.waiting else continue
     var game = copy asked
     expect game.type_line("xyzzy").contains("...?")
@@ -1258,8 +1213,7 @@ test "whatever she has hinted at, a near try moves on and shows it, and only all
 }
 
 test "her hint changes nothing for a near try at another word, or in the bath" {
-  var game = at_the_call(2)
-  game.skip_until(now => now.waiting is :quiz(quiz) and quiz.meaning == :duck)
+  var game = at_the_call().when_asked_for(:duck)
   _ = game.type_line("xyzzy")
   expect game.ending_for("bobbo and nimni", "nimnim") == "You kept these for her:"
 
@@ -1271,7 +1225,7 @@ test "her hint changes nothing for a near try at another word, or in the bath" {
 
 test "wherever we are, the beats left change just when Wren waits for something new" {
   line = each("", "blib", "bwib", "woof", "eek", "tease", "yes", "no", "point tap", "I forget")
-  for game in prompts(2, false, now => now.waiting is not :afterward) {
+  for game in prompts(now => now.waiting is not :afterward) {
     var after_line = copy game
     _ = after_line.type_line(line)
     is_new = after_line.waiting != game.waiting
@@ -1341,15 +1295,15 @@ test "a word can be corrected again, or back, and Wren is still waiting for her 
 }
 
 test "the towel's word can be corrected after a chat, and then ends the bath" {
-  var game = played(["blib", "zing", "blib", "glug", "blib", "eppg", "blib"])
+  var game = after_the_opening(towel: "eppg")
+  _ = game.type_line("blib")
   game.expect_correction("sorry, I meant woof", "eppg", "woof")
   expect game.type_line("woof").contains("Four years old")
 }
 
 // The player has just given this name. The other words are those of `at_first_play`, and Wren's.
 fn after_naming(meant: Meaning, name: Str) -> Game {
-  var game = at_first_play()
-  game.skip_until(now => now.waiting is :name(naming) and naming.meaning == meant)
+  var game = at_first_play().when_asked_to_name(meant)
   _ = game.type_line(name)
   game
 }
@@ -1415,7 +1369,7 @@ test "with no word, English, the same word or a doubt, the line is heard as any 
 test "whatever I name, I can correct it until she turns down a name or waits for something new" {
   between =
     each("look", "help", "words", "ask kwirp", "I forget", "tease", "no", "zing", "point tap", "")
-  for naming in prompts(2, false, now => now.waiting is :name(_)) {
+  for naming in prompts(now => now.waiting is :name(_)) {
     var named = copy naming
     _ = named.type_line("kwirp")
     var game = copy named
@@ -1441,14 +1395,8 @@ test "after a correction, the story is the one that I'd have had without the typ
   expect story_after(["bilb", "I meant blib"]) == story_after(["blib"])
 }
 
-fn Game.after_empty_lines(self, count: Int) -> Game {
-  var game = copy self
-  for _ in 0..count { game.respond(:wait) }
-  game
-}
-
 test "not really remembering her word, or asking what it means, doesn't make it mine" {
-  game = Game(2).after_empty_lines(44)
+  game = Game(usual_seed).when_she_rings()
   (line, plain) = each(
     ("I don't really remember gurra", "I forget"),
     ("I can't quite recall gurra", "I forget"),
@@ -1459,7 +1407,9 @@ test "not really remembering her word, or asking what it means, doesn't make it 
 }
 
 test "a question about two of her words asks, even after a \"sorry\"" {
-  Game(2).after_empty_lines(45).expect_alike("sorry, what does lala giddlethith mean?", "ask lala")
+  Game(usual_seed)
+    .when_she_breaks_the_news()
+    .expect_alike("sorry, what does lala giddlethith mean?", "ask lala")
 }
 
 // The doubt in each of its wordings: with "recall" for "remember", and with a word inside it.
@@ -1475,7 +1425,7 @@ fn wordings_of(doubt: Str) -> List<Text> {
 }
 
 test "wherever we are, every wording of forgetting gets the same help" {
-  for game in prompts(2, false, now => now.waiting is not :nothing) {
+  for game in every_prompt() {
     for wording in doubts.flat_map(wordings_of) { game.expect_alike(wording, "hint") }
   }
 }
@@ -1483,7 +1433,7 @@ test "wherever we are, every wording of forgetting gets the same help" {
 const preambles = ["sorry,", "no, love,", "blib?", "xyzzy... um,", "I remember woof, but"]
 
 test "in any conversation, \"what does it mean\" asks, whatever speech comes before it" {
-  for game in prompts(2, false, now => now.waiting is :talk(_)) {
+  for game in prompts(now => now.waiting is :talk(_)) {
     for words in ["glug", "gl-ug", "glugx", "glug zing"] {
       for question in ["what does {words} mean?", "what does {words} mean? I forget"] {
         for preamble in preambles { game.expect_alike("{preamble} {question}", question) }
@@ -1493,7 +1443,7 @@ test "in any conversation, \"what does it mean\" asks, whatever speech comes bef
 }
 
 test "whatever she says on the telephone, owning up to not knowing it shows it and earns nothing" {
-  for game in call_prompts(each(0..3)).filter(now => now.waiting is :talk(_)) {
+  for game in call_prompts(seed: each(0..3)).filter(now => now.waiting is :talk(_)) {
     for word in game.just_used() {
       form = game.form(word)
       lines = doubts.flat_map(wordings_of).map(wording => "{wording} {form}")
@@ -1509,20 +1459,20 @@ test "whatever she says on the telephone, owning up to not knowing it shows it a
 }
 
 test "\"what about bundo?\" answers her, and earns the word" {
-  game = Game(1).after_empty_lines(54)
+  game = Game(1).when_asked_for(:towel)
   line = each("what about bundo?", "what was it... bundo?", "why, bundo of course")
   expect game.ending_for(line, "bundo") == "You kept these for her:"
 }
 
 test "\"what about\" offers another word, or a name" {
-  game = Game(1).after_empty_lines(52)
+  game = Game(1).when_asked_for_others()
   expect game.ending_for("what about hoosh?", "hoosh") == "You kept these for her:"
   expect played(["what about blib"]).said_for(:soap) == "blib"
 }
 
 test "whichever word she asks for, a line that wonders about it answers, unless it asks what it means" {
   opening = each("what", "what about", "What was it...", "what's", "why,", "what did we call it,")
-  for game in prompts(2, false, now => now.waiting is :quiz(_)) {
+  for game in prompts(now => now.waiting is :quiz(_)) {
     answer = game.plain_answer() else panic("she is asking")
     for said in [answer, "{answer[..2]} {answer[2..]}", "{answer}x"] {
       game.expect_alike("{opening} {said}?", said)
@@ -1538,10 +1488,10 @@ test "whichever word she asks for, a line that wonders about it answers, unless 
 
 // The towel has this name. Wren is asking for any others, and then for the towel's word.
 fn asked_for_the_towel(towel: Str) -> List<Game> {
-  var game = played(["blib", "zing", "blib", "glug", "blib", towel])
+  var game = after_the_opening(towel: towel)
   expect game.said_for(:towel) == towel
-  game.skip_until(now => now.waiting is :rummage)
-  [game, game.after_empty_lines(2)]
+  for_others = game.when_asked_for_others()
+  [for_others, for_others.when_asked_for(:towel)]
 }
 
 test "the first piece of my answer may be a \"what\" or a \"why\"" {
@@ -1550,7 +1500,7 @@ test "the first piece of my answer may be a \"what\" or a \"why\"" {
 }
 
 test "when she wants a name or any others, \"what about\" is \"how about\", whatever is round it" {
-  for game in prompts(2, false, now => now.waiting is :name(_) | :rummage) {
+  for game in prompts(now => now.waiting is :name(_) | :rummage) {
     for rest in ["", "kwirp", "glug?", "zing glug", "the duck", "the flannel", "glug? I forget"] {
       for before in ["", "well,"] {
         game.expect_alike("{before} what about {rest}", "{before} how about {rest}")
@@ -1560,13 +1510,13 @@ test "when she wants a name or any others, \"what about\" is \"how about\", what
 }
 
 test "anywhere else, \"what about\" asks about a word that she doesn't want" {
-  for game in prompts(2, false, now => now.waiting is not :name(_) | :rummage) {
+  for game in prompts(now => now.waiting is not :name(_) | :rummage) {
     game.expect_alike("what about glug?", "ask glug")
   }
 }
 
 test "\"snuggle up? I'm not sure\" earns \"snuggleup\"" {
-  game = played(["", "", "", "", "", "snuggle up"]).after_empty_lines(48)
+  game = played(["", "", "", "", "", "snuggle up"]).when_asked_for(:towel)
   expect game.ending_for("snuggle up? I'm not sure", "snuggleup") == "You kept these for her:"
 }
 
@@ -1625,7 +1575,7 @@ test "no part of a doubt is ever heard as my word, or as the end of half of it" 
 
 test "\"me-ow\" calls the cat \"meow\"" {
   (line, name) = each(("me-ow", "meow"), ("a-choo", "achoo"), ("let's call it a-choo", "achoo"))
-  var game = Game(1).after_empty_lines(13)
+  var game = Game(1).when_asked_to_name(:cat)
   _ = game.type_line(line)
   expect game.said_for(:cat) == name
 }
@@ -1657,9 +1607,9 @@ test "and she accepts one that isn't mostly English, without its lead-in" {
 }
 
 test "Wren keeps a word that I said her way twice, though it's nothing like the old sound" {
-  var game = Game(2)
-  for line in ["slib", "zing", "wib", "glug", "wib"] { _ = game.type_line(line) }
-  expect game.after_empty_lines(41).ending_for("the soap", "wib") == "You both still had:"
+  var game = played(["slib", "zing", "wib", "glug", "wib"], usual_seed)
+  game.skip_until(now => now.waiting is :translation(_))
+  expect game.ending_for("the soap", "wib") == "You both still had:"
 }
 
 test "whatever she makes of a word, saying it her way is just the practice that my way would be" {
@@ -1689,14 +1639,14 @@ test "whatever she makes of a word, saying it her way is just the practice that 
 }
 
 test "\"I'll never forget her\" is said to Wren, and doesn't cost me Mum's word" {
-  game = Game(2).after_empty_lines(45)
+  game = Game(usual_seed).when_she_breaks_the_news()
   expect game.tally_after("I'll never forget her") == game.tally
   game.expect_alike("I'll never forget her", "I'll miss her")
 }
 
 test "wherever we are, \"never forget\" is plain speech, and hides no real doubt beside it" {
   lines = ["*", "I'll * her", "I will * glug", "* woof", "I'd * it, but I forget", "dunno, I *"]
-  for game in prompts(2, false, now => now.waiting is not :nothing) {
+  for game in every_prompt() {
     for line in lines {
       game.expect_alike(line.replace("*", "never forget"), line.replace("*", "never miss"))
     }
@@ -1719,7 +1669,7 @@ test "\"oops I meant blib\" doesn't call the sign \"oopsimeantblib\"" {
 }
 
 test "at every naming, an \"oops\" before \"I meant\" makes no difference, correction or not" {
-  for game in prompts(2, false, now => now.waiting is :name(_)) {
+  for game in prompts(now => now.waiting is :name(_)) {
     for rest in ["", "blib", "kwirp", "to say kwirp", "a-choo", "blib zing", "the duck"] {
       game.expect_alike("Oops, I meant {rest}", "I meant {rest}")
     }
@@ -1730,3 +1680,54 @@ test "any other \"oops\" is a noise like the rest" {
   name = each("oops", "oops a daisy kins", "oops-i-meant-zig-zog")
   expect played([name]).said_for(:soap) == name.replace(" ", "").replace("-", "")
 }
+
+// With this seed, Wren rings because Mum has died.
+const usual_seed = 2
+
+// These name the soap and the sign, put Wren's "bwib" right, and name the plughole.
+const first_words = ["blib", "zing", "blib", "glug"]
+
+// It's the first free play, and the player has done nothing to change the mood.
+fn after_the_opening(towel: Str = "woof", seed: Int = 1) -> Game {
+  played(first_words[..] + ["blib", towel], seed)
+}
+
+fn every_prompt(seed: Int = usual_seed) -> List<Game> { prompts(_ => true, seed) }
+
+// Each prompt at which Wren asks what a word meant.
+fn translations() -> List<Game> {
+  prompts(now => now.waiting is :translation(_), is_talkative: true)
+}
+
+fn Game.is_stretching_to(self, feeling: Meaning) -> Bool {
+  @waiting is :stretch(proposal) and proposal.stretching.feeling == feeling
+}
+
+// The game as it will be at that point, if everything until then is left to Wren.
+fn Game.when(self, is_there: fn(Game) -> Bool) -> Game {
+  var game = copy self
+  game.skip_until(is_there)
+  game
+}
+
+fn Game.when_asked_to_name(self, meant: Meaning) -> Game {
+  @when(now => now.waiting is :name(naming) and naming.meaning == meant)
+}
+
+fn Game.when_she_rings(self) -> Game { @when(now => now.is_on_the_phone()) }
+
+fn Game.when_she_breaks_the_news(self) -> Game {
+  var game = @when_she_rings()
+  game.respond(:wait)
+  game
+}
+
+// On the telephone, Wren is asking for this one's word.
+fn Game.when_asked_for(self, meant: Meaning) -> Game {
+  @when(now => now.is_on_the_phone() and now.waiting is :quiz(quiz) and quiz.meaning == meant)
+}
+
+// Wren is asking "Have you got any more?"
+fn Game.when_asked_for_others(self) -> Game { @when(now => now.waiting is :rummage) }
+
+fn at_the_rummage(seed: Int = usual_seed) -> Game { at_the_call(seed).when_asked_for_others() }
