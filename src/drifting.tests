@@ -121,6 +121,13 @@ test "a mispronunciation that's refused by name doesn't stick" {
   game.expect_alike("not bwib", "no")
 }
 
+test "after a tease that refuses her way, she's still waiting, and I can change my mind" {
+  var game = played(["well, what about blib?", "zing"])
+  expect game.type_line("tease, not bwib").contains("The mood is cheeky. Say it her way")
+  expect game.type_line("I meant bwib").contains("\"blib\" has turned into \"bwib\".")
+  expect game.type_line("words").contains("bwib (calm): the soap\n    zing (calm): the pink sign")
+}
+
 test "a word that's refused by name isn't stretched" {
   at_first_stretch().expect_alike("not blib", "no")
 }
@@ -217,4 +224,13 @@ test "after \"course not\" and a pause, another word is my offer, but hers is st
       game.expect_alike("of course not{pause} {refused} is taken", "no")
     }
   }
+}
+
+test "a comma after \"course not\" is a pause, and a quotation mark isn't" {
+  var game = at_first_stretch()
+  for line in ["of course not, blib", "of course not zing", "of course not \"zing\""] {
+    expect game.type_line(line).contains("some room left in it")
+  }
+
+  expect game.type_line("of course not, zing").contains("\"zing\" has stretched from the pink sign")
 }

@@ -173,6 +173,14 @@ test "two words in a list are both mine, even if they also make a compound" {
   expect game.ending_for("woof, blib, glug", "glug") == game.ending_for("glug", "glug")
 }
 
+test "I can say yes, be given a word, offer one unsurely, and then say that there are no more" {
+  var game = at_the_rummage()
+  expect game.type_line("Yes, I've got one") == game.type_line("look")
+  expect game.type_line("the pink one").contains("the pink sign; coming back; remembering")
+  expect game.type_line("what about woof? I forget").contains("She had lost that one.")
+  expect game.type_line("No, I haven't got any more").contains("There's a train")
+}
+
 // ---- The ending ----
 
 test "the ending says who kept each word" {

@@ -128,6 +128,18 @@ test "whatever she says on the telephone, owning up to not knowing it shows it a
   }
 }
 
+test "\"never forgot\" and \"never forgotten\" get help" {
+  line = each("I've never forgotten her", "I never forgot her")
+  Game(usual_seed).when_she_breaks_the_news().expect_alike(line, "I forget")
+}
+
+test "\"we aren't sure\" gets help, and a question after \"sorry\" gets its answer too" {
+  var game = at_first_talk()
+  game.expect_alike("we aren't sure", "I forget")
+  shown = game.type_line("sorry, what does glug mean? I forget")
+  expect shown.contains("heel catches the chain") and shown.contains("blib (cheeky): the soap; no")
+}
+
 // ---- A doubt with an answer in it ----
 
 test "an unsure player who has the towel's word has kept it" {
@@ -236,6 +248,19 @@ test "no part of a doubt is ever heard as my word, or as the end of half of it" 
   }
 }
 
+test "the \"I'm\" of \"I'm not sure\" is no piece of my answer, unless a comma sets it apart" {
+  for game in asked_for_the_towel("fizzim") {
+    game.expect_alike("fizz I'm not sure", "I forget")
+    game.expect_alike("fizz im, not sure", "fizzim")
+  }
+}
+
+test "asking what the word that she wants means earns it, if I add that I forget" {
+  for game in asked_for_the_towel("forgetmenot") {
+    game.expect_alike("what does forget-me-not mean? I forget", "forgetmenot")
+  }
+}
+
 // ---- "I remember" ----
 
 test "\"I remember\" offers a word when she asks for any others" {
@@ -248,6 +273,15 @@ test "\"I remember\" and one of our words says it, wherever we are" {
     game.expect_alike("I remember glug", "glug")
     game.expect_alike("I remember glug?", "glug?")
   }
+}
+
+test "\"I remember\" is part of a name if a hyphen joins them" {
+  var game = with_a_long_compound()
+  for line in ["point tap", "blibberty zingaling", "I remember-glug-zog"] {
+    _ = game.type_line(line)
+  }
+
+  expect game.said_for(:tap) == "rememberglugzog"
 }
 
 // ---- "What does it mean?" ----
