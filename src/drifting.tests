@@ -234,3 +234,13 @@ test "a comma after \"course not\" is a pause, and a quotation mark isn't" {
 
   expect game.type_line("of course not, zing").contains("\"zing\" has stretched from the pink sign")
 }
+
+test "a pause after \"course not\" makes no offer in what follows \"I remember\"" {
+  at_first_stretch().expect_alike("I remember, of course not, zing", "no")
+}
+
+test "nor does it if \"no\" and the offer spell another of our words" {
+  var game = after_the_opening(towel: "nozing").when(now => now.is_stretching_to(:no))
+  game.expect_alike("of course not, zing", "no")
+  game.expect_alike("of course not, zing, zing", "zing")
+}

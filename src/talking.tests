@@ -71,3 +71,9 @@ test "a private word that looks like a contraction is still that word" {
   var game = after_the_opening(towel: "cannot").when_she_rings()
   expect game.type_line("cannot, no").contains("since the power cut")
 }
+
+test "a contraction is \"not\" even as a piece of one of our words" {
+  var game = after_the_opening(towel: "nothome").when_asked_for_others()
+  game.respond(:wait)
+  game.expect_alike("it isn't home", "nothome")
+}

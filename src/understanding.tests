@@ -347,6 +347,17 @@ test "when she wants a name or any others, \"what about\" is \"how about\", what
   }
 }
 
+test "so it's \"how\" even as a piece of a name, or of one of our words" {
+  expect played(["zig zag zog what about"]).said_for(:soap) == "zigzagzoghowabout"
+  asked_for_the_towel("anyhow")[0].expect_alike("any what about", "anyhow")
+}
+
+test "a hyphen stops that, but not in what's left of a line with a doubt" {
+  game = played(["blib"])
+  game.expect_alike("what-about blib?", "ask blib")
+  game.expect_alike("what-about blib? I forget", "I forget")
+}
+
 test "anywhere else, \"what about\" asks about a word that she doesn't want" {
   for game in prompts(now => now.waiting is not :name(_) | :rummage) {
     game.expect_alike("what about glug?", "ask glug")
