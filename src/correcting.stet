@@ -3,7 +3,7 @@ part of game
 
 // The new sound, if the line is a correction and Wren will take it now.
 fn Game.correction_in(self, speech: Speech) -> Text? {
-  form = try hearing.meant_sound(@stage.lexicon, speech)
+  form = try names.meant_sound(@stage.lexicon, speech)
   if @can_correct_to(form) { form } else { none }
 }
 

@@ -9,8 +9,8 @@ data Proposal { word: WordId, stretching: Stretching }
 // Only a change that Wren is waiting on can be refused. Anywhere else, the whole line is heard.
 fn Game.choice_in(self, tokens: [Text]) -> Choice {
   match @waiting {
-    :slip(attempt) => hearing.choice(@stage.lexicon, attempt.form, tokens)
-    :stretch(proposal) => hearing.choice(@stage.lexicon, @form(proposal.word), tokens)
+    :slip(attempt) => refusals.choice(@stage.lexicon, attempt.form, tokens)
+    :stretch(proposal) => refusals.choice(@stage.lexicon, @form(proposal.word), tokens)
     else => Choice { rest: tokens }
   }
 }
@@ -118,7 +118,7 @@ fn Game.begin_stretch(edit self, stretching: Stretching) {
 // from being refused. The word that Wren has put forward still is.
 fn Game.with_noes(self, proposal: Proposal, line: Str) -> List<Text> {
   var tokens = List<Text>()
-  for clause in intent.clauses(line) {
+  for clause in splitting.clauses(line) {
     if tokens is [.., "course", "not"]
         and hearing.hear(@stage.lexicon, clause).words.first() != proposal.word {
       tokens.push("no")

@@ -3,9 +3,9 @@
 // hearing.
 import random
 import ./game { Game }
-import ./intent
 import ./lexicon { Step, WordId }
 import ./meaning { Meaning }
+import ./splitting
 import ./stage { Line }
 
 // What Wren is waiting for, known by something that its prompt says.
@@ -108,7 +108,7 @@ fn Model.read(edit self, line: Line) {
 }
 
 fn Model.hear_wren(edit self, text: Str) {
-  tokens = intent.tokens(text)
+  tokens = splitting.tokens(text)
   if text.ends_with("...?") {
     word = @wanted else panic("she only hints at a word that she wants")
     @hinted.push(word)

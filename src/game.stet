@@ -4,14 +4,19 @@ part understanding, naming, correcting, drifting, remembering, talking, playing,
 
 import random
 import unicode
-import ./hearing { Choice, Heard, may_name, may_say, names_plainly, says_plainly }
-import ./intent { Intent, Speech }
+import ./doubts
+import ./hearing { Heard, may_name, may_say, names_plainly, says_plainly }
+import ./intent { Intent }
 import ./lexicon { Lexicon, Step, WordId, is_free_for, word_said }
 import ./meaning { Meaning }
 import ./mood { Act, Mood, after }
+import ./names
 import ./passage
+import ./questions
+import ./refusals { Choice }
 import ./script { Beat, Naming, Quiz, Reminiscence, Slip, Stretching, Talk }
 import ./sounds
+import ./splitting { Speech }
 import ./stage { Stage, follows }
 import ./story
 import ./story/call
@@ -19,6 +24,7 @@ import ./story/extras
 import ./story/reasons
 import ./story/remarks
 import ./tally { Keeper, Tally, is_fair_after }
+import ./vocabulary
 
 // The names in Waiting and Help are in a save's fingerprint, so don't change them. See
 // `fingerprint_after`.
@@ -284,7 +290,7 @@ fn Game.listen(edit self, take speech: Speech) {
     speech.tokens = hearing.with_nots(@stage.lexicon, talk.topics(), speech.tokens)
 
     // "We aren't sure" has just become "not sure".
-    if intent.besides_forgetting(speech.tokens) is not none { return @help_out() }
+    if doubts.besides_forgetting(speech.tokens) is not none { return @help_out() }
   }
 
   choice = @choice_in(speech.tokens)

@@ -161,10 +161,10 @@ fn Game.plain_answer(self) -> Text? {
 fn Game.just_used(self) -> List<WordId> {
   some(:speech(_, text)) =
     @stage.transcript.last_where(line => line is :speech(:wren, _)) else panic("she has spoken")
-  Set.of(intent.tokens(text).filter_map(token => @stage.lexicon.find(token))).keys()
+  Set.of(splitting.tokens(text).filter_map(token => @stage.lexicon.find(token))).keys()
 }
 
-const doubts = [
+const plain_doubts = [
   "I forget", "I forgot", "I've forgotten", "dunno", "I have no idea", "I'm not sure",
   "I don't know", "I do not know", "I don't remember", "I can't remember", "I cannot remember",
   "I do not remember", "I don't understand",
@@ -287,7 +287,7 @@ fn expect_no_english_in_the_last_bath(game: Game) {
   for line in game.stage.transcript {
     if line is :heading(title) { is_last_bath = title == "Nine years old" }
     if is_last_bath and line is :speech(:wren, text) {
-      for token in intent.tokens(text) {
+      for token in splitting.tokens(text) {
         expect game.stage.lexicon.history.any(step => step.form.starts_with(token))
       }
     }

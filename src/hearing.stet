@@ -1,9 +1,8 @@
 // Picks the private words out of what the player says.
-import unicode
-import ./intent { Speech }
 import ./lexicon { Lexicon, Step, WordId, is_said_as, word_said }
 import ./meaning { Meaning }
 import ./sounds
+import ./vocabulary
 
 pub data Heard {
   words: List<WordId> = [],
@@ -130,7 +129,7 @@ pub fn hear(lexicon: Lexicon, tokens: [Text]) -> Heard {
     at += 1
     if meaning.from_english(token) is some(meant) {
       if lexicon.word_for(meant) is not none { heard.english.push(meant) }
-    } else if intent.is_english(token) {
+    } else if vocabulary.is_english(token) {
       continue
     } else if near_miss(lexicon, token) is some(word) {
       heard.words.push(word)
@@ -180,7 +179,7 @@ pub fn has_all_of(lexicon: Lexicon, tokens: [Text], word: WordId) -> Bool {
 }
 
 // A word may be typed in pieces, as in "glug glug". Returns the word and how many tokens it takes.
-fn longest_word(lexicon: Lexicon, tokens: [Text]) -> (WordId, Int)? {
+pub fn longest_word(lexicon: Lexicon, tokens: [Text]) -> (WordId, Int)? {
   claim if result is some((word, size)) {
     1 <= size <= tokens.size and spelled(lexicon, tokens[..size]) == word
   }
@@ -213,7 +212,7 @@ fn parts(step: Step, tokens: [Text]) -> Int? {
   pieces(head + tail, tokens)
 }
 
-fn pieces(form: Str, tokens: [Text]) -> Int? {
+pub fn pieces(form: Str, tokens: [Text]) -> Int? {
   claim if result is some(size) {
     1 <= size <= tokens.size and run_together(tokens[..size]) == form
   }
@@ -253,67 +252,11 @@ fn near_miss(lexicon: Lexicon, token: Str) -> WordId? {
   lexicon.history.last_where(step => sounds.is_one_slip(step.form, token))?.word
 }
 
-// The meaning that the tokens end with, worded as the game shows it. Its key words may not say
-// which it is, as with "don't go".
-pub fn closing_gloss(tokens: [Text]) -> Meaning? {
-  Meaning.all.first_where(meant => {
-    gloss = intent.tokens(meant.gloss)
-    tokens.last_items(gloss.size) == gloss
-  })
-}
-
-// All of the line but its doubts, if it has any. One that's inside a longer word of ours, as in
-// "forget-me-not", stays.
-pub fn guess(lexicon: Lexicon, speech: Speech) -> List<Text>? {
-  doubts = speech.doubts()
-  if doubts.is_empty() { return none }
-
-  tokens = speech.tokens
-  word_ends =
-    List.filled_by(tokens.size, at => at + (longest_word(lexicon, tokens[at..])?.1 else 0))
-  var kept = List<Text>(), done = 0
-  for (start, end) in doubts {
-    begins_a_word = word_ends[start] > end and not speech.breaks.has(end)
-    continues_one =
-      word_ends[done..start].any(reach => reach >= end) and not speech.breaks.has(start)
-    kept.extend(tokens[done..if begins_a_word or continues_one { end } else { start }])
-    done = end
-  }
-
-  kept + tokens[done..]
-}
-
-// The WORDS of the line's first "what does WORDS mean" in which they're all ours, or nearly.
-pub fn asked_about(lexicon: Lexicon, tokens: [Text]) -> [Text]? {
-  var at = 0
-  while at < tokens.size {
-    if tokens[at..] is not ["what", "does", ..] {
-      at += 1
-      continue
-    }
-
-    start = at + 2
-    at = start
-    while word_size(lexicon, tokens[at..]) is some(size) { at += size }
-    if at > start and tokens[at..] is ["mean", ..] { return tokens[start..at] }
-  }
-
-  none
-}
-
-// How many tokens one of our words takes, if they open with one, or with a near miss.
-fn word_size(lexicon: Lexicon, tokens: [Text]) -> Int? {
-  if longest_word(lexicon, tokens) is some((_, size)) { return size }
-  if hear(lexicon, tokens.first_items(1)).words.is_empty() { none } else { 1 }
-}
-
-const contractions = "cant cannot wont isnt arent dont doesnt"
-
 // Turns the likes of "can't" into "not", where it comes straight before English for a topic.
 pub fn with_nots(lexicon: Lexicon, topics: [Meaning], tokens: [Text]) -> List<Text> {
   var plain = copy tokens
   for at in 0..tokens.size - 1 {
-    if contractions.words().has(tokens[at])
+    if vocabulary.contractions.words().has(tokens[at])
         and meaning.from_english(tokens[at + 1]) is some(meant)
         and topics.has(meant)
         and longest_word(lexicon, tokens[at..]) is none {
@@ -322,102 +265,4 @@ pub fn with_nots(lexicon: Lexicon, topics: [Meaning], tokens: [Text]) -> List<Te
   }
 
   plain
-}
-
-// A line in which the player has a say: the forms that came straight after a refusal, and the rest.
-pub data Choice { rest: List<Text> = [], refused: Set<Text> = Set() }
-
-// Whether this token comes straight after "not", "isn't", "wasn't" or "don't say".
-pub spec fn is_refused(tokens: [Text], at: Int) -> Bool {
-  1 <= at < tokens.size
-    and (tokens[at - 1] == "not"
-      or tokens[at - 1] == "isnt"
-      or tokens[at - 1] == "wasnt"
-      or (at >= 2 and tokens[at - 2] == "dont" and tokens[at - 1] == "say"))
-}
-
-// `hers` is what Wren has just said, which may not be in the lexicon yet.
-pub fn choice(lexicon: Lexicon, hers: Str, tokens: [Text]) -> Choice {
-  claim every at in 1..tokens.size {
-    if is_refused(tokens, at) { result.refused.has(tokens[at]) }
-  }
-
-  var found = Choice {}, at = 0
-  while at < tokens.size {
-    if refusal_size(lexicon, hers, tokens[at..]) is some(size) {
-      at += size
-      continue
-    }
-
-    said = first_word(lexicon, hers, tokens[at..])
-    if not ends_by_refusing(tokens[..at]) { found.rest.extend(said) }
-    at += said.size
-  }
-
-  // Two words side by side look like their compound, so both it and the first are refused.
-  for after in 1..tokens.size {
-    if ends_by_refusing(tokens[..after]) {
-      found.refused.extend([tokens[after], first_word(lexicon, hers, tokens[after..]).join("")])
-    }
-  }
-
-  found
-}
-
-fn ends_by_refusing(tokens: [Text]) -> Bool {
-  tokens is [.., "not" | "isnt" | "wasnt"] | [.., "dont", "say"]
-}
-
-// How many of the first tokens do nothing but refuse. The "course" of "of course not" is no yes.
-// One of our words may sound the same as a refusal, and then it's said too.
-fn refusal_size(lexicon: Lexicon, hers: Str, tokens: [Text]) -> Int? {
-  size = match tokens {
-    ["dont", "say", ..] | ["course", "not", ..] => 2
-    ["not" | "isnt", ..] => 1
-    ["wasnt", ..] if hers != "wasnt" and lexicon.find("wasnt") is none => 1
-    else => return none
-  }
-
-  if first_word(lexicon, hers, tokens).size > 1 { none } else { size }
-}
-
-// The first token, or as many as are the pieces of one word.
-fn first_word(lexicon: Lexicon, hers: Str, tokens: [Text]) -> [Text] {
-  known = longest_word(lexicon, tokens)?.1 else 1
-  tokens[..max(known, pieces(hers, tokens) else 1)]
-}
-
-pub fn Choice.refused_words(self, lexicon: Lexicon) -> List<WordId> {
-  claim every form in @refused {
-    if form != "" and word_said(lexicon.history, form) is some(word) { result.has(word) }
-  }
-
-  @refused.keys().flat_map(form => hear(lexicon, [form]).words)
-}
-
-// What the player has offered as a name.
-pub type Offer = fresh(Text) | pair(head: Text, tail: Text) | taken(WordId) | english
-
-pub fn offer(lexicon: Lexicon, name: [Text]) -> Offer {
-  claim if result is :fresh(form) { word_said(lexicon.history, form) is none }
-
-  form = unicode.nfc(name.join(""))
-  if lexicon.find(form) is some(word) { return :taken(word) }
-  if name is [head, tail] and lexicon.find(head) is not none and lexicon.find(tail) is not none {
-    return :pair(head, tail)
-  }
-
-  is_mostly_english = 2 * name.count(token => intent.is_english(token)) > name.size
-  if name.is_empty() or is_mostly_english or intent.is_english(form) { return :english }
-  :fresh(form)
-}
-
-// The WORD of "I meant WORD", unless it's missing or is English. Unlike a name, it has no lead-in.
-pub fn meant_sound(lexicon: Lexicon, speech: Speech) -> Text? {
-  rest = try speech.meant()
-  form = unicode.nfc(rest.join(""))
-
-  // The small words that it begins with aren't held against it.
-  judged = rest[intent.lead_in_size(rest)..]
-  if offer(lexicon, judged) is :english or intent.is_english(form) { none } else { form }
 }

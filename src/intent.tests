@@ -18,17 +18,8 @@ test "a sentence that only begins with a command is speech" {
     == :say(Speech { tokens: ["glug", "glug"], is_question: true, hyphens: Set.of([1]) })
 }
 
-expect tokens("Буль, CAFE\u{301} साबुन \u{1b}[0") == ["буль", "café", "साबुन"]
-
 test "whatever may be a private word can be said" (line: Text) {
-  for token in tokens(line) {
-    if not is_english(token) { expect parse(token) == :say(Speech { tokens: [token] }) }
+  for token in splitting.tokens(line) {
+    if not vocabulary.is_english(token) { expect parse(token) == :say(Speech { tokens: [token] }) }
   }
-}
-
-test "only a hyphen with a letter on each side joins two tokens" {
-  expect speech(each("me-ow", "-Me\u{2010}ow-", "me\u{2011}ow", "me'-ow"))
-    == Speech { tokens: ["me", "ow"], hyphens: Set.of([1]) }
-  expect speech(each("me - ow", "me- ow", "me--ow", "me—ow", "me, ow"))
-    == Speech { tokens: ["me", "ow"], breaks: Set.of([1]) }
 }

@@ -15,7 +15,7 @@ fn Game.hear_name(edit self, naming: Naming, speech: Speech) {
   // Even a name that she turns down ends the chance to correct the one before.
   @correctable = none
   next_word: WordId = @stage.lexicon.history.size
-  match hearing.offer(@stage.lexicon, speech.name()) {
+  match names.offer(@stage.lexicon, names.name_in(speech)) {
     :fresh(form) => {
       outcome = "You say \"{form}\". Wren says it back {@stage.mood.manner}."
       @stage.coin(:coined, form, naming.meaning, outcome)
@@ -62,6 +62,6 @@ fn Game.unused(self, sound: Str) -> Text {
 
   // Typed lines are composed, so an accent that has moved to another letter has to be too.
   var form = unicode.nfc(sound)
-  while @stage.lexicon.find(form) is not none or intent.is_english(form) { form.push('o') }
+  while @stage.lexicon.find(form) is not none or vocabulary.is_english(form) { form.push('o') }
   form
 }

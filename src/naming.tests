@@ -98,7 +98,7 @@ test "wherever an accent ends up, every word is read back as it's written" {
   accent = each("\u{301}", "\u{323}")
   soap = each("{letter}{accent}", "{letter} {accent}", "{letter}{letter}a")
   var game = played([soap, "{accent}{letter}", "", "{accent}o"]).when_she_rings()
-  for step in game.stage.lexicon.history { expect intent.tokens(step.form) == [step.form] }
+  for step in game.stage.lexicon.history { expect splitting.tokens(step.form) == [step.form] }
 }
 
 // ---- Compounds ----

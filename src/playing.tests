@@ -42,7 +42,7 @@ test "from the age of eight, Wren has no English even in free play" {
 
     for line in chatting.stage.transcript[game.stage.transcript.size..] {
       if line is :speech(:wren, text) {
-        expect intent.tokens(text).all(token => game.stage.lexicon.find(token) is not none)
+        expect splitting.tokens(text).all(token => game.stage.lexicon.find(token) is not none)
       }
     }
   }

@@ -16,7 +16,7 @@ fn Game.subject(self, tokens: [Text]) -> WordId? {
 
   claim if result is some(word) {
     may_say(@stage.lexicon, tokens, word) or any meant: Meaning {
-      (may_name(tokens, meant) or hearing.closing_gloss(tokens) == meant)
+      (may_name(tokens, meant) or questions.closing_gloss(tokens) == meant)
         and @stage.lexicon.word_for(meant) == word
     }
   }
@@ -30,7 +30,8 @@ fn Game.subject(self, tokens: [Text]) -> WordId? {
 
   heard = hearing.hear(@stage.lexicon, tokens)
   if heard.words.first() is some(word) { return word }
-  if hearing.closing_gloss(tokens) is some(meant) and @stage.lexicon.word_for(meant) is some(word) {
+  if questions.closing_gloss(tokens) is some(meant)
+      and @stage.lexicon.word_for(meant) is some(word) {
     return word
   }
 
@@ -58,7 +59,7 @@ fn Game.ask(edit self, tokens: [Text]) {
   if @subject(tokens) is some(word) {
     @bring_back(word)
   } else if @waiting is :talk(_)
-      and tokens.all(token => intent.is_english(token))
+      and tokens.all(token => vocabulary.is_english(token))
       and @nameless_in(tokens) is none {
     // "What's wrong?" is a question for Wren, and not about a word.
     return @listen(Speech { tokens, is_question: true })
@@ -176,7 +177,7 @@ fn Game.hear_forgetting(edit self, rest: [Text]) {
   claim stood_still(self, old self) and gave_help(self, old self) and same_credit(self, old self)
   claim forgetting_costs_no_other(self, old self, rest)
 
-  if intent.opens_by_asking(rest) and hearing.hear(@stage.lexicon, rest).words is [word, ..] {
+  if questions.opens_by_asking(rest) and hearing.hear(@stage.lexicon, rest).words is [word, ..] {
     @bring_back(word)
   }
 

@@ -173,7 +173,8 @@ test "a word that I ask about as I forget is shown, though she never said it" {
 test "in a conversation on the telephone, any way to get help lists just the words that she used" {
   for game in call_prompts(seed: each(0..6)) {
     :talk(talk) = game.waiting else continue
-    var lines = ["?", "what?", "hint", "ask", "xyzzy", "I'm not sure, is it woof?"] + doubts[..]
+    var lines =
+      ["?", "what?", "hint", "ask", "xyzzy", "I'm not sure, is it woof?"] + plain_doubts[..]
     if talk.topics().has(:yes) { lines.push("we aren't sure") }
     for line in lines {
       var forgetful = copy game

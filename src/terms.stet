@@ -22,7 +22,7 @@ spec fn is_born_in_the_mood(now: Game, before: Game) -> Bool {
 // corrected.
 spec fn takes_a_new_noise(now: Game, before: Game, speech: Speech) -> Bool {
   if before.waiting is :name(_)
-      and hearing.offer(before.stage.lexicon, speech.name()) is :fresh(form) {
+      and names.offer(before.stage.lexicon, names.name_in(speech)) is :fresh(form) {
     first_new_step(now, before) is some(step) and step.form == form and now.correctable == step.word
   } else {
     true
@@ -259,7 +259,8 @@ spec fn forgetting_costs_no_other(now: Game, before: Game, rest: [Text]) -> Bool
   known = before.stage.lexicon
   every word: WordId {
     if before.waiting is :talk(talk) and is_newly_shown(now, before, word) {
-      has_used(known, talk, word) or (intent.opens_by_asking(rest) and may_say(known, rest, word))
+      has_used(known, talk, word)
+        or (questions.opens_by_asking(rest) and may_say(known, rest, word))
     }
   }
 }
@@ -274,7 +275,7 @@ spec fn kept_their_sounds(now: Game, before: Game) -> Bool {
 // Whether the change that Wren was offering left alone whatever the line refused by name.
 spec fn heeds_refusal(now: Game, before: Game, tokens: [Text]) -> Bool {
   every at in 1..tokens.size {
-    not hearing.is_refused(tokens, at) or match before.waiting {
+    not refusals.is_refused(tokens, at) or match before.waiting {
       :slip(attempt) => tokens[at] != attempt.form or kept_their_sounds(now, before)
       :stretch(_) =>
         tokens[at] == "" or spares(now, before, word_said(before.stage.lexicon.history, tokens[at]))

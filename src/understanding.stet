@@ -6,14 +6,14 @@ pub fn Game.understand(self, line: Str) -> Intent {
   claim (result is :quit) == (intent.parse(line) is :quit)
   claim if result is :correct(form) { @can_correct_to(form) }
 
-  speech = intent.speech(line)
+  speech = splitting.split(line)
   var typed = intent.parse(line)
   if typed is :say(_) and @correction_in(speech) is some(form) { return :correct(form) }
   if @is_mid_call() and @is_just_talk(typed, speech.tokens) { typed = :say(speech) }
 
   // The small words before a doubt are taken as part of it, unless they're pieces of the answer.
   if typed is :forget(_)
-      and hearing.guess(@stage.lexicon, speech) is some(guess)
+      and doubts.guess(@stage.lexicon, speech) is some(guess)
       and @holds_answer(guess) {
     return :forget(guess)
   }
@@ -34,7 +34,7 @@ pub fn Game.understand(self, line: Str) -> Intent {
 // Some lines that are commands in the bath are talk on the telephone.
 fn Game.is_just_talk(self, typed: Intent, all: [Text]) -> Bool {
   match typed {
-    :ask(tokens) => intent.is_everyday_question(all) and @asks_by_english(tokens)
+    :ask(tokens) => questions.is_everyday_question(all) and @asks_by_english(tokens)
     :point(_) => intent.opens_with_look(all) or @holds_answer(all)
     else => false
   }
@@ -42,16 +42,16 @@ fn Game.is_just_talk(self, typed: Intent, all: [Text]) -> Bool {
 
 // "What does glug mean?" is that question, whatever is said before it.
 fn Game.in_conversation(self, typed: Intent, all: [Text]) -> Intent {
-  words = hearing.asked_about(@stage.lexicon, all) else return typed
+  words = questions.asked_about(@stage.lexicon, all) else return typed
   match typed {
     :say(_) | :recall(_) => :ask(words)
-    :forget(rest) if not intent.opens_by_asking(rest) => :forget(["what"] + words)
+    :forget(rest) if not questions.opens_by_asking(rest) => :forget(["what"] + words)
     else => typed
   }
 }
 
 fn Game.is_a_right_guess(self, all: [Text]) -> Bool {
-  intent.may_be_a_guess(all) and @holds_answer(all)
+  questions.may_be_a_guess(all) and @holds_answer(all)
 }
 
 // Where any word will do, "what about" is "how about".
@@ -59,7 +59,7 @@ fn as_suggestion(typed: Intent, speech: Speech) -> Intent {
   suggestion = speech.with_how_about()
   match typed {
     :say(_) => :say(suggestion)
-    :ask(_) if intent.without_i(suggestion.tokens) is ["how", ..] => :say(suggestion)
+    :ask(_) if vocabulary.without_i(suggestion.tokens) is ["how", ..] => :say(suggestion)
     :forget(tokens) => :forget(Speech { tokens }.with_how_about().tokens)
     else => typed
   }

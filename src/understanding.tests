@@ -46,7 +46,7 @@ const curt_doubts = ["not sure", "no idea", "do not know", "can't remember", "fo
 
 // The answer with each doubt before it, and then after it.
 fn with_doubts(answer: Str, pause: Str) -> List<Text> {
-  (doubts[..] + curt_doubts + ["I'm not really sure", "oh, I just can't recall"]).flat_map(
+  (plain_doubts[..] + curt_doubts + ["I'm not really sure", "oh, I just can't recall"]).flat_map(
     doubt => ["{doubt}{pause} {answer}", "{answer}{pause} {doubt}"]
   )
 }
@@ -55,7 +55,7 @@ fn with_doubts(answer: Str, pause: Str) -> List<Text> {
 
 test "wherever we are, every wording of forgetting gets the same help" {
   for game in every_prompt() {
-    for wording in doubts.flat_map(wordings_of) { game.expect_alike(wording, "hint") }
+    for wording in plain_doubts.flat_map(wordings_of) { game.expect_alike(wording, "hint") }
   }
 }
 
@@ -85,7 +85,7 @@ test "a question about a word is answered, even if I add that I've forgotten" {
 
 test "wherever we are, a doubt after an act or a question doesn't undo it" {
   for game in prompts(now => now.stage.age > 3) {
-    for doubt in doubts {
+    for doubt in plain_doubts {
       for act in Act.all { game.expect_alike("{act.name}, {doubt}", act.name) }
 
       // When she asks for any others, every word is a right answer.
@@ -116,7 +116,7 @@ test "whatever she says on the telephone, owning up to not knowing it shows it a
   for game in call_prompts(seed: each(0..3)).filter(now => now.waiting is :talk(_)) {
     for word in game.just_used() {
       form = game.form(word)
-      lines = doubts.flat_map(wordings_of).map(wording => "{wording} {form}")
+      lines = plain_doubts.flat_map(wordings_of).map(wording => "{wording} {form}")
         + (preambles[..] + ["look,"]).map(preamble => "{preamble} what does {form} mean, Wren?")
       for line in lines {
         var lost = copy game
@@ -161,7 +161,7 @@ test "in the bath, an unsure wrong answer gets help, and an unsure right one is 
 test "whatever she asks for, the right answer counts however it's put" {
   for game in requests(is_talkative: each(false, true)) {
     answer = game.plain_answer() else panic("she is asking")
-    for doubt in doubts {
+    for doubt in plain_doubts {
       game.expect_alike("{doubt}, is it {answer}?", answer)
       game.expect_alike("{answer}, but {doubt}", answer)
     }
@@ -174,7 +174,7 @@ test "whatever she asks for, the right answer counts however it's put" {
 
 test "whatever she asks for, doubt without the right answer gets help, and a question asks" {
   for game in requests(is_talkative: each(false, true)) {
-    for doubt in doubts { game.expect_alike("{doubt}, is it the flannel?", "hint") }
+    for doubt in plain_doubts { game.expect_alike("{doubt}, is it the flannel?", "hint") }
     if game.waiting is not :rummage { game.expect_alike("I'm not sure, is it glug?", "hint") }
 
     answer = game.plain_answer() else panic("she is asking")
@@ -198,7 +198,7 @@ test "not knowing never makes a word mine, even one that sounds like not knowing
   expect game.said_for(:towel) == towel
   while not game.is_over() {
     if game.is_on_the_phone() and game.plain_answer() is not none {
-      for doubt in doubts {
+      for doubt in plain_doubts {
         var lost = copy game
         lost.respond(lost.understand(doubt))
         expect lost.stage.lexicon.words().all(word => lost.tally.keeper(word) is not :you | :both)
@@ -233,14 +233,14 @@ test "even pieces that could begin the doubt are my answer, if a pause or a hyph
 }
 
 test "no part of a doubt is ever heard as my word, or as the end of half of it" {
-  doubt = each(doubts[..] + curt_doubts + ["I don't really know", "I can't quite recall"])
+  doubt = each(plain_doubts[..] + curt_doubts + ["I don't really know", "I can't quite recall"])
 
   // "Zo" is too short to be a near try by itself.
-  tokens = intent.tokens("zo {doubt}")
+  tokens = splitting.tokens("zo {doubt}")
   for start in 0..tokens.size {
     for end in max(start + 1, 2)..=tokens.size {
       towel = tokens[start..end].join("")
-      if intent.is_english(towel) { continue }
+      if vocabulary.is_english(towel) { continue }
       for game in asked_for_the_towel(towel) {
         expect not game.earns(doubt, :towel) and not game.earns("zo? {doubt}", :towel)
       }
