@@ -41,11 +41,13 @@ fn doubts_in(speech: Speech) -> List<(Int, Int)> {
 // word.
 fn doubt_start(speech: Speech, wording: Int, earliest: Int) -> Int {
   for at in reverse earliest..wording {
-    ends_a_word = speech.hyphens.has(at) and not speech.hyphens.has(at + 1)
-    if speech.breaks.has(at + 1) or ends_a_word or not is_small_word(speech.tokens[at]) { break }
+    ends_a_word = speech.has_hyphen_before(at) and not speech.has_hyphen_before(at + 1)
+    if speech.has_break_before(at + 1) or ends_a_word or not is_small_word(speech.tokens[at]) {
+      break
+    }
 
     // There may be no subject, as in "do not know".
-    is_alone = at == wording - 1 and (at == 0 or speech.breaks.has(at))
+    is_alone = at == wording - 1 and (at == 0 or speech.has_break_before(at))
     if subjects.has(speech.tokens[at]) or is_alone { return at }
   }
 
@@ -74,9 +76,9 @@ pub fn guess(lexicon: Lexicon, speech: Speech) -> List<Text>? {
     List.filled_by(tokens.size, at => at + (longest_word(lexicon, tokens[at..])?.1 else 0))
   var kept = List<Text>(), done = 0
   for (start, end) in doubts {
-    begins_a_word = word_ends[start] > end and not speech.breaks.has(end)
+    begins_a_word = word_ends[start] > end and not speech.has_break_before(end)
     continues_one =
-      word_ends[done..start].any(reach => reach >= end) and not speech.breaks.has(start)
+      word_ends[done..start].any(reach => reach >= end) and not speech.has_break_before(start)
     kept.extend(tokens[done..if begins_a_word or continues_one { end } else { start }])
     done = end
   }

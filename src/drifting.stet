@@ -116,15 +116,16 @@ fn Game.begin_stretch(edit self, stretching: Stretching) {
 
 // "Of course not, zing" offers a word, as "no, zing" does, so a "no" goes in between to keep it
 // from being refused. The word that Wren has put forward still is.
-fn Game.with_noes(self, proposal: Proposal, line: Str) -> List<Text> {
+fn Game.with_noes(self, proposal: Proposal, speech: Speech) -> List<Text> {
   var tokens = List<Text>()
-  for clause in splitting.clauses(line) {
-    if tokens is [.., "course", "not"]
-        and hearing.hear(@stage.lexicon, clause).words.first() != proposal.word {
+  for at, token in speech.tokens {
+    if speech.has_pause_before(at)
+        and tokens is [.., "course", "not"]
+        and hearing.hear(@stage.lexicon, speech.clause_from(at)).words.first() != proposal.word {
       tokens.push("no")
     }
 
-    tokens.extend(clause)
+    tokens.push(token)
   }
 
   tokens

@@ -174,7 +174,8 @@ pub fn Game.respond(edit self, typed: Intent) {
     :wait => @leave_it_to_wren()
     :ask(tokens) => @ask(tokens)
     :recall(speech) => @hear_recalling(speech)
-    :forget(tokens) | :point(tokens) if @holds_answer(tokens) => @listen(Speech { tokens })
+    :forget(tokens) | :point(tokens) if @holds_answer(tokens) =>
+      @listen(splitting.spaced_out(tokens))
     :forget(tokens) => @hear_forgetting(tokens)
     :words => {
       @list_words()
@@ -287,7 +288,8 @@ fn Game.listen(edit self, take speech: Speech) {
   claim shows_only_by(self, old self, speech.tokens)
 
   if @waiting is :talk(talk) {
-    speech.tokens = hearing.with_nots(@stage.lexicon, talk.topics(), speech.tokens)
+    plain = hearing.with_nots(@stage.lexicon, talk.topics(), speech.tokens)
+    speech = splitting.spaced_out(plain, speech.is_question)
 
     // "We aren't sure" has just become "not sure".
     if doubts.besides_forgetting(speech.tokens) is not none { return @help_out() }

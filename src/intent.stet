@@ -35,10 +35,11 @@ pub table command(token: Str) -> Intent? {
 
 pub fn opens_with_look(all: [Text]) -> Bool { without_i(all) is ["look", ..] }
 
-pub fn parse(line: Str) -> Intent {
-  whole = splitting.split(line)
+pub fn parse(line: Str) -> Intent { of(splitting.split(line)) }
+
+pub fn of(whole: Speech) -> Intent {
   all = whole.tokens
-  if line.replace(".", "").is_blank() { return :wait }
+  if whole.is_silence { return :wait }
   if all.is_empty() {
     return if whole.is_question { :forget([]) } else { :look }
   }

@@ -25,11 +25,11 @@ pub fn offer(lexicon: Lexicon, name: [Text]) -> Offer {
 pub fn name_in(speech: Speech) -> [Text] {
   // It's all of the line from some token on, and no hyphen joins that one to what was dropped.
   claim result == speech.tokens.last_items(result.size)
-  claim not speech.hyphens.has(speech.tokens.size - result.size)
+  claim not speech.has_hyphen_before(speech.tokens.size - result.size)
 
   var start = if speech.tokens is ["oops", "i", "meant", ..] { 1 } else { 0 }
   start += lead_in_size(speech.tokens[start..])
-  while speech.hyphens.has(start) { start -= 1 }
+  while speech.has_hyphen_before(start) { start -= 1 }
   speech.tokens[start..]
 }
 
@@ -53,7 +53,7 @@ pub fn meant_sound(lexicon: Lexicon, speech: Speech) -> Text? {
 fn meant_in(speech: Speech) -> List<Text>? {
   opening = if speech.tokens is ["no" | "oops" | "sorry", ..] { 1 } else { 0 }
   start = match speech.tokens[opening..] {
-    ["i", "meant", "to", "say", ..] if not speech.hyphens.has(opening + 4) => opening + 4
+    ["i", "meant", "to", "say", ..] if not speech.has_hyphen_before(opening + 4) => opening + 4
     ["i", "meant", ..] => opening + 2
     else => return none
   }

@@ -62,7 +62,7 @@ fn Game.ask(edit self, tokens: [Text]) {
       and tokens.all(token => vocabulary.is_english(token))
       and @nameless_in(tokens) is none {
     // "What's wrong?" is a question for Wren, and not about a word.
-    return @listen(Speech { tokens, is_question: true })
+    return @listen(splitting.spaced_out(tokens, is_question: true))
   } else {
     @stage.aside("No moment comes back for that. Try `ask` with one of your `words`.")
   }

@@ -1,40 +1,48 @@
 // Splits a typed line into tokens, and keeps what stood between them.
 import unicode
 
-pub data Speech {
-  tokens: List<Text>,
-  is_question: Bool = false,
-  hyphens: Set<Int> = Set(),  // the position of each token that a hyphen joins to the one before
-  breaks: Set<Int> = Set(),   // and of each that some other mark sets apart from it
+type Gap =
+  | space
+  | hyphen  // with a letter straight before it and after it
+  | pause   // a comma, a dash, a full stop or the like
+  | mark    // anything else, such as a quotation mark
+
+// The tokens are the line's runs of letters, in lower case and without apostrophes.
+pub type Speech {
+  pub readonly tokens: List<Text>,
+  gaps: List<Gap>,  // what stands before each token, which for the first is always a space
+  pub readonly is_question: Bool = false,
+  pub readonly is_silence: Bool = false,  // the line had nothing in it but full stops
 }
 
-// The whole line, taken as something that's said.
 pub fn split(line: Str) -> Speech {
-  plain = unicode.nfc(unicode.lower(line).replace("'", "").replace("’", ""))
-  var said = Speech { tokens: [], is_question: line.contains("?") }, gap = ""
-  for letter in plain.chars {
+  // Composing would turn a Greek question mark, which is no pause, into a semicolon.
+  bare = unicode.lower(line).replace("'", "").replace("’", "").replace("\u{37e}", "*")
+  var tokens = List<Text>(), gaps = List<Gap>(), between = ""
+  for letter in unicode.nfc(bare).chars {
     if not is_part_of_word(letter) {
-      gap.push_char(letter)
+      between.push_char(letter)
       continue
     }
 
-    if said.tokens.is_empty() or not gap.is_empty() { said.begin_token(gap) }
-    said.tokens[said.tokens.size - 1].push_char(letter)
-    gap.clear()
+    if tokens.is_empty() or not between.is_empty() {
+      gaps.push(if tokens.is_empty() { :space } else { gap_of(between) })
+      tokens.push("")
+    }
+
+    tokens[tokens.size - 1].push_char(letter)
+    between.clear()
   }
 
-  said
+  is_silence = tokens.is_empty() and line.replace(".", "").is_blank()
+  Speech { tokens, gaps, is_question: line.contains("?"), is_silence }
 }
 
-// The line's runs of letters, in lower case and without apostrophes.
 pub fn tokens(line: Str) -> List<Text> { split(line).tokens }
 
-// The same tokens, grouped by the pauses between them.
-pub fn clauses(line: Str) -> List<List<Text>> {
-  unicode
-    .split_where(line, mark => mark is ',' | '.' | ';' | ':' | '!' | '?' | '…' | '–' | '—')
-    .map(clause => tokens(clause))
-    .filter(clause => not clause.is_empty())
+// The tokens with only spaces between them, whatever hyphens or pauses they were typed with.
+pub fn spaced_out(take tokens: List<Text>, is_question: Bool = false) -> Speech {
+  Speech { gaps: List.filled(tokens.size, :space), tokens, is_question }
 }
 
 fn is_part_of_word(letter: Char) -> Bool {
@@ -42,28 +50,38 @@ fn is_part_of_word(letter: Char) -> Bool {
   unicode.is_letter(letter) or unicode.category(letter) is :nonspacing_mark | :spacing_mark
 }
 
-// `gap` is all that stands between the last token and this one.
-fn Speech.begin_token(edit self, gap: Str) {
-  at = @tokens.size
-  @tokens.push("")
-  if at == 0 or gap.is_blank() { return }
-  if gap is "-" | "\u{2010}" | "\u{2011}" { @hyphens.add(at) } else { @breaks.add(at) }
-}
-
-pub fn Speech.is_hyphenated(self, at: Int) -> Bool { @hyphens.has(at) or @hyphens.has(at + 1) }
-
-// What's said after the first few tokens.
-pub fn Speech.after(self, count: Int) -> Speech {
-  Speech {
-    tokens: @tokens[count..],
-    is_question: @is_question,
-    hyphens: moved_back(@hyphens, count),
-    breaks: moved_back(@breaks, count),
+fn gap_of(between: Str) -> Gap {
+  if between.is_blank() { return :space }
+  if between is "-" | "\u{2010}" | "\u{2011}" { return :hyphen }
+  for mark in between.chars {
+    if mark is ',' | '.' | ';' | ':' | '!' | '?' | '…' | '–' | '—' { return :pause }
   }
+
+  :mark
 }
 
-fn moved_back(positions: Set<Int>, count: Int) -> Set<Int> {
-  Set.of(positions.keys().filter(at => at > count).map(at => at - count))
+pub fn Speech.has_hyphen_before(self, at: Int) -> Bool { @gaps.get(at) is some(:hyphen) }
+
+pub fn Speech.has_pause_before(self, at: Int) -> Bool { @gaps.get(at) is some(:pause) }
+
+// Any mark is a break, which sets a doubt apart from an answer. It takes a pause to end a clause.
+pub fn Speech.has_break_before(self, at: Int) -> Bool { @gaps.get(at) is some(:pause | :mark) }
+
+pub fn Speech.is_hyphenated(self, at: Int) -> Bool {
+  @has_hyphen_before(at) or @has_hyphen_before(at + 1)
+}
+
+// The tokens from this one to the next pause.
+pub fn Speech.clause_from(self, start: Int) -> [Text] {
+  var end = start + 1
+  while end < @tokens.size and not @has_pause_before(end) { end += 1 }
+  @tokens[start..end]
+}
+
+// What's said after the first few tokens, which have to leave some.
+pub fn Speech.after(self, count: Int) -> Speech {
+  gaps = [Gap.space] + @gaps[count + 1..]
+  Speech { tokens: @tokens[count..], gaps, is_question: @is_question }
 }
 
 // Turns each "what about" into "how about", unless it may be part of a name.

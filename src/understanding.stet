@@ -7,7 +7,7 @@ pub fn Game.understand(self, line: Str) -> Intent {
   claim if result is :correct(form) { @can_correct_to(form) }
 
   speech = splitting.split(line)
-  var typed = intent.parse(line)
+  var typed = intent.of(speech)
   if typed is :say(_) and @correction_in(speech) is some(form) { return :correct(form) }
   if @is_mid_call() and @is_just_talk(typed, speech.tokens) { typed = :say(speech) }
 
@@ -20,12 +20,12 @@ pub fn Game.understand(self, line: Str) -> Intent {
 
   match @waiting {
     :stretch(proposal) if typed is :say(_) =>
-      :say(Speech { tokens: @with_noes(proposal, line), is_question: speech.is_question })
+      :say(splitting.spaced_out(@with_noes(proposal, speech), speech.is_question))
     :talk(_) => @in_conversation(typed, speech.tokens)
     :quiz(_) if typed is :ask(_) and @is_a_right_guess(speech.tokens) => :say(speech)
 
     // Even "I remember" stays, if a hyphen joins it to a name.
-    :name(_) if typed is :recall(_) and speech.hyphens.has(2) => :recall(speech)
+    :name(_) if typed is :recall(_) and speech.has_hyphen_before(2) => :recall(speech)
     :name(_) | :rummage => as_suggestion(typed, speech)
     else => typed
   }
@@ -60,7 +60,7 @@ fn as_suggestion(typed: Intent, speech: Speech) -> Intent {
   match typed {
     :say(_) => :say(suggestion)
     :ask(_) if vocabulary.without_i(suggestion.tokens) is ["how", ..] => :say(suggestion)
-    :forget(tokens) => :forget(Speech { tokens }.with_how_about().tokens)
+    :forget(tokens) => :forget(splitting.spaced_out(tokens).with_how_about().tokens)
     else => typed
   }
 }
