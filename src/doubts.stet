@@ -4,47 +4,36 @@ import ./lexicon { Lexicon }
 import ./splitting { Speech }
 import ./vocabulary { forgetting, hedges, is_small_word, opening_size, subjects }
 
-// If the player says that they've forgotten or aren't sure, returns whatever else they say.
-pub fn besides_forgetting(said: [Text]) -> List<Text>? {
-  var rest = List<Text>(), at = 0
-  while at < said.size {
-    if forgetting_size(said, at) is some(size) {
-      // The "I do" of "I do not know" goes too, or it could be heard as a word "ido".
-      while rest.last() is some(token) and is_small_word(token) { _ = rest.pop() }
-      at += size
-    } else {
-      rest.push(said[at])
-      at += 1
-    }
-  }
-
-  if rest.size < said.size { rest } else { none }
+// Where a doubt is. In "well I do not know", `lead_in` is at "well" and `start` is at "I".
+pub data Doubt {
+  lead_in: Int,  // the first of the small words that run up to it
+  start: Int,    // the first of its own words
+  end: Int,
 }
 
-// Where each doubt starts and ends, with its own first words, such as the "I do" of "I do not
-// know".
-fn doubts_in(speech: Speech) -> List<(Int, Int)> {
-  var found = List<(Int, Int)>(), at = 0
+pub fn find(speech: Speech) -> List<Doubt> {
+  var found = List<Doubt>(), at = 0
   while at < speech.tokens.size {
-    if forgetting_size(speech.tokens, at) is some(size) {
-      found.push((doubt_start(speech, at, earliest: found.last()?.1 else 0), at + size))
-      at += size
-    } else {
+    size = forgetting_size(speech.tokens, at) else {
       at += 1
+      continue
     }
+
+    var lead_in = at
+    earliest = found.last()?.end else 0
+    while lead_in > earliest and is_small_word(speech.tokens[lead_in - 1]) { lead_in -= 1 }
+    found.push(Doubt { lead_in, start: own_start(speech, lead_in, at), end: at + size })
+    at += size
   }
 
   found
 }
 
-// A doubt goes back over small words to its subject, but not past a break or into a hyphenated
-// word.
-fn doubt_start(speech: Speech, wording: Int, earliest: Int) -> Int {
-  for at in reverse earliest..wording {
+// A doubt goes back to its subject, but not past a break or into a hyphenated word.
+fn own_start(speech: Speech, lead_in: Int, wording: Int) -> Int {
+  for at in reverse lead_in..wording {
     ends_a_word = speech.has_hyphen_before(at) and not speech.has_hyphen_before(at + 1)
-    if speech.has_break_before(at + 1) or ends_a_word or not is_small_word(speech.tokens[at]) {
-      break
-    }
+    if speech.has_break_before(at + 1) or ends_a_word { break }
 
     // There may be no subject, as in "do not know".
     is_alone = at == wording - 1 and (at == 0 or speech.has_break_before(at))
@@ -65,21 +54,34 @@ fn forgetting_size(all: [Text], at: Int) -> Int? {
   forgetting.filter_map(phrase => opening_size(said, phrase)).first()
 }
 
-// All of the line but its doubts, if it has any. One that's inside a longer word of ours, as in
-// "forget-me-not", stays.
-pub fn guess(lexicon: Lexicon, speech: Speech) -> List<Text>? {
-  doubts = doubts_in(speech)
-  if doubts.is_empty() { return none }
+// What the line surely says besides its doubts. Their lead-ins go too, so a question that comes
+// after "well, I forget" opens what's left.
+pub fn rest(speech: Speech, doubts: [Doubt]) -> List<Text> {
+  without(speech.tokens, doubts.map(doubt => (doubt.lead_in, doubt.end)))
+}
 
+// All of the line that could be an answer. Unlike `rest`, it keeps the lead-ins, for the sake of
+// "snuggle up? I forget", and a doubt that's inside a longer word of ours, as in "forget-me-not".
+pub fn guess(lexicon: Lexicon, speech: Speech, doubts: [Doubt]) -> List<Text> {
   tokens = speech.tokens
   word_ends =
     List.filled_by(tokens.size, at => at + (longest_word(lexicon, tokens[at..])?.1 else 0))
-  var kept = List<Text>(), done = 0
-  for (start, end) in doubts {
+  var spans = List<(Int, Int)>(), earliest = 0
+  for Doubt { start, end, .. } in doubts {
     begins_a_word = word_ends[start] > end and not speech.has_break_before(end)
     continues_one =
-      word_ends[done..start].any(reach => reach >= end) and not speech.has_break_before(start)
-    kept.extend(tokens[done..if begins_a_word or continues_one { end } else { start }])
+      word_ends[earliest..start].any(reach => reach >= end) and not speech.has_break_before(start)
+    if not begins_a_word and not continues_one { spans.push((start, end)) }
+    earliest = end
+  }
+
+  without(tokens, spans)
+}
+
+fn without(tokens: [Text], spans: [(Int, Int)]) -> List<Text> {
+  var kept = List<Text>(), done = 0
+  for (start, end) in spans {
+    kept.extend(tokens[done..start])
     done = end
   }
 

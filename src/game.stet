@@ -292,7 +292,7 @@ fn Game.listen(edit self, take speech: Speech) {
     speech = splitting.spaced_out(plain, speech.is_question)
 
     // "We aren't sure" has just become "not sure".
-    if doubts.besides_forgetting(speech.tokens) is not none { return @help_out() }
+    if not doubts.find(speech).is_empty() { return @help_out() }
   }
 
   choice = @choice_in(speech.tokens)

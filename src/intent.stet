@@ -48,7 +48,8 @@ pub fn of(whole: Speech) -> Intent {
   verb = said[0]
   rest = copy said[1..]
   if command(verb) is some(:act(act, _)) { return :act(act, rest) }
-  if doubts.besides_forgetting(all) is some(guess) { return :forget(guess) }
+  found = doubts.find(whole)
+  if not found.is_empty() { return :forget(doubts.rest(whole, found)) }
   if yielding.has(all.join(" ")) { return :wait }
   if all is ["i", "remember", _, ..] { return :recall(whole.after(2)) }
   if command(verb) is some(intent) and rest.is_empty() { return intent }

@@ -12,10 +12,10 @@ pub fn Game.understand(self, line: Str) -> Intent {
   if @is_mid_call() and @is_just_talk(typed, speech.tokens) { typed = :say(speech) }
 
   // The small words before a doubt are taken as part of it, unless they're pieces of the answer.
-  if typed is :forget(_)
-      and doubts.guess(@stage.lexicon, speech) is some(guess)
-      and @holds_answer(guess) {
-    return :forget(guess)
+  if typed is :forget(_) {
+    found = doubts.find(speech)
+    guess = doubts.guess(@stage.lexicon, speech, found)
+    if not found.is_empty() and @holds_answer(guess) { return :forget(guess) }
   }
 
   match @waiting {
