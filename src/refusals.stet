@@ -22,19 +22,19 @@ pub fn choice(lexicon: Lexicon, hers: Str, tokens: [Text]) -> Choice {
 
   var found = Choice {}, at = 0
   while at < tokens.size {
-    if refusal_size(lexicon, hers, tokens[at..]) is some(size) {
+    if unsaid_size(lexicon, hers, tokens[at..]) is some(size) {
       at += size
       continue
     }
 
     said = first_word(lexicon, hers, tokens[at..])
-    if not ends_by_refusing(tokens[..at]) { found.rest.extend(said) }
+    if not follows_a_refusal(tokens, at) { found.rest.extend(said) }
     at += said.size
   }
 
   // Two words side by side look like their compound, so both it and the first are refused.
   for after in 1..tokens.size {
-    if ends_by_refusing(tokens[..after]) {
+    if follows_a_refusal(tokens, after) {
       found.refused.extend([tokens[after], first_word(lexicon, hers, tokens[after..]).join("")])
     }
   }
@@ -42,21 +42,29 @@ pub fn choice(lexicon: Lexicon, hers: Str, tokens: [Text]) -> Choice {
   found
 }
 
-fn ends_by_refusing(tokens: [Text]) -> Bool {
-  tokens is [.., "not" | "isnt" | "wasnt"] | [.., "dont", "say"]
+// How many tokens a refusal takes, if they open with one.
+fn refusal_size(tokens: [Text]) -> Int? {
+  match tokens {
+    ["not" | "isnt" | "wasnt", ..] => 1
+    ["dont", "say", ..] => 2
+    else => none
+  }
 }
 
-// How many of the first tokens do nothing but refuse. The "course" of "of course not" is no yes.
-// One of our words may sound the same as a refusal, and then it's said too.
-fn refusal_size(lexicon: Lexicon, hers: Str, tokens: [Text]) -> Int? {
-  size = match tokens {
-    ["dont", "say", ..] | ["course", "not", ..] => 2
-    ["not" | "isnt", ..] => 1
-    ["wasnt", ..] if hers != "wasnt" and lexicon.find("wasnt") is none => 1
-    else => return none
-  }
+fn follows_a_refusal(tokens: [Text], at: Int) -> Bool {
+  (at >= 1 and refusal_size(tokens[at - 1..]) == 1)
+    or (at >= 2 and refusal_size(tokens[at - 2..]) == 2)
+}
 
-  if first_word(lexicon, hers, tokens).size > 1 { none } else { size }
+// How many of the first tokens do nothing but refuse, and so aren't said to her.
+fn unsaid_size(lexicon: Lexicon, hers: Str, tokens: [Text]) -> Int? {
+  // The "course" of "of course not" is no yes.
+  size = if tokens is ["course", "not", ..] { 2 } else { try refusal_size(tokens) }
+
+  // One of our words may sound the same, and then it's said too. That takes more than one token,
+  // except for "wasn't", which isn't English that she knows, and so can be a name.
+  is_wasnt = tokens[0] == "wasnt" and (hers == "wasnt" or lexicon.find("wasnt") is not none)
+  if is_wasnt or first_word(lexicon, hers, tokens).size > 1 { none } else { size }
 }
 
 // The first token, or as many as are the pieces of one word.
