@@ -29,6 +29,14 @@ pub fn find(speech: Speech) -> List<Doubt> {
   found
 }
 
+pub fn are_in(tokens: [Text]) -> Bool {
+  for at in 0..tokens.size {
+    if forgetting_size(tokens, at) is not none { return true }
+  }
+
+  false
+}
+
 // A doubt goes back to its subject, but not past a break or into a hyphenated word.
 fn own_start(speech: Speech, lead_in: Int, wording: Int) -> Int {
   for at in reverse lead_in..wording {

@@ -4,7 +4,7 @@ part understanding, naming, correcting, drifting, remembering, talking, playing,
 
 import random
 import unicode
-import ./doubts
+import ./doubts { Doubt }
 import ./hearing { Heard, may_name, may_say, names_plainly, says_plainly }
 import ./intent { Intent }
 import ./lexicon { Lexicon, Step, WordId, is_free_for, word_said }
@@ -59,7 +59,7 @@ pub type Game {
   claim every method { follows(@stage, old @stage) }
   claim every method { is_fair_after(@tally, old @tally) }
   // Nothing but hearing the player can make a word theirs.
-  claim every method except [respond, listen, ask, hear_recalling, note_spoken, hear_translation] {
+  claim every method except [respond, listen, note_spoken, hear_translation] {
     identical(@tally.yours, old @tally.yours)
   }
 
@@ -118,22 +118,19 @@ pub fn Game.respond(edit self, typed: Intent) {
     if typed is :wait { first_new_step(self, old self) is not none }
   }
 
-  claim if typed is :say(speech) { takes_a_new_noise(self, old self, speech) }
+  claim if typed is :say(name) { takes_a_new_noise(self, old self, name) }
 
   // A correction changes the sound of the word that the player has just made, and nothing else.
   claim if typed is :correct(form) { only_corrected(self, old self, form) }
   claim keeps_to_the_last_name(self, old self)
 
   // Asking about a word brings back its birth and every change since, wherever we are.
-  claim if typed is :ask(tokens) and (old self).subject(tokens) is some(word) {
-    brought_back(self, old self, word)
-      and stood_still(self, old self)
-      and same_credit(self, old self)
-  }
+  claim if typed is :ask(some(word)) { brought_back(self, old self, word) }
+  claim if typed is :ask(_) { stood_still(self, old self) and same_credit(self, old self) }
 
   // Owning up to forgetting gets help, and changes neither the mood, the language nor what Wren is
-  // waiting for, unless the rest of the line is the answer after all.
-  claim if typed is :forget(rest) and (rest.is_empty() or not (old self).holds_answer(rest)) {
+  // waiting for.
+  claim if typed is :forget(_) {
     stood_still(self, old self) and gave_help(self, old self) and same_credit(self, old self)
   }
 
@@ -141,20 +138,17 @@ pub fn Game.respond(edit self, typed: Intent) {
   claim if typed is not :act(_, _) { leaves_the_mood_to_the_story(self, old self) }
 
   // The right answer is taken, however it's put, and earns the word unless that has been shown.
-  claim if typed is :say(_) | :recall(_) | :forget(_) | :point(_) {
-    takes_a_right_answer(self, old self, tokens_of(typed))
-  }
+  claim if typed is :say(tokens) { takes_a_right_answer(self, old self, tokens) }
 
   // No word becomes the player's unless the line has it in, or has its translation when that's
   // wanted.
   claim earns_only_by(self, old self, tokens_of(typed))
-  claim if typed is :act(_, _) | :wait | :look | :words | :help | :quit | :forget([]) {
-    identical(@tally.yours, old @tally.yours)
-  }
+  claim if typed is not :say(_) { identical(@tally.yours, old @tally.yours) }
 
   // A word that's shown can't be earned, so an answer doesn't show one that wasn't called for.
-  claim if typed is :say(speech) { shows_only_by(self, old self, speech.tokens) }
-  claim if typed is :forget(rest) { forgetting_costs_no_other(self, old self, rest) }
+  claim if typed is :say(tokens) { shows_only_by(self, old self, tokens) }
+  claim if typed is :ask(word) { shows_no_other(self, old self, word) }
+  claim if typed is :forget(asked_about) { forgetting_costs_no_other(self, old self, asked_about) }
 
   // A word never changes in a way that the line refuses by name, whatever else the line says.
   claim heeds_refusal(self, old self, tokens_of(typed))
@@ -168,15 +162,12 @@ pub fn Game.respond(edit self, typed: Intent) {
   claim if typed is :quit { @is_over() }
 
   match typed {
-    :say(speech) => @listen(speech)
+    :say(tokens) => @listen(tokens)
     :act(act, tokens) => @act(act, tokens)
     :correct(form) => @correct(form)
     :wait => @leave_it_to_wren()
-    :ask(tokens) => @ask(tokens)
-    :recall(speech) => @hear_recalling(speech)
-    :forget(tokens) | :point(tokens) if @holds_answer(tokens) =>
-      @listen(splitting.spaced_out(tokens))
-    :forget(tokens) => @hear_forgetting(tokens)
+    :ask(word) => @ask(word)
+    :forget(asked_about) => @hear_forgetting(asked_about)
     :words => {
       @list_words()
       @prompt()
@@ -277,32 +268,19 @@ fn Game.prompt(edit self) {
   @stage.aside("The mood is {@stage.mood.name}. {request}")
 }
 
-fn Game.listen(edit self, take speech: Speech) {
+fn Game.listen(edit self, tokens: [Text]) {
   claim is_born_in_the_mood(self, old self)
-  claim takes_a_new_noise(self, old self, speech)
+  claim takes_a_new_noise(self, old self, tokens)
   claim keeps_to_the_last_name(self, old self)
-  claim takes_a_right_answer(self, old self, speech.tokens)
-  claim earns_only_by(self, old self, speech.tokens)
-  claim heeds_refusal(self, old self, speech.tokens)
+  claim takes_a_right_answer(self, old self, tokens)
+  claim earns_only_by(self, old self, tokens)
+  claim heeds_refusal(self, old self, tokens)
   claim leaves_the_mood_to_the_story(self, old self)
-  claim shows_only_by(self, old self, speech.tokens)
+  claim shows_only_by(self, old self, tokens)
 
-  if @waiting is :talk(talk) {
-    plain = hearing.with_nots(@stage.lexicon, talk.topics(), speech.tokens)
-    speech = splitting.spaced_out(plain, speech.is_question)
-
-    // "We aren't sure" has just become "not sure".
-    if not doubts.find(speech).is_empty() { return @help_out() }
-  }
-
-  choice = @choice_in(speech.tokens)
+  choice = @choice_in(tokens)
   heard = hearing.hear(@stage.lexicon, choice.rest)
-  if speech.is_question and heard.words is [word] and @can_echo(word) {
-    @bring_back(word)
-    return @prompt()
-  }
-
-  @note_near_try(speech.tokens, heard)
+  @note_near_try(tokens, heard)
   match @waiting {
     :name(_) | :translation(_) | :afterward | :nothing => {}
     :slip(attempt) => @note_practice(@spoken_at_slip(attempt, choice, heard))
@@ -310,16 +288,15 @@ fn Game.listen(edit self, take speech: Speech) {
   }
 
   match copy @waiting {
-    :name(naming) => @hear_name(naming, speech)
+    :name(naming) => @hear_name(naming, tokens)
     :slip(attempt) => @hear_slip_answer(attempt, choice, heard)
     :stretch(proposal) => @hear_stretch(proposal, choice, heard)
     :quiz(quiz) => @hear_quiz_answer(quiz, heard)
-    :talk(talk) => @hear_reply(talk, speech, heard)
-    :play => @hear_play(speech, heard)
+    :talk(talk) => @hear_reply(talk, tokens, heard)
+    :play => @hear_play(tokens, heard)
     :translation(reminiscence) => @hear_translation(reminiscence, heard)
     :rummage => @hear_rummaging(heard)
-    :afterward => @ask(speech.tokens)
-    :nothing => {}
+    :afterward | :nothing => {}
   }
 }
 

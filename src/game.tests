@@ -252,7 +252,7 @@ fn expect_every_word_has_its_moments(edit game: Game) {
   for step in copy game.stage.lexicon.history {
     // The claims on hearing start from here: the word, typed by itself, is speech and not a
     // command.
-    expect intent.parse(step.form) == :say(splitting.spaced_out([step.form]))
+    expect game.understand(step.form) == :say([step.form])
 
     shown = game.stage.transcript.size
     game.respond(game.understand("ask {step.form}"))

@@ -251,18 +251,3 @@ fn near_miss(lexicon: Lexicon, token: Str) -> WordId? {
   if token.char_count() < 3 { return none }
   lexicon.history.last_where(step => sounds.is_one_slip(step.form, token))?.word
 }
-
-// Turns the likes of "can't" into "not", where it comes straight before English for a topic.
-pub fn with_nots(lexicon: Lexicon, topics: [Meaning], tokens: [Text]) -> List<Text> {
-  var plain = copy tokens
-  for at in 0..tokens.size - 1 {
-    if vocabulary.contractions.words().has(tokens[at])
-        and meaning.from_english(tokens[at + 1]) is some(meant)
-        and topics.has(meant)
-        and longest_word(lexicon, tokens[at..]) is none {
-      plain[at] = "not"
-    }
-  }
-
-  plain
-}

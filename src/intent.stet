@@ -1,18 +1,17 @@
-// Works out what kind of thing a typed line is, without knowing any private words.
-import ./doubts
+// What a line comes to once `Game.understand` has sorted it, and the commands, which come to the
+// same in any game.
+import ./lexicon { WordId }
 import ./mood { Act }
-import ./questions { opens_by_asking }
 import ./splitting { Speech }
 import ./vocabulary { without_i, yielding }
 
 pub type Intent =
-  | say(Speech)
+  | say(List<Text>)  // at a naming, just the name
   | act(Act, rest: List<Text>)
-  | ask(List<Text>)
+  | ask(WordId?)  // none, if the question isn't about any word of ours
   | point(List<Text>)
-  | recall(Speech)            // what follows "I remember"
-  | forget(rest: List<Text>)  // the rest of the line may hold a guess
-  | correct(form: Text)       // only the game can tell this from speech
+  | forget(asked_about: WordId?)
+  | correct(form: Text)
   | wait
   | look
   | words
@@ -24,7 +23,7 @@ pub table command(token: Str) -> Intent? {
   "splash" or "soak"                  => :act(:splash, [])
   "tease" or "tickle" or "poke"       => :act(:tease, [])
   "comfort" or "hug" or "cuddle"      => :act(:comfort, [])
-  "hint" or "huh" or "what" or "ask"  => :forget([])
+  "hint" or "huh" or "what" or "ask"  => :forget(none)
   "wait" or "next" or "skip" or "out" => :wait
   "look" or "point" or "again"        => :look
   "words" or "dictionary"             => :words
@@ -33,27 +32,20 @@ pub table command(token: Str) -> Intent? {
   else                                => none
 }
 
-pub fn opens_with_look(all: [Text]) -> Bool { without_i(all) is ["look", ..] }
+pub fn command_in(speech: Speech) -> Intent? {
+  claim result is not some(:say(_) | :ask(_) | :point(_) | :forget(some(_)) | :correct(_))
 
-pub fn parse(line: Str) -> Intent { of(splitting.split(line)) }
-
-pub fn of(whole: Speech) -> Intent {
-  all = whole.tokens
-  if whole.is_silence { return :wait }
-  if all.is_empty() {
-    return if whole.is_question { :forget([]) } else { :look }
+  if speech.is_silence or yielding.has(speech.tokens.join(" ")) { return :wait }
+  said = without_i(speech.tokens)
+  if said.is_empty() {
+    return if speech.is_question { :forget(none) } else { :look }
   }
 
-  said = without_i(all)
-  verb = said[0]
-  rest = copy said[1..]
-  if command(verb) is some(:act(act, _)) { return :act(act, rest) }
-  found = doubts.find(whole)
-  if not found.is_empty() { return :forget(doubts.rest(whole, found)) }
-  if yielding.has(all.join(" ")) { return :wait }
-  if all is ["i", "remember", _, ..] { return :recall(whole.after(2)) }
-  if command(verb) is some(intent) and rest.is_empty() { return intent }
-  if verb == "point" or verb == "look" { return :point(rest) }
-  if opens_by_asking(said) and not rest.is_empty() { return :ask(rest) }
-  :say(whole)
+  match command(said[0]) {
+    some(:act(act, _)) => :act(act, said[1..])
+    some(found) if said.size == 1 => found
+    else => none
+  }
 }
+
+pub fn command_of(line: Str) -> Intent? { command_in(splitting.split(line)) }

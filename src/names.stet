@@ -22,15 +22,16 @@ pub fn offer(lexicon: Lexicon, name: [Text]) -> Offer {
 }
 
 // The line as a name, without its lead-in. A piece that a hyphen joins to the name is part of it.
-pub fn name_in(speech: Speech) -> [Text] {
+// `tokens` are those of the speech, as Wren takes them.
+pub fn name_in(speech: Speech, tokens: [Text]) -> [Text] {
   // It's all of the line from some token on, and no hyphen joins that one to what was dropped.
-  claim result == speech.tokens.last_items(result.size)
-  claim not speech.has_hyphen_before(speech.tokens.size - result.size)
+  claim result == tokens.last_items(result.size)
+  claim not speech.has_hyphen_before(tokens.size - result.size)
 
-  var start = if speech.tokens is ["oops", "i", "meant", ..] { 1 } else { 0 }
-  start += lead_in_size(speech.tokens[start..])
+  var start = if tokens is ["oops", "i", "meant", ..] { 1 } else { 0 }
+  start += lead_in_size(tokens[start..])
   while speech.has_hyphen_before(start) { start -= 1 }
-  speech.tokens[start..]
+  tokens[start..]
 }
 
 // How many tokens the likes of "let's call it" take.

@@ -1,7 +1,10 @@
 import ./hearing { three_words }
 import ./splitting
 
-fn offered(line: Str) -> Offer { offer(three_words(), name_in(splitting.split(line))) }
+fn offered(line: Str) -> Offer {
+  speech = splitting.split(line)
+  offer(three_words(), name_in(speech, speech.tokens))
+}
 
 test "a name has to be new, and not English" {
   expect offered("let's call it Rub-a-dub") == :fresh("rubadub")

@@ -6,16 +6,16 @@ fn Game.begin_naming(edit self, naming: Naming) {
   @waiting = :name(naming)
 }
 
-fn Game.hear_name(edit self, naming: Naming, speech: Speech) {
+fn Game.hear_name(edit self, naming: Naming, name: [Text]) {
   proved require identical(@waiting, :name(naming))
   claim is_born_in_the_mood(self, old self) and leaves_the_mood_to_the_story(self, old self)
-  claim takes_a_new_noise(self, old self, speech)
+  claim takes_a_new_noise(self, old self, name)
   claim @correctable == first_new_step(self, old self)?.word
 
   // Even a name that she turns down ends the chance to correct the one before.
   @correctable = none
   next_word: WordId = @stage.lexicon.history.size
-  match names.offer(@stage.lexicon, names.name_in(speech)) {
+  match names.offer(@stage.lexicon, name) {
     :fresh(form) => {
       outcome = "You say \"{form}\". Wren says it back {@stage.mood.manner}."
       @stage.coin(:coined, form, naming.meaning, outcome)

@@ -3,11 +3,11 @@ part of game
 
 const fluent_age = 8
 
-fn Game.hear_play(edit self, speech: Speech, heard: Heard) {
+fn Game.hear_play(edit self, tokens: [Text], heard: Heard) {
   claim keeps_to_the_last_name(self, old self)
 
   // A try that has none of our words in it leaves the mood alone.
-  claim if heard.words.is_empty() and (old self).nameless_in(speech.tokens) is none {
+  claim if heard.words.is_empty() and (old self).nameless_in(tokens) is none {
     stood_still(self, old self)
   }
 
@@ -17,8 +17,8 @@ fn Game.hear_play(edit self, speech: Speech, heard: Heard) {
   if not heard.words.is_empty() {
     @remark(heard.words)
     if heard.words is [word] and heard.slips.is_empty() { @catch_mood(word) }
-  } else if @nameless_in(speech.tokens) is not none {
-    @point(speech.tokens)
+  } else if @nameless_in(tokens) is not none {
+    @point(tokens)
   } else if not heard.english.is_empty() {
     @remind(@words_for(heard.english))
   } else {

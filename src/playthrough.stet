@@ -57,7 +57,7 @@ pub fn restore(record: Record) -> Playthrough? {
 pub fn Playthrough.hear(edit self, line: Str) {
   require not @game.is_over()
 
-  claim if intent.parse(line) is :quit { @game.is_over() }
+  claim if intent.command_of(line) is some(:quit) { @game.is_over() }
 
   // Every line is recorded, apart from one that ends the game.
   claim @record.seed == old @record.seed

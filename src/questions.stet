@@ -2,7 +2,7 @@
 import ./hearing { hear, longest_word }
 import ./lexicon { Lexicon }
 import ./meaning { Meaning }
-import ./splitting
+import ./splitting { Speech }
 import ./vocabulary { asking, has_phrase, without_i }
 
 pub fn opens_by_asking(said: [Text]) -> Bool { said is [verb, ..] and asking.words().has(verb) }
@@ -18,6 +18,11 @@ pub fn may_be_a_guess(all: [Text]) -> Bool {
 }
 
 fn opens_by_wondering(all: [Text]) -> Bool { without_i(all) is ["what" | "whats" | "why", ..] }
+
+// Whether "what about" starts here, and can't be part of a hyphenated name.
+pub fn is_suggestion_at(speech: Speech, at: Int) -> Bool {
+  speech.tokens[at..] is ["what", "about", ..] and not speech.is_hyphenated(at)
+}
 
 // The WORDS of the line's first "what does WORDS mean" in which they're all ours, or nearly.
 pub fn asked_about(lexicon: Lexicon, tokens: [Text]) -> [Text]? {

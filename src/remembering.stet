@@ -43,36 +43,18 @@ fn Game.asks_by_english(self, tokens: [Text]) -> Bool {
   hearing.hear(@stage.lexicon, tokens).words.is_empty() and @subject(tokens) is not none
 }
 
-fn Game.ask(edit self, tokens: [Text]) {
-  claim earns_only_by(self, old self, tokens)
-  claim leaves_the_mood_to_the_story(self, old self)
-  claim if old @waiting is not :talk(_) {
-    stood_still(self, old self) and same_credit(self, old self)
-  }
+fn Game.ask(edit self, about: WordId?) {
+  claim stood_still(self, old self) and same_credit(self, old self)
+  claim if about is some(word) { brought_back(self, old self, word) }
+  claim shows_no_other(self, old self, about)
 
-  claim if (old self).subject(tokens) is some(word) {
-    brought_back(self, old self, word)
-      and stood_still(self, old self)
-      and same_credit(self, old self)
-  }
-
-  if @subject(tokens) is some(word) {
+  if about is some(word) {
     @bring_back(word)
-  } else if @waiting is :talk(_)
-      and tokens.all(token => vocabulary.is_english(token))
-      and @nameless_in(tokens) is none {
-    // "What's wrong?" is a question for Wren, and not about a word.
-    return @listen(splitting.spaced_out(tokens, is_question: true))
   } else {
     @stage.aside("No moment comes back for that. Try `ask` with one of your `words`.")
   }
 
   @prompt()
-}
-
-// Whether the word with a question mark asks about it. Anywhere else, it's an unsure answer.
-fn Game.can_echo(self, word: WordId) -> Bool {
-  @waiting is :play or (@waiting is :talk(talk) and @words_in(talk.cue).has(word))
 }
 
 // Whether Wren is asking for a word or a translation, and this has the right one in it.
@@ -87,18 +69,6 @@ fn Game.holds_answer(self, tokens: [Text]) -> Bool {
     :rummage => not heard.spoken().is_empty()
     else => false
   }
-}
-
-// "I remember" offers one of the twins' words, or an answer. With anything else, it asks.
-fn Game.hear_recalling(edit self, speech: Speech) {
-  claim is_born_in_the_mood(self, old self)
-  claim takes_a_right_answer(self, old self, speech.tokens)
-  claim earns_only_by(self, old self, speech.tokens)
-  claim heeds_refusal(self, old self, speech.tokens)
-  claim leaves_the_mood_to_the_story(self, old self)
-
-  has_word = not hearing.hear(@stage.lexicon, speech.tokens).words.is_empty()
-  if has_word or @holds_answer(speech.tokens) { @listen(speech) } else { @ask(speech.tokens) }
 }
 
 fn Game.bring_back(edit self, word: WordId) {
@@ -171,23 +141,19 @@ fn Game.remind(edit self, words: [WordId]) {
   @help_given = :reminder
 }
 
-// The rest of the line may be a question, as in "what does glug mean? I forget". English doesn't
-// count here, or "what? sorry, I forget" would give away the word for being sorry.
-fn Game.hear_forgetting(edit self, rest: [Text]) {
+// The line may ask about a word too, as "what does glug mean? I forget" does.
+fn Game.hear_forgetting(edit self, asked_about: WordId?) {
   claim stood_still(self, old self) and gave_help(self, old self) and same_credit(self, old self)
-  claim forgetting_costs_no_other(self, old self, rest)
+  claim forgetting_costs_no_other(self, old self, asked_about)
 
-  if questions.opens_by_asking(rest) and hearing.hear(@stage.lexicon, rest).words is [word, ..] {
-    @bring_back(word)
-  }
-
+  if asked_about is some(word) { @bring_back(word) }
   @help_out()
 }
 
 // The player has said that they've forgotten, or don't know.
 fn Game.help_out(edit self) {
   claim stood_still(self, old self) and gave_help(self, old self) and same_credit(self, old self)
-  claim forgetting_costs_no_other(self, old self, [])
+  claim forgetting_costs_no_other(self, old self, none)
 
   match copy @waiting {
     :name(naming) => @stage.aside("Any noise will do, such as \"{@unused(naming.noises[0])}\".")

@@ -31,9 +31,9 @@ pub fn Sitting.is_over(self) -> Bool { @playthrough.game.is_over() }
 pub fn Sitting.hear(edit self, line: Str) {
   // Wren never hears a line at the note, and the call is only shown for an empty one.
   claim if old @held_back is some(call_opening) {
-    @playthrough.record == old @playthrough.record and match intent.parse(line) {
-      :quit => @is_over()
-      :wait => identical(self, Sitting { ..old self, showing: call_opening, held_back: none })
+    @playthrough.record == old @playthrough.record and match intent.command_of(line) {
+      some(:quit) => @is_over()
+      some(:wait) => identical(self, Sitting { ..old self, showing: call_opening, held_back: none })
       else => identical(self, Sitting { ..old self, showing: [:aside(note)] })
     }
   }
@@ -44,9 +44,9 @@ pub fn Sitting.hear(edit self, line: Str) {
   }
 
   if @held_back is some(call_opening) {
-    match intent.parse(line) {
-      :quit => @pass_on(line)
-      :wait => {
+    match intent.command_of(line) {
+      some(:quit) => @pass_on(line)
+      some(:wait) => {
         @showing = call_opening
         @held_back = none
       }

@@ -83,15 +83,3 @@ pub fn Speech.after(self, count: Int) -> Speech {
   gaps = [Gap.space] + @gaps[count + 1..]
   Speech { tokens: @tokens[count..], gaps, is_question: @is_question }
 }
-
-// Turns each "what about" into "how about", unless it may be part of a name.
-pub fn Speech.with_how_about(self) -> Speech {
-  var reworded = copy self
-  for at in 0..@tokens.size {
-    if @tokens[at..] is ["what", "about", ..] and not @is_hyphenated(at) {
-      reworded.tokens[at] = "how"
-    }
-  }
-
-  reworded
-}

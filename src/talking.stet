@@ -1,7 +1,7 @@
 // Conversations, in which there is no wrong answer.
 part of game
 
-fn Game.hear_reply(edit self, talk: Talk, speech: Speech, heard: Heard) {
+fn Game.hear_reply(edit self, talk: Talk, tokens: [Text], heard: Heard) {
   claim keeps_to_the_last_name(self, old self)
 
   @forgive_slips(heard)
@@ -14,7 +14,7 @@ fn Game.hear_reply(edit self, talk: Talk, speech: Speech, heard: Heard) {
   } else if heard.words is [first, ..] {
     if @is_on_the_phone() { @recognize(first) } else { @remark(heard.words) }
     @perform(talk.otherwise)
-  } else if @help_given == :nothing and @is_groping(speech, heard) {
+  } else if @help_given == :nothing and @is_groping(tokens, heard) {
     return @help_out()
   } else {
     @perform(talk.otherwise)
@@ -28,8 +28,8 @@ fn Game.prompt_with(edit self, word: WordId) {
 }
 
 // Whether a line with no private word in it was a try at one. Grown-ups may just speak English.
-fn Game.is_groping(self, speech: Speech, heard: Heard) -> Bool {
-  not @is_on_the_phone() or heard.strangers == speech.tokens.size
+fn Game.is_groping(self, tokens: [Text], heard: Heard) -> Bool {
+  not @is_on_the_phone() or heard.strangers == tokens.size
 }
 
 fn Game.words_in(self, text: Str) -> List<WordId> { @words_for(passage.slots(text)) }

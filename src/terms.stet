@@ -20,9 +20,8 @@ spec fn is_born_in_the_mood(now: Game, before: Game) -> Bool {
 
 // If Wren was waiting for a name and this is a new noise, whether it's the word, and can be
 // corrected.
-spec fn takes_a_new_noise(now: Game, before: Game, speech: Speech) -> Bool {
-  if before.waiting is :name(_)
-      and names.offer(before.stage.lexicon, names.name_in(speech)) is :fresh(form) {
+spec fn takes_a_new_noise(now: Game, before: Game, name: [Text]) -> Bool {
+  if before.waiting is :name(_) and names.offer(before.stage.lexicon, name) is :fresh(form) {
     first_new_step(now, before) is some(step) and step.form == form and now.correctable == step.word
   } else {
     true
@@ -157,9 +156,8 @@ spec fn tokens_of(typed: Intent) -> [Text] {
   claim every token in result { token.size <= Size.max_items() }
 
   match typed {
-    :say(speech) | :recall(speech) => speech.tokens
-    :ask(tokens) | :point(tokens) | :forget(tokens) | :act(_, tokens) => tokens
-    :correct(_) | :wait | :look | :words | :help | :quit => []
+    :say(tokens) | :point(tokens) | :act(_, tokens) => tokens
+    :ask(_) | :forget(_) | :correct(_) | :wait | :look | :words | :help | :quit => []
   }
 }
 
@@ -205,8 +203,7 @@ spec fn may_earn(game: Game, tokens: [Text], word: WordId) -> Bool {
   match game.waiting {
     // Once she has hinted at a word, nearly isn't enough.
     _ if has_hinted_at(game, word) => hearing.spells_out(known, tokens, word)
-    :quiz(_) | :rummage | :play => may_say(known, tokens, word)
-    :talk(talk) => may_say(known, hearing.with_nots(known, talk.topics(), tokens), word)
+    :quiz(_) | :talk(_) | :rummage | :play => may_say(known, tokens, word)
     :translation(reminiscence) =>
       known.word_for(reminiscence.meaning) == word and may_be_right(game, tokens)
     :slip(_) | :stretch(_) => may_say(known, game.choice_in(tokens).rest, word)
@@ -223,6 +220,12 @@ spec fn is_newly_shown(now: Game, before: Game, word: WordId) -> Bool {
 spec fn shows_only(now: Game, before: Game, meaning: Meaning) -> Bool {
   every word: WordId {
     if is_newly_shown(now, before, word) { before.stage.lexicon.word_for(meaning) == word }
+  }
+}
+
+spec fn shows_no_other(now: Game, before: Game, only: WordId?) -> Bool {
+  every word: WordId {
+    if is_newly_shown(now, before, word) { only == word }
   }
 }
 
@@ -254,13 +257,11 @@ spec fn has_used(known: Lexicon, talk: Talk, word: WordId) -> Bool {
 }
 
 // If this is a conversation, whether each word that has been shown is one that Wren has just used,
-// or else one that the rest of the line asks about.
-spec fn forgetting_costs_no_other(now: Game, before: Game, rest: [Text]) -> Bool {
-  known = before.stage.lexicon
+// or else the one that the line asks about.
+spec fn forgetting_costs_no_other(now: Game, before: Game, asked_about: WordId?) -> Bool {
   every word: WordId {
     if before.waiting is :talk(talk) and is_newly_shown(now, before, word) {
-      has_used(known, talk, word)
-        or (questions.opens_by_asking(rest) and may_say(known, rest, word))
+      has_used(before.stage.lexicon, talk, word) or asked_about == word
     }
   }
 }
@@ -286,4 +287,35 @@ spec fn heeds_refusal(now: Game, before: Game, tokens: [Text]) -> Bool {
 
 spec fn spares(now: Game, before: Game, word: WordId?) -> Bool {
   if first_new_step(now, before) is some(step) { step.word != word } else { true }
+}
+
+// Whether a line with a doubt is taken as an answer if one is plainly there, and only if one may
+// be.
+spec fn is_answer_or_forgetting(game: Game, sorted: Intent, guess: [Text], rest: [Text]) -> Bool {
+  match sorted {
+    :say(answer) => may_be_right(game, answer)
+      and (answer == guess or (answer == rest and not is_plainly_right(game, guess)))
+    :forget(_) => not is_plainly_right(game, guess) and not is_plainly_right(game, rest)
+    else => false
+  }
+}
+
+// Whether a line with a doubt has a question in it that may be about this word.
+spec fn may_ask_about(game: Game, tokens: [Text], rest: [Text], word: WordId) -> Bool {
+  known = game.stage.lexicon
+  (questions.opens_by_asking(rest) and may_say(known, rest, word))
+    or (questions.asked_about(known, tokens) is some(words)
+      and may_say(known, ["what"] + words, word))
+}
+
+// Whether Wren is given just these tokens, or else they're taken in one of the few other ways that
+// speech can be. None of those shows a word in a conversation, unless she has just used it.
+spec fn is_taken_as_speech(game: Game, sorted: Intent, tokens: [Text]) -> Bool {
+  match (game.waiting, sorted) {
+    (:name(_), :say(name)) => name == tokens.last_items(name.size)
+    (_, :say(said)) => said == tokens
+    (:talk(talk), :ask(some(word))) => has_used(game.stage.lexicon, talk, word)
+    (:talk(_), :forget(none)) | (:play | :afterward, :ask(_)) => true
+    else => false
+  }
 }

@@ -51,6 +51,29 @@ fn with_doubts(answer: Str, pause: Str) -> List<Text> {
   )
 }
 
+// ---- Each kind of line ----
+
+test "each kind of line is sorted as that" {
+  game = at_first_quiz()
+  expect game.understand(each("I forget", "I don’t know", "sorry, no idea")) == :forget(none)
+  expect game.understand("Blib? I'm not sure. Is it?") == :say(["blib", "is", "it"])
+  expect game.understand("look at the spider") == :point(["at", "the", "spider"])
+  expect game.understand(each("ask glug", "What's glug?")) == :ask(game.word_for(:plughole))
+  expect game.understand("I remember glug!") == :say(["glug"])
+}
+
+test "a sentence that only begins with a command is speech" {
+  expect at_first_quiz().understand("quit it") == :say(["quit", "it"])
+  expect at_first_quiz().understand("Glug-glug?") == :say(["glug", "glug"])
+}
+
+test "whatever may be a private word can be said" (line: Text) {
+  game = at_first_slip()
+  for token in splitting.tokens(line) {
+    if not vocabulary.is_english(token) { expect game.understand(token) == :say([token]) }
+  }
+}
+
 // ---- Doubts ----
 
 test "wherever we are, every wording of forgetting gets the same help" {
