@@ -1,5 +1,14 @@
 # Notes
 
+## Open questions
+- May these three answers change? In each, English that the player didn't type is heard as a piece of a word.
+  For now they stay as they were. Without them, `refusals.run_on` could go, and `Game.gist` needn't
+  swap any token, but a saved game with such a line would be refused.
+  - `of course not, zing` refuses a word "nozing", if there is one, and doesn't offer "zing".
+  - In a conversation, `it isn't home` says a word "nothome", if there is one.
+  - As a name, `zig zag zog what about` is "zigzagzoghowabout". When she asks for any others,
+    `any what about` says a word "anyhow".
+
 ## Rules that must always hold
 1. Every word of ours comes from something we did, and asking about it brings that moment back.
 2. A word's sound or meaning only changes in a step that I was shown, and never in a way that I've just

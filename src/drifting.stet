@@ -7,10 +7,10 @@ data Attempt { word: WordId, form: Text }
 data Proposal { word: WordId, stretching: Stretching }
 
 // Only a change that Wren is waiting on can be refused. Anywhere else, the whole line is heard.
-fn Game.choice_in(self, tokens: [Text]) -> Choice {
+fn Game.choice_in(self, tokens: [Text], offers: Set<Int> = Set()) -> Choice {
   match @waiting {
     :slip(attempt) => refusals.choice(@stage.lexicon, attempt.form, tokens)
-    :stretch(proposal) => refusals.choice(@stage.lexicon, @form(proposal.word), tokens)
+    :stretch(proposal) => refusals.choice(@stage.lexicon, @form(proposal.word), tokens, offers)
     else => Choice { rest: tokens }
   }
 }
@@ -112,23 +112,6 @@ fn Game.begin_stretch(edit self, stretching: Stretching) {
   @stage.narrate(searches[steps % searches.size])
   @stage.wren_says("{@form(word)}?")
   @waiting = :stretch(Proposal { word, stretching })
-}
-
-// "Of course not, zing" offers a word, as "no, zing" does, so a "no" goes in between to keep it
-// from being refused. The word that Wren has put forward still is.
-fn Game.with_noes(self, proposal: Proposal, speech: Speech) -> List<Text> {
-  var tokens = List<Text>()
-  for at, token in speech.tokens {
-    if speech.has_pause_before(at)
-        and tokens is [.., "course", "not"]
-        and hearing.hear(@stage.lexicon, speech.clause_from(at)).words.first() != proposal.word {
-      tokens.push("no")
-    }
-
-    tokens.push(token)
-  }
-
-  tokens
 }
 
 fn Game.hear_stretch(edit self, proposal: Proposal, choice: Choice, heard: Heard) {

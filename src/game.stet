@@ -142,8 +142,8 @@ pub fn Game.respond(edit self, typed: Intent) {
 
   // No word becomes the player's unless the line has it in, or has its translation when that's
   // wanted.
-  claim earns_only_by(self, old self, tokens_of(typed))
-  claim if typed is not :say(_) { identical(@tally.yours, old @tally.yours) }
+  claim earns_only_by(self, old self, tokens_of(typed), offers_of(typed))
+  claim if typed is not :say(_) | :choose(_, _) { identical(@tally.yours, old @tally.yours) }
 
   // A word that's shown can't be earned, so an answer doesn't show one that wasn't called for.
   claim if typed is :say(tokens) { shows_only_by(self, old self, tokens) }
@@ -151,7 +151,7 @@ pub fn Game.respond(edit self, typed: Intent) {
   claim if typed is :forget(asked_about) { forgetting_costs_no_other(self, old self, asked_about) }
 
   // A word never changes in a way that the line refuses by name, whatever else the line says.
-  claim heeds_refusal(self, old self, tokens_of(typed))
+  claim heeds_refusal(self, old self, tokens_of(typed), offers_of(typed))
 
   // Only these show what a word means. The first two mark it as shown, and the last is the ending.
   claim never uses Stage.define except [Game.define, Game.reckon]
@@ -163,6 +163,7 @@ pub fn Game.respond(edit self, typed: Intent) {
 
   match typed {
     :say(tokens) => @listen(tokens)
+    :choose(tokens, offers) => @listen(tokens, offers)
     :act(act, tokens) => @act(act, tokens)
     :correct(form) => @correct(form)
     :wait => @leave_it_to_wren()
@@ -268,17 +269,17 @@ fn Game.prompt(edit self) {
   @stage.aside("The mood is {@stage.mood.name}. {request}")
 }
 
-fn Game.listen(edit self, tokens: [Text]) {
+fn Game.listen(edit self, tokens: [Text], offers: Set<Int> = Set()) {
   claim is_born_in_the_mood(self, old self)
   claim takes_a_new_noise(self, old self, tokens)
   claim keeps_to_the_last_name(self, old self)
   claim takes_a_right_answer(self, old self, tokens)
-  claim earns_only_by(self, old self, tokens)
-  claim heeds_refusal(self, old self, tokens)
+  claim earns_only_by(self, old self, tokens, offers)
+  claim heeds_refusal(self, old self, tokens, offers)
   claim leaves_the_mood_to_the_story(self, old self)
   claim shows_only_by(self, old self, tokens)
 
-  choice = @choice_in(tokens)
+  choice = @choice_in(tokens, offers)
   heard = hearing.hear(@stage.lexicon, choice.rest)
   @note_near_try(tokens, heard)
   match @waiting {
@@ -321,7 +322,7 @@ fn Game.leave_it_to_wren(edit self) {
 }
 
 fn Game.act(edit self, act: Act, tokens: [Text]) {
-  claim heeds_refusal(self, old self, tokens)
+  claim heeds_refusal(self, old self, tokens, Set())
   claim @stage.mood == after(old @stage.mood, act)
     or (old @waiting is :slip(_) and story_set_the_mood(self, old self))
   claim if old @waiting is not :slip(_) { identical(@stage.lexicon, old @stage.lexicon) }

@@ -6,7 +6,8 @@ import ./splitting { Speech }
 import ./vocabulary { without_i, yielding }
 
 pub type Intent =
-  | say(List<Text>)  // at a naming, just the name
+  | say(List<Text>)                       // at a naming, just the name
+  | choose(List<Text>, offers: Set<Int>)  // speech at a stretch. See `refusals.offers_in`
   | act(Act, rest: List<Text>)
   | ask(WordId?)  // none, if the question isn't about any word of ours
   | point(List<Text>)
@@ -33,7 +34,8 @@ pub table command(token: Str) -> Intent? {
 }
 
 pub fn command_in(speech: Speech) -> Intent? {
-  claim result is not some(:say(_) | :ask(_) | :point(_) | :forget(some(_)) | :correct(_))
+  claim result
+    is not some(:say(_) | :choose(_, _) | :ask(_) | :point(_) | :forget(some(_)) | :correct(_))
 
   if speech.is_silence or yielding.has(speech.tokens.join(" ")) { return :wait }
   said = without_i(speech.tokens)

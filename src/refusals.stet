@@ -1,6 +1,7 @@
 // Finds what a line refuses by name, when Wren wants to change a word.
 import ./hearing { hear, longest_word, pieces }
 import ./lexicon { Lexicon, WordId, word_said }
+import ./splitting { Speech }
 
 // A line in which the player has a say: the forms that came straight after a refusal, and the rest.
 pub data Choice { rest: List<Text> = [], refused: Set<Text> = Set() }
@@ -14,32 +15,76 @@ pub spec fn is_refused(tokens: [Text], at: Int) -> Bool {
       or (at >= 2 and tokens[at - 2] == "dont" and tokens[at - 1] == "say"))
 }
 
+// "Of course not, zing" offers "zing" for a stretch, as "no, zing" does, though it comes after a
+// "not". Returns the position of each such offer. The word that Wren has put forward is never one.
+pub fn offers_in(lexicon: Lexicon, hers: WordId, speech: Speech) -> Set<Int> {
+  claim every at in result {
+    2 <= at < speech.tokens.size
+      and speech.has_pause_before(at)
+      and speech.tokens[at - 2] == "course"
+      and speech.tokens[at - 1] == "not"
+  }
+
+  var offers = Set<Int>()
+  for at in 0..speech.tokens.size {
+    if speech.has_pause_before(at)
+        and speech.tokens[..at] is [.., "course", "not"]
+        and hear(lexicon, speech.clause_from(at)).words.first() != hers {
+      offers.add(at)
+    }
+  }
+
+  offers
+}
+
 // `hers` is what Wren has just said, which may not be in the lexicon yet.
-pub fn choice(lexicon: Lexicon, hers: Str, tokens: [Text]) -> Choice {
+pub fn choice(lexicon: Lexicon, hers: Str, tokens: [Text], offers: Set<Int> = Set()) -> Choice {
   claim every at in 1..tokens.size {
-    if is_refused(tokens, at) { result.refused.has(tokens[at]) }
+    if is_refused(tokens, at) and not offers.has(at) { result.refused.has(tokens[at]) }
   }
 
   var found = Choice {}, at = 0
   while at < tokens.size {
+    if offers.has(at) and run_on(lexicon, tokens[at..]) is some((sound, size)) {
+      found.refused.add(sound)
+      at += size
+      if size > 0 { continue }
+    }
+
     if unsaid_size(lexicon, hers, tokens[at..]) is some(size) {
       at += size
       continue
     }
 
     said = first_word(lexicon, hers, tokens[at..])
-    if not follows_a_refusal(tokens, at) { found.rest.extend(said) }
+    if offers.has(at) or not follows_a_refusal(tokens, at) { found.rest.extend(said) }
     at += said.size
   }
 
   // Two words side by side look like their compound, so both it and the first are refused.
   for after in 1..tokens.size {
-    if follows_a_refusal(tokens, after) {
+    if follows_a_refusal(tokens, after) and not offers.has(after) {
       found.refused.extend([tokens[after], first_word(lexicon, hers, tokens[after..]).join("")])
     }
   }
 
   found
+}
+
+// If one of our words is "no" and then the start of an offer, as "nozing" is, it's refused in place
+// of the offer. Returns its sound, and how many of the tokens it takes. See NOTES.md.
+fn run_on(lexicon: Lexicon, tokens: [Text]) -> (Text, Int)? {
+  var found = List<(Text, Int)>()
+  for step in lexicon.history {
+    in_full = if step.change is :born(:glued(head, tail)) { head + tail } else { "" }
+    for sound in [step.form[..], in_full[..]] {
+      ending = sound.strip_prefix("no") else continue
+      size = if ending.is_empty() { 0 } else { pieces(ending, tokens) else continue }
+      found.push((sound, size))
+    }
+  }
+
+  found.max_by(word => word.1)
 }
 
 // How many tokens a refusal takes, if they open with one.

@@ -156,9 +156,13 @@ spec fn tokens_of(typed: Intent) -> [Text] {
   claim every token in result { token.size <= Size.max_items() }
 
   match typed {
-    :say(tokens) | :point(tokens) | :act(_, tokens) => tokens
+    :say(tokens) | :choose(tokens, _) | :point(tokens) | :act(_, tokens) => tokens
     :ask(_) | :forget(_) | :correct(_) | :wait | :look | :words | :help | :quit => []
   }
+}
+
+spec fn offers_of(typed: Intent) -> Set<Int> {
+  if typed is :choose(_, offers) { offers } else { Set() }
 }
 
 spec fn same_credit(now: Game, before: Game) -> Bool {
@@ -183,10 +187,10 @@ spec fn takes_a_right_answer(now: Game, before: Game, tokens: [Text]) -> Bool {
   }
 }
 
-spec fn earns_only_by(now: Game, before: Game, tokens: [Text]) -> Bool {
+spec fn earns_only_by(now: Game, before: Game, tokens: [Text], offers: Set<Int>) -> Bool {
   every word: WordId {
     if now.tally.yours.has(word) and not before.tally.yours.has(word) {
-      may_earn(before, tokens, word)
+      may_earn(before, tokens, offers, word)
     }
   }
 }
@@ -198,7 +202,7 @@ spec fn has_hinted_at(game: Game, word: WordId) -> Bool {
     and game.help_given != :nothing
 }
 
-spec fn may_earn(game: Game, tokens: [Text], word: WordId) -> Bool {
+spec fn may_earn(game: Game, tokens: [Text], offers: Set<Int>, word: WordId) -> Bool {
   known = game.stage.lexicon
   match game.waiting {
     // Once she has hinted at a word, nearly isn't enough.
@@ -206,7 +210,7 @@ spec fn may_earn(game: Game, tokens: [Text], word: WordId) -> Bool {
     :quiz(_) | :talk(_) | :rummage | :play => may_say(known, tokens, word)
     :translation(reminiscence) =>
       known.word_for(reminiscence.meaning) == word and may_be_right(game, tokens)
-    :slip(_) | :stretch(_) => may_say(known, game.choice_in(tokens).rest, word)
+    :slip(_) | :stretch(_) => may_say(known, game.choice_in(tokens, offers).rest, word)
 
     // The ending has shown every word.
     :name(_) | :afterward | :nothing => false
@@ -274,12 +278,13 @@ spec fn kept_their_sounds(now: Game, before: Game) -> Bool {
 }
 
 // Whether the change that Wren was offering left alone whatever the line refused by name.
-spec fn heeds_refusal(now: Game, before: Game, tokens: [Text]) -> Bool {
+spec fn heeds_refusal(now: Game, before: Game, tokens: [Text], offers: Set<Int>) -> Bool {
   every at in 1..tokens.size {
     not refusals.is_refused(tokens, at) or match before.waiting {
       :slip(attempt) => tokens[at] != attempt.form or kept_their_sounds(now, before)
-      :stretch(_) =>
-        tokens[at] == "" or spares(now, before, word_said(before.stage.lexicon.history, tokens[at]))
+      :stretch(_) => tokens[at] == ""
+        or offers.has(at)
+        or spares(now, before, word_said(before.stage.lexicon.history, tokens[at]))
       else => true
     }
   }

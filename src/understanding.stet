@@ -5,6 +5,8 @@ part of game
 pub fn Game.understand(self, line: Str) -> Intent {
   claim (result is :quit) == (intent.command_of(line) is some(:quit))
   claim if result is :correct(form) { @can_correct_to(form) }
+  claim if result is :choose(_, _) { @waiting is :stretch(_) }
+  claim if result is :point(thing) { not is_plainly_right(self, thing) }
 
   speech = splitting.split(line)
 
@@ -28,7 +30,10 @@ pub fn Game.understand(self, line: Str) -> Intent {
   if @recalled_in(speech) is some(recalled) { return @as_recalling(recalled) }
 
   // 7. Anything else is speech.
-  if @waiting is :stretch(proposal) { return :say(@with_noes(proposal, speech)) }
+  if @waiting is :stretch(proposal) {
+    return :choose(speech.tokens, refusals.offers_in(@stage.lexicon, proposal.word, speech))
+  }
+
   @as_speech(speech, @gist(speech))
 }
 
