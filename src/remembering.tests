@@ -170,6 +170,12 @@ test "a word that I ask about as I forget is shown, though she never said it" {
   expect game.tally.keeper(game.word_for(:towel)) == :together
 }
 
+test "and no other is, even one that's \"what\" and then that word" {
+  var game = after_the_opening(towel: "whatglug").when_she_breaks_the_news()
+  expect game.type_line("sorry, what does glug mean? I forget").contains("heel catches the chain")
+  expect game.tally.keeper(game.word_for(:towel)) == :the_bath
+}
+
 test "in a conversation on the telephone, any way to get help lists just the words that she used" {
   for game in call_prompts(seed: each(0..6)) {
     :talk(talk) = game.waiting else continue

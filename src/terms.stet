@@ -309,8 +309,7 @@ spec fn is_answer_or_forgetting(game: Game, sorted: Intent, guess: [Text], rest:
 spec fn may_ask_about(game: Game, tokens: [Text], rest: [Text], word: WordId) -> Bool {
   known = game.stage.lexicon
   (questions.opens_by_asking(rest) and may_say(known, rest, word))
-    or (questions.asked_about(known, tokens) is some(words)
-      and may_say(known, ["what"] + words, word))
+    or (questions.asked_about(known, tokens) is some(words) and may_say(known, words, word))
 }
 
 // Whether Wren is given just these tokens, or else they're taken in one of the few other ways that

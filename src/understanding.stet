@@ -56,13 +56,13 @@ fn Game.as_doubt(self, speech: Speech, found: [Doubt]) -> Intent {
 
   // It may ask too, as in "what does glug mean? I forget". English doesn't count here, or "what?
   // sorry, I forget" would give away the word for being sorry.
-  if questions.opens_by_asking(rest) {
-    :forget(hearing.hear(@stage.lexicon, rest).words.first())
-  } else if @asked_in_conversation(speech) is some(words) {
-    :forget(hearing.hear(@stage.lexicon, ["what"] + words).words.first())
+  topic = if questions.opens_by_asking(rest) {
+    rest[..]
   } else {
-    :forget(none)
+    @asked_in_conversation(speech) else []
   }
+
+  :forget(hearing.hear(@stage.lexicon, topic).words.first())
 }
 
 // What's said besides the doubts. Here, "what about" suggests a word even if it was hyphenated.
