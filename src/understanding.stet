@@ -155,17 +155,16 @@ fn Game.recalled_in(self, speech: Speech) -> Speech? {
 fn Game.as_recalling(self, recalled: Speech) -> Intent {
   claim if is_plainly_right(self, recalled.tokens) { result == :say(recalled.tokens) }
   claim result == @as_question(recalled.tokens)
-    or is_taken_as_speech(
-      self,
-      result,
-      if @waiting is :talk(_) { @gist(recalled) } else { recalled.tokens },
-    )
+    or is_taken_as_speech(self, result, @recalled_gist(recalled))
 
   has_word = not hearing.hear(@stage.lexicon, recalled.tokens).words.is_empty()
   if not has_word and not @holds_answer(recalled.tokens) { return @as_question(recalled.tokens) }
+  @as_speech(recalled, @recalled_gist(recalled))
+}
 
-  // "I remember what about" suggests nothing, so only a conversation needs the gist.
-  @as_speech(recalled, if @waiting is :talk(_) { @gist(recalled) } else { recalled.tokens })
+// After "I remember", "what about" suggests nothing.
+fn Game.recalled_gist(self, recalled: Speech) -> List<Text> {
+  if @takes_any_word() { recalled.tokens } else { @gist(recalled) }
 }
 
 // `tokens` are those of the speech, as Wren takes them.
@@ -180,7 +179,7 @@ fn Game.as_speech(self, speech: Speech, tokens: List<Text>) -> Intent {
     :talk(_) if doubts.are_in(tokens) => :forget(none)
     :talk(_) | :play if speech.is_question and @echoed_in(tokens) is some(word) => :ask(word)
 
-    // Under the ending, there's nobody left to speak to.
+    // Once the ending is up, a word only asks about itself.
     :afterward => :ask(@subject(tokens))
     else => :say(tokens)
   }
@@ -197,6 +196,13 @@ fn Game.takes_any_word(self) -> Bool { @waiting is :name(_) | :rummage }
 
 // Each token as Wren takes it. These two are the only ones that she hears as something else.
 fn Game.gist(self, speech: Speech) -> List<Text> {
+  claim result.size == speech.tokens.size
+  claim every at, token in result {
+    token == speech.tokens[at]
+      or (@waiting is :talk(_) and token == "not")
+      or (@waiting is :name(_) | :rummage and token == "how")
+  }
+
   List.filled_by(speech.tokens.size, at => match @waiting {
     :talk(talk) if @is_negation_at(talk, speech.tokens, at) => "not"
     _ if @takes_any_word() and questions.is_suggestion_at(speech, at) => "how"
