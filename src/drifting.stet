@@ -1,6 +1,9 @@
 // Wren mispronounces a word, or stretches it to fit a feeling, and the player has a say.
 part of game
 
+// A "slip" is always a mispronunciation of Wren's. A word that the player gets nearly right is a
+// "near miss".
+
 // A change that Wren has tried out, which isn't part of the language until it's settled.
 // The names here are in a save's fingerprint, so don't change them. See `fingerprint_after`.
 data Attempt { word: WordId, form: Text }

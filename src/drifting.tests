@@ -45,7 +45,7 @@ test "Wren keeps a word that I said her way twice, though it's nothing like the 
 }
 
 test "whatever she makes of a word, saying it her way is just the practice that my way would be" {
-  // Her way may be near mine, far from it, a stammer, or one slip from the sign's "wub".
+  // Her way may be near mine, far from it, a stammer, or a near miss of the sign's "wub".
   name = each("blib", "slib", "skiddle", "shush", "nanny", "oo", "буль")
   for meant in [Meaning.soap, :sign, :rain] {
     var game = Game(1)

@@ -79,7 +79,7 @@ fn Model.say(edit self, word: WordId) {
   if @prompt != :translation { @remember(word) }
 }
 
-// The form with a letter added that no word has. That's one slip from the form, and from any that
+// The form with a letter added that no word has. That's a near miss of the form, and of any that
 // has one more letter, and counts as the latest of those.
 fn Model.say_nearly(edit self, form: Str) {
   if form.char_count() < 2 { return }

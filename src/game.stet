@@ -186,7 +186,7 @@ pub fn Game.respond(edit self, typed: Intent) {
 // Plays on until a beat needs the player, or the story ends.
 fn Game.move_on(edit self) {
   claim @agenda.is_prefix_of(old @agenda) and moved_on(self, old self)
-  claim kept_their_sounds(self, old self) and identical(@tally.helped, old @tally.helped)
+  claim kept_their_sounds(self, old self) and identical(@tally.shown, old @tally.shown)
   claim @stage.mood == old @stage.mood or story_set_the_mood(self, old self)
   claim @correctable is none
 

@@ -6,14 +6,14 @@ import ./vocabulary
 
 pub data Heard {
   words: List<WordId> = [],
-  parts: List<WordId> = [],     // other words, which were heard as pieces of those
-  slips: List<WordId> = [],     // those of the words that were only nearly right
-  english: List<Meaning> = [],  // what was said in English, though there's a word for it
-  strangers: Size = 0,          // how many tokens were neither private nor known English
+  absorbed: List<WordId> = [],     // other words, which were heard as pieces of those
+  near_misses: List<WordId> = [],  // those of the words that were only nearly right
+  english: List<Meaning> = [],     // what was said in English, though there's a word for it
+  strangers: Size = 0,             // how many tokens were neither private nor known English
 }
 
 // Two words side by side are heard as their compound, but may have been meant apart.
-pub fn Heard.spoken(self) -> List<WordId> { @words + @parts }
+pub fn Heard.spoken(self) -> List<WordId> { @words + @absorbed }
 
 // The tokens, said without a pause.
 pub spec fn run_together(tokens: [Text]) -> [u8] { tokens.join("") }
@@ -47,7 +47,7 @@ pub spec fn spells_out(lexicon: Lexicon, tokens: [Text], word: WordId) -> Bool {
   }
 }
 
-// Whether the word is in the line at all: whole, in pieces, or one slip out.
+// Whether the word is in the line at all: whole, in pieces, or as a near miss.
 pub spec fn may_say(lexicon: Lexicon, tokens: [Text], word: WordId) -> Bool {
   any start in 0..tokens.size {
     near_miss(lexicon, tokens[start]) == word
@@ -71,7 +71,7 @@ pub spec fn may_name(tokens: [Text], meant: Meaning) -> Bool {
 pub fn hear(lexicon: Lexicon, tokens: [Text]) -> Heard {
   // Any way that a word has been said is heard as exactly that word, whole or in pieces.
   claim if tokens.size > 0 and not tokens.has("") and spelled(lexicon, tokens) is some(word) {
-    result.words == [word] and result.slips.is_empty() and result.english.is_empty()
+    result.words == [word] and result.near_misses.is_empty() and result.english.is_empty()
   }
 
   // So is a word in a longer line, and the English for anything that has a word.
@@ -86,13 +86,13 @@ pub fn hear(lexicon: Lexicon, tokens: [Text]) -> Heard {
   // A word that makes another with its neighbours isn't lost.
   claim every token in tokens {
     if word_said(lexicon.history, token) is some(word) {
-      result.words.has(word) or result.parts.has(word)
+      result.words.has(word) or result.absorbed.has(word)
     }
   }
 
   // Nothing is heard that wasn't said, or nearly said.
   claim every word in result.words { may_say(lexicon, tokens, word) }
-  claim every word in result.parts { may_say(lexicon, tokens, word) }
+  claim every word in result.absorbed { may_say(lexicon, tokens, word) }
   claim every meant in result.english { may_name(tokens, meant) }
 
   var heard = Heard {}, at = 0
@@ -106,13 +106,13 @@ pub fn hear(lexicon: Lexicon, tokens: [Text]) -> Heard {
     }
 
     invariant if at == 0 {
-      heard.words.is_empty() and heard.slips.is_empty() and heard.english.is_empty()
+      heard.words.is_empty() and heard.near_misses.is_empty() and heard.english.is_empty()
     }
 
     invariant if at > 0 and not tokens.has("") and spelled(lexicon, tokens) is some(word) {
       at == tokens.size
         and heard.words == [word]
-        and heard.slips.is_empty()
+        and heard.near_misses.is_empty()
         and heard.english.is_empty()
     }
 
@@ -133,13 +133,13 @@ pub fn hear(lexicon: Lexicon, tokens: [Text]) -> Heard {
       continue
     } else if near_miss(lexicon, token) is some(word) {
       heard.words.push(word)
-      heard.slips.push_unique(word)
+      heard.near_misses.push_unique(word)
     } else {
       heard.strangers += 1
     }
   }
 
-  heard.parts = other_words(lexicon, tokens, Set.of(heard.words))
+  heard.absorbed = other_words(lexicon, tokens, Set.of(heard.words))
   heard
 }
 
@@ -199,20 +199,24 @@ pub fn longest_word(lexicon: Lexicon, tokens: [Text]) -> (WordId, Int)? {
       }
     }
 
-    length = max(length, max(pieces(step.form, tokens) else 0, parts(step, tokens) else 0))
+    length = max(
+      length,
+      max(piece_count(step.form, tokens) else 0, piece_count_in_full(step, tokens) else 0),
+    )
   }
 
   if length == 0 { return none }
   (try lexicon.find(tokens[..length].join("")), length)
 }
 
-// A compound that has been worn down can still be said as its two parts.
-fn parts(step: Step, tokens: [Text]) -> Int? {
+// A compound that has been worn down can still be said in full.
+fn piece_count_in_full(step: Step, tokens: [Text]) -> Int? {
   :born(:glued(head, tail)) = step.change else return none
-  pieces(head + tail, tokens)
+  piece_count(head + tail, tokens)
 }
 
-pub fn pieces(form: Str, tokens: [Text]) -> Int? {
+// How many of the first tokens are the pieces of this form, if they spell it.
+pub fn piece_count(form: Str, tokens: [Text]) -> Int? {
   claim if result is some(size) {
     1 <= size <= tokens.size and run_together(tokens[..size]) == form
   }
@@ -242,12 +246,12 @@ spec fn grows_up_to(tokens: [Text], size: Int) -> Bool {
   }
 }
 
-// Any two very short words are one slip apart, so those have to be exact.
+// Very short words are all near misses of each other, so those have to be exact.
 fn near_miss(lexicon: Lexicon, token: Str) -> WordId? {
   claim if result is some(word) {
-    any step in lexicon.history { step.word == word and sounds.is_one_slip(step.form, token) }
+    any step in lexicon.history { step.word == word and sounds.is_near_miss(step.form, token) }
   }
 
   if token.char_count() < 3 { return none }
-  lexicon.history.last_where(step => sounds.is_one_slip(step.form, token))?.word
+  lexicon.history.last_where(step => sounds.is_near_miss(step.form, token))?.word
 }

@@ -16,7 +16,7 @@ fn heard(line: Str) -> Heard { hear(three_words(), splitting.tokens(line)) }
 test "words are picked out of a sentence" {
   expect heard("the soop is in the glug") == Heard { words: [0, 1] }
   expect heard("glug glug glug") == Heard { words: [2, 1] }
-  expect heard("glog") == Heard { words: [1], slips: [1] }
+  expect heard("glog") == Heard { words: [1], near_misses: [1] }
   expect heard("wibble") == Heard { strangers: 1 }
 }
 
@@ -34,6 +34,6 @@ test "a worn-down compound is understood when it's said in full" {
 test "a near miss needs three letters, and may be of any way that the word has been said" {
   var known = three_words()
   _ = known.mispronounce(0, "zup", known.birth(0).memory)
-  expect hear(known, [each("sop", "zub")]) == Heard { words: [0], slips: [0] }
+  expect hear(known, [each("sop", "zub")]) == Heard { words: [0], near_misses: [0] }
   expect hear(known, ["zu"]) == Heard { strangers: 1 }
 }

@@ -11,12 +11,12 @@ fn Game.hear_play(edit self, tokens: [Text], heard: Heard) {
     stood_still(self, old self)
   }
 
-  @forgive_slips(heard)
+  @forgive_near_misses(heard)
   if heard.words is [word] and word == @word_for(:towel) { return @move_on() }
 
   if not heard.words.is_empty() {
     @remark(heard.words)
-    if heard.words is [word] and heard.slips.is_empty() { @catch_mood(word) }
+    if heard.words is [word] and heard.near_misses.is_empty() { @catch_mood(word) }
   } else if @nameless_in(tokens) is not none {
     @point(tokens)
   } else if not heard.english.is_empty() {

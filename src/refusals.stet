@@ -1,5 +1,5 @@
 // Finds what a line refuses by name, when Wren wants to change a word.
-import ./hearing { hear, longest_word, pieces }
+import ./hearing { hear, longest_word, piece_count }
 import ./lexicon { Lexicon, WordId, word_said }
 import ./splitting { Speech }
 
@@ -79,7 +79,7 @@ fn run_on(lexicon: Lexicon, tokens: [Text]) -> (Text, Int)? {
     in_full = if step.change is :born(:glued(head, tail)) { head + tail } else { "" }
     for sound in [step.form[..], in_full[..]] {
       ending = sound.strip_prefix("no") else continue
-      size = if ending.is_empty() { 0 } else { pieces(ending, tokens) else continue }
+      size = if ending.is_empty() { 0 } else { piece_count(ending, tokens) else continue }
       found.push((sound, size))
     }
   }
@@ -115,7 +115,7 @@ fn unsaid_size(lexicon: Lexicon, hers: Str, tokens: [Text]) -> Int? {
 // The first token, or as many as are the pieces of one word.
 fn first_word(lexicon: Lexicon, hers: Str, tokens: [Text]) -> [Text] {
   known = longest_word(lexicon, tokens)?.1 else 1
-  tokens[..max(known, pieces(hers, tokens) else 1)]
+  tokens[..max(known, piece_count(hers, tokens) else 1)]
 }
 
 pub fn Choice.refused_words(self, lexicon: Lexicon) -> List<WordId> {

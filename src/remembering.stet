@@ -73,11 +73,11 @@ fn Game.holds_answer(self, tokens: [Text]) -> Bool {
 
 fn Game.bring_back(edit self, word: WordId) {
   claim brought_back(self, old self, word) and stood_still(self, old self)
-  claim if @is_on_the_phone() { @tally.helped.has(word) }
+  claim if @is_on_the_phone() { @tally.shown.has(word) }
 
   @stage.narrate("Wren says \"{@form(word)}\" {@manner(word)}, and you are back there.")
   @stage.recollect(word)
-  @note_help(word)
+  @note_shown(word)
 }
 
 fn Game.list_words(edit self) {
@@ -94,7 +94,7 @@ fn Game.list_words(edit self) {
 fn Game.define(edit self, words: [WordId]) {
   claim stood_still(self, old self)
   claim if @is_on_the_phone() {
-    every word in words { @tally.helped.has(word) }
+    every word in words { @tally.shown.has(word) }
   }
 
   claim every word in words { defined(self, old self, word) }
@@ -106,7 +106,7 @@ fn Game.define(edit self, words: [WordId]) {
     invariant stood_still(self, old self) and follows(@stage, old @stage)
 
     @stage.define(word)
-    @note_help(word)
+    @note_shown(word)
   }
 }
 
@@ -186,7 +186,7 @@ fn Game.hear_quiz_answer(edit self, quiz: Quiz, heard: Heard) {
 
   word = @word_for(quiz.meaning)
   if heard.spoken().has(word) {
-    @forgive_slips(heard)
+    @forgive_near_misses(heard)
     @perform(quiz.reward)
     return @move_on()
   }
@@ -215,7 +215,7 @@ fn Game.nudge(edit self, word: WordId, heard: Heard) {
   @stage.narrate("{credit} Wren {offer}.")
   hint = sounds.beginning(@form(word))
   @stage.wren_says("{hint}...?")
-  if @stage.lexicon.find(hint) == word { @note_help(word) }
+  if @stage.lexicon.find(hint) == word { @note_shown(word) }
   @help_given = :nudge
 }
 
@@ -230,7 +230,7 @@ fn Game.note_near_try(edit self, tokens: [Text], heard: Heard) {
 
   claim every word in heard.spoken() {
     if @is_on_the_phone() and has_hinted_at(self, word) {
-      @tally.helped.has(word) or hearing.spells_out(@stage.lexicon, tokens, word)
+      @tally.shown.has(word) or hearing.spells_out(@stage.lexicon, tokens, word)
     }
   }
 
@@ -239,23 +239,23 @@ fn Game.note_near_try(edit self, tokens: [Text], heard: Heard) {
   if @help_given != :nothing
       and heard.spoken().has(word)
       and not hearing.has_all_of(@stage.lexicon, tokens, word) {
-    @note_help(word)
+    @note_shown(word)
   }
 }
 
 fn Game.answer_together(edit self, quiz: Quiz) {
   claim if @is_on_the_phone() {
-    @stage.lexicon.word_for(quiz.meaning) is some(word) and @tally.helped.has(word)
+    @stage.lexicon.word_for(quiz.meaning) is some(word) and @tally.shown.has(word)
   }
 
   word = @word_for(quiz.meaning)
   @stage.narrate("Wren starts it off, and you get to the end of it together: \"{@form(word)}\".")
-  @note_help(word)
+  @note_shown(word)
   @perform(quiz.reward)
 }
 
-fn Game.forgive_slips(edit self, heard: Heard) {
-  for word in heard.slips {
+fn Game.forgive_near_misses(edit self, heard: Heard) {
+  for word in heard.near_misses {
     @stage.narrate("Near enough. Wren knows you mean \"{@form(word)}\".")
   }
 }

@@ -187,7 +187,7 @@ test "in a conversation on the telephone, any way to get help lists just the wor
       shown = forgetful.type_line(line)
       listed = game.stage.lexicon.words().filter(word => shown.contains(" {game.form(word)} ("))
       expect listed == game.just_used().sorted()
-      expect forgetful.tally.helped == game.tally.helped.union(Set.of(listed))
+      expect forgetful.tally.shown == game.tally.shown.union(Set.of(listed))
     }
   }
 }

@@ -56,7 +56,7 @@ pub fn glue(head: Str, tail: Str) -> Text {
 }
 
 // Whether the two differ by just one letter added, dropped, changed or swapped with the next.
-pub fn is_one_slip(a: Str, b: Str) -> Bool {
+pub fn is_near_miss(a: Str, b: Str) -> Bool {
   // A letter takes at most four bytes, so a very long word needn't be read to rule it out.
   if (a.size - b.size).abs() > 4 { return false }
 

@@ -18,9 +18,9 @@ test "only a long pair is worn down" {
 
 expect beginning("gloop") == "gloo" and beginning("moo") == "m"
 
-test "one slip is recognized, and two aren't" {
-  expect is_one_slip(each("glog", "glu", "gulg", "gluug", "aglug"), "glug")
-  expect not is_one_slip(each("glug", "gl", "gloog", "gugl", ""), "glug")
+test "one wrong letter is a near miss, and two aren't" {
+  expect is_near_miss(each("glog", "glu", "gulg", "gluug", "aglug"), "glug")
+  expect not is_near_miss(each("glug", "gl", "gloog", "gugl", ""), "glug")
 }
 
 fn words_up_to(size: Int) -> List<Text> {
@@ -28,30 +28,30 @@ fn words_up_to(size: Int) -> List<Text> {
   words_up_to(size - 1).flat_map(word => ["{word}a", "{word}b", "{word}𐐨"]) + [""]
 }
 
-// Makes every slip of the word, one by one.
-fn slips_of(word: Str) -> List<Text> {
+// Makes every near miss of the word, one by one.
+fn near_misses_of(word: Str) -> List<Text> {
   letters = word.char_list().map(letter => "{letter}")
-  var slips = List<Text>()
+  var misses = List<Text>()
   for at in 0..=letters.size {
     (before, after) = (letters[..at].join(""), letters[at..])
-    for letter in ["a", "b", "𐐨"] { slips.push(before + letter + after.join("")) }
+    for letter in ["a", "b", "𐐨"] { misses.push(before + letter + after.join("")) }
     if after.size >= 1 {
-      for letter in ["", "a", "b", "𐐨"] { slips.push(before + letter + after[1..].join("")) }
+      for letter in ["", "a", "b", "𐐨"] { misses.push(before + letter + after[1..].join("")) }
     }
 
     if after.size >= 2 {
-      slips.push(before + after[1] + after[0] + after[2..].join(""))
+      misses.push(before + after[1] + after[0] + after[2..].join(""))
     }
   }
 
-  slips.filter(slip => slip != word)
+  misses.filter(miss => miss != word)
 }
 
-test "among all short words, one slip is a letter added, dropped, changed or swapped" {
+test "among all short words, a near miss is a letter added, dropped, changed or swapped" {
   words = words_up_to(4)
   for word in words {
-    slips = slips_of(word)
-    expect words.filter(other => is_one_slip(word, other))
-      == words.filter(other => slips.has(other))
+    misses = near_misses_of(word)
+    expect words.filter(other => is_near_miss(word, other))
+      == words.filter(other => misses.has(other))
   }
 }

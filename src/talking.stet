@@ -4,7 +4,7 @@ part of game
 fn Game.hear_reply(edit self, talk: Talk, tokens: [Text], heard: Heard) {
   claim keeps_to_the_last_name(self, old self)
 
-  @forgive_slips(heard)
+  @forgive_near_misses(heard)
   meant = heard.spoken().flat_map(word => @stage.lexicon.meanings(word).reversed())
   if talk.reply_to(meant) is some((_, reply)) {
     @perform(reply)

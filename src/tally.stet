@@ -16,7 +16,7 @@ pub type Tally {
   practice: Map<WordId, Int> = Map(),
   pub readonly yours: Set<WordId> = Set(),
   pub readonly hers: Set<WordId> = Set(),
-  pub readonly helped: Set<WordId> = Set(),
+  pub readonly shown: Set<WordId> = Set(),
 }
   claim every method { is_fair_after(self, old self) }
 
@@ -25,8 +25,8 @@ pub spec fn is_fair_after(now: Tally, before: Tally) -> Bool {
   every word: WordId {
     (now.yours.has(word) or not before.yours.has(word))
       and (now.hers.has(word) or not before.hers.has(word))
-      and if before.helped.has(word) {
-        now.helped.has(word)
+      and if before.shown.has(word) {
+        now.shown.has(word)
           and now.yours.has(word) == before.yours.has(word)
           and now.hers.has(word) == before.hers.has(word)
       } else {
@@ -38,8 +38,8 @@ pub spec fn is_fair_after(now: Tally, before: Tally) -> Bool {
 pub fn Tally.new() -> Tally { Tally {} }
 
 pub fn Tally.standing(self) -> Text {
-  Tally { practice, yours, hers, helped } = self
-  "{(practice, yours, hers, helped)}"
+  Tally { practice, yours, hers, shown } = self
+  "{(practice, yours, hers, shown)}"
 }
 
 pub fn Tally.practise(edit self, word: WordId) { @practice.increment(word) }
@@ -49,7 +49,7 @@ pub fn Tally.has_lasted(self, word: WordId) -> Bool {
 }
 
 pub fn Tally.you_remember(edit self, word: WordId) {
-  if @helped.has(word) { return }
+  if @shown.has(word) { return }
   @yours.add(word)
   if @has_lasted(word) { @hers.add(word) }
 }
@@ -59,13 +59,13 @@ pub fn Tally.wren_says(edit self, word: WordId) {
   if not @has_come_up(word) { @hers.add(word) }
 }
 
-pub fn Tally.help_with(edit self, word: WordId) {
-  // Asking for help takes no credit away from anyone.
+pub fn Tally.show(edit self, word: WordId) {
+  // Being shown a word takes no credit away from anyone.
   claim every other: WordId {
     if (old self).has_come_up(other) { @keeper(other) == (old self).keeper(other) }
   }
 
-  @helped.add(word)
+  @shown.add(word)
 }
 
 pub fn Tally.keeper(self, word: WordId) -> Keeper {
@@ -76,7 +76,7 @@ pub fn Tally.keeper(self, word: WordId) -> Keeper {
     (true, true) => :both
     (true, false) => :you
     (false, true) => :wren
-    (false, false) => if @helped.has(word) { :together } else { :the_bath }
+    (false, false) => if @shown.has(word) { :together } else { :the_bath }
   }
 }
 
@@ -93,7 +93,7 @@ test "a word that was used in childhood is kept by both" {
 
 test "a word that's said after a reminder was found together" {
   var tally = Tally()
-  tally.help_with(0)
+  tally.show(0)
   tally.you_remember(0)
   tally.wren_says(0)
   expect tally.keeper(0) == :together

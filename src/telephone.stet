@@ -19,7 +19,7 @@ fn Game.note_spoken(edit self, words: [WordId]) {
   claim every word: WordId {
     @tally.yours.has(word)
       == ((old @tally).yours.has(word)
-        or (@is_on_the_phone() and words.has(word) and not (old @tally).helped.has(word)))
+        or (@is_on_the_phone() and words.has(word) and not (old @tally).shown.has(word)))
   }
 
   if not @is_on_the_phone() { return @note_practice(words) }
@@ -35,8 +35,8 @@ fn Game.note_practice(edit self, words: [WordId]) {
   }
 }
 
-fn Game.note_help(edit self, word: WordId) {
-  if @is_on_the_phone() { @tally.help_with(word) }
+fn Game.note_shown(edit self, word: WordId) {
+  if @is_on_the_phone() { @tally.show(word) }
 }
 
 // Wren hears an old word that she has no particular reply to.
@@ -84,7 +84,7 @@ fn Game.hear_translation(edit self, reminiscence: Reminiscence, heard: Heard) {
       == ((old @tally).yours.has(word)
         or ((old @stage).lexicon.word_for(reminiscence.meaning) == word
           and heard.english.has((old @stage).lexicon.history[word].meaning)
-          and not (old @tally).helped.has(word)))
+          and not (old @tally).shown.has(word)))
   }
 
   word = @word_for(reminiscence.meaning)
@@ -116,7 +116,7 @@ fn Game.hear_rummaging(edit self, heard: Heard) {
   // The English for a feeling, such as "yes", "got" or "sorry", is just part of answering her.
   named = heard.english.filter(meant => meant.kind != :feeling)
 
-  @forgive_slips(heard)
+  @forgive_near_misses(heard)
   if not heard.words.is_empty() {
     for word in Set.of(heard.spoken()) { @recognize(word) }
   } else if not named.is_empty() {

@@ -171,7 +171,7 @@ spec fn same_credit(now: Game, before: Game) -> Bool {
 
 // Whether the word is now the player's, if this is the call and they hadn't been shown it.
 spec fn is_credited(now: Game, before: Game, word: WordId) -> Bool {
-  before.stage.age != call.age or before.tally.helped.has(word) or now.tally.yours.has(word)
+  before.stage.age != call.age or before.tally.shown.has(word) or now.tally.yours.has(word)
 }
 
 spec fn takes_a_right_answer(now: Game, before: Game, tokens: [Text]) -> Bool {
@@ -218,7 +218,7 @@ spec fn may_earn(game: Game, tokens: [Text], offers: Set<Int>, word: WordId) -> 
 }
 
 spec fn is_newly_shown(now: Game, before: Game, word: WordId) -> Bool {
-  now.tally.helped.has(word) and not before.tally.helped.has(word)
+  now.tally.shown.has(word) and not before.tally.shown.has(word)
 }
 
 spec fn shows_only(now: Game, before: Game, meaning: Meaning) -> Bool {

@@ -145,7 +145,7 @@ test "whatever she says on the telephone, owning up to not knowing it shows it a
         var lost = copy game
         lost.respond(lost.understand(line))
         expect (line, lost.tally.yours) == (line, game.tally.yours)
-        expect lost.tally.helped.has(word) and lost.waiting == game.waiting
+        expect lost.tally.shown.has(word) and lost.waiting == game.waiting
       }
     }
   }
