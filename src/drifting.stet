@@ -26,28 +26,20 @@ fn Game.begin_slip(edit self, slip: Slip) {
   @waiting = :slip(Attempt { word, form })
 }
 
-fn Attempt.is_repeated_in(self, choice: Choice) -> Bool {
-  (choice.rest.has(@form) or choice.rest.join("") == @form) and not choice.refused.has(@form)
-}
+// How a line says Wren's slip back to her, if it does.
+type Repeat = whole_line | among_others
 
-// The words that the line says to her. Her way of saying one counts, though it isn't ours yet.
-fn Game.spoken_at_slip(self, attempt: Attempt, choice: Choice, heard: Heard) -> List<WordId> {
-  if not attempt.is_repeated_in(choice) { return heard.spoken() }
-  if choice.rest.join("") == attempt.form { return [attempt.word] }
-
-  // If it's a near miss of the word, it has been heard already.
-  if hearing.hear(@stage.lexicon, [attempt.form]).words == [attempt.word] { return heard.spoken() }
-
-  around = choice.rest.split_where(token => token == attempt.form)
-  around.flat_map(tokens => hearing.hear(@stage.lexicon, tokens).spoken())
-    + List.filled(around.size - 1, attempt.word)
+fn Attempt.repeat_in(self, choice: Choice) -> Repeat? {
+  if choice.refused.has(@form) { return none }
+  if choice.rest.join("") == @form { return :whole_line }
+  if choice.rest.has(@form) { :among_others } else { none }
 }
 
 fn Game.hear_slip_answer(edit self, attempt: Attempt, choice: Choice, heard: Heard) {
   proved require identical(@waiting, :slip(attempt))
   claim if choice.refused.has(attempt.form) { kept_their_sounds(self, old self) }
 
-  if attempt.is_repeated_in(choice) {
+  if attempt.repeat_in(choice) is not none {
     @adopt(attempt, "You say it her way, and she glows. It was always better like that.")
   } else if heard.words.has(attempt.word) {
     @stage.narrate("You say it slowly. Wren watches your mouth, and gets it on the third go.")

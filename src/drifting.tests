@@ -3,18 +3,6 @@
 // Wren is offering "blib" for 'no'.
 fn at_first_stretch() -> Game { after_the_opening().when(now => now.is_stretching_to(:no)) }
 
-// How Wren has said the word that she wants to change, and some other word that could be chosen.
-fn Game.hers_and_other(self) -> (Text, Text)? {
-  match @waiting {
-    :slip(attempt) => (attempt.form, @form(attempt.word))
-    :stretch(proposal) => {
-      other = @spare_words().last_where(word => word != proposal.word) else panic("no other")
-      (@form(proposal.word), @form(other))
-    }
-    else => none
-  }
-}
-
 fn choices() -> List<Game> { prompts(now => now.hers_and_other() is not none) }
 
 // Whether the line leads to a step that leaves a word sounding like this.
@@ -36,38 +24,6 @@ test "a mispronunciation sticks unless Wren is helped" {
 test "the old way of saying a word is still understood" {
   var game = played(["slippy", "zing", "wippy", "glug"])
   expect game.type_line("slippy").contains("The words work.")
-}
-
-test "Wren keeps a word that I said her way twice, though it's nothing like the old sound" {
-  var game = played(["slib", "zing", "wib", "glug", "wib"], usual_seed)
-  game.skip_until(now => now.waiting is :translation(_))
-  expect game.ending_for("the soap", "wib") == "You both still had:"
-}
-
-test "whatever she makes of a word, saying it her way is just the practice that my way would be" {
-  // Her way may be near mine, far from it, a stammer, or a near miss of the sign's "wub".
-  name = each("blib", "slib", "skiddle", "shush", "nanny", "oo", "буль")
-  for meant in [Meaning.soap, :sign, :rain] {
-    var game = Game(1)
-    while not (game.waiting is :slip(attempt) and game.first_meaning(attempt.word) == meant) {
-      _ = game.type_line(match game.waiting {
-        :name(naming) if naming.meaning == meant => name
-        :name(Naming { meaning: :sign, .. }) => "wub"
-        else => ""
-      })
-    }
-
-    (hers, mine) = game.hers_and_other() else panic("there's a choice")
-    other = game.said_for(if meant == :soap { :sign } else { :soap })
-    for line in ["*", "*?", "*, yes, *", "{mine} or *", "{other} and *", "*, not {other}"] {
-      expect game.tally_after(line.replace("*", hers)) == game.tally_after(line.replace("*", mine))
-    }
-
-    var once = copy game.tally
-    once.practise(game.word_for(meant))
-    for line in [hers, "{hers[..2]}-{hers[2..]}"] { expect game.tally_after(line) == once }
-    for line in ["not {hers}", "tease", ""] { expect game.tally_after(line) == game.tally }
-  }
 }
 
 // ---- Stretching ----

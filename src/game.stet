@@ -1,6 +1,7 @@
 // Plays the story's beats in order, stopping wherever one needs the player. It uses no ports: lines
 // come in through `understand` and `respond`, and go out on the stage's transcript.
-part understanding, naming, correcting, drifting, remembering, talking, playing, telephone, terms
+part understanding, naming, correcting, drifting, practising, remembering, talking, playing
+part telephone, terms
 
 import random
 import unicode

@@ -164,6 +164,18 @@ fn Game.just_used(self) -> List<WordId> {
   Set.of(splitting.tokens(text).filter_map(token => @stage.lexicon.find(token))).keys()
 }
 
+// How Wren has said the word that she wants to change, and some other word that could be chosen.
+fn Game.hers_and_other(self) -> (Text, Text)? {
+  match @waiting {
+    :slip(attempt) => (attempt.form, @form(attempt.word))
+    :stretch(proposal) => {
+      other = @spare_words().last_where(word => word != proposal.word) else panic("no other")
+      (@form(proposal.word), @form(other))
+    }
+    else => none
+  }
+}
+
 const plain_doubts = [
   "I forget", "I forgot", "I've forgotten", "dunno", "I have no idea", "I'm not sure",
   "I don't know", "I do not know", "I don't remember", "I can't remember", "I cannot remember",

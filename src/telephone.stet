@@ -26,15 +26,6 @@ fn Game.note_spoken(edit self, words: [WordId]) {
   for word in words { @tally.you_remember(word) }
 }
 
-fn Game.note_practice(edit self, words: [WordId]) {
-  claim identical(self, Game { ..old self, tally: @tally })
-
-  for word in words {
-    // No amount of practice saves the towel's, since it's the one that she rings to ask for.
-    if @stage.lexicon.word_for(:towel) != word { @tally.practise(word) }
-  }
-}
-
 fn Game.note_shown(edit self, word: WordId) {
   if @is_on_the_phone() { @tally.show(word) }
 }
