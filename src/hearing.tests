@@ -33,7 +33,7 @@ test "a worn-down compound is understood when it's said in full" {
 
 test "a near miss needs three letters, and may be of any way that the word has been said" {
   var known = three_words()
-  _ = known.mispronounce(0, "zup", known.birth(0).memory)
+  _ = known.change_sound(0, "zup", :mispronunciation, known.birth(0).memory)
   expect hear(known, [each("sop", "zub")]) == Heard { words: [0], near_misses: [0] }
   expect hear(known, ["zu"]) == Heard { strangers: 1 }
 }

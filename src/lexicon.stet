@@ -68,14 +68,6 @@ pub fn Lexicon.new() -> Lexicon { Lexicon {} }
 
 // Finds a word by any way that it has ever been said.
 pub fn Lexicon.find(self, form: Str) -> WordId? {
-  claim every step in @history {
-    if step.form == form { result == step.word }
-  }
-
-  claim if result is some(word) {
-    any step in @history { is_said_as(step, form) and step.word == word }
-  }
-
   claim result == word_said(@history, form)
 
   @history.first_where(step => step.form == form or is_in_full(step, form))?.word
@@ -147,34 +139,36 @@ pub fn Lexicon.coin(
   step
 }
 
-pub fn Lexicon.correct(edit self, word: WordId, form: Str, memory: Memory) -> Step {
+// Why a word's sound changes.
+pub type Cause = correction | mispronunciation
+
+pub fn Lexicon.change_sound(
+  edit self,
+  word: WordId,
+  form: Str,
+  cause: Cause,
+  memory: Memory,
+) -> Step {
   require @has(word)
   proved require is_free_for(@history, form, word)
   claim @history == old @history + [result]
 
-  // Only the sound changes, and the step says what it was.
+  // Only the sound changes, and the step says why, and what it was.
   claim result.word == word and result.form == form and result.memory == memory
-  claim result.change == :corrected((old self).latest(word).form)
+  claim if cause == :correction { result.change == :corrected((old self).latest(word).form) }
+  claim if cause == :mispronunciation {
+    result.change == :mispronounced((old self).latest(word).form)
+  }
+
   claim result.meaning == (old self).latest(word).meaning
 
   before = @latest(word)
-  step = Step { word, change: :corrected(before.form), form, meaning: before.meaning, memory }
-  @history.push(step)
-  step
-}
+  change: Change = match cause {
+    :correction => :corrected(before.form)
+    :mispronunciation => :mispronounced(before.form)
+  }
 
-pub fn Lexicon.mispronounce(edit self, word: WordId, form: Str, memory: Memory) -> Step {
-  require @has(word)
-  proved require is_free_for(@history, form, word)
-  claim @history == old @history + [result]
-
-  // Only the sound changes, and the step says what it was.
-  claim result.word == word and result.form == form and result.memory == memory
-  claim result.change == :mispronounced((old self).latest(word).form)
-  claim result.meaning == (old self).latest(word).meaning
-
-  before = @latest(word)
-  step = Step { word, change: :mispronounced(before.form), form, meaning: before.meaning, memory }
+  step = Step { word, change, form, meaning: before.meaning, memory }
   @history.push(step)
   step
 }

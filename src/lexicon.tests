@@ -5,7 +5,8 @@ fn memory(mood: Mood) -> Memory {
 test "a word drifts, and keeps its mood, its old sound and its old meaning" {
   var lexicon = Lexicon()
   word = lexicon.coin(:coined, "glug", :plughole, memory(:giddy)).word
-  expect lexicon.mispronounce(word, "gwug", memory(:cross)).change == :mispronounced("glug")
+  expect lexicon.change_sound(word, "gwug", :mispronunciation, memory(:cross)).change
+    == :mispronounced("glug")
   expect lexicon.stretch(word, :leaving, memory(:sad)).change == :stretched(:plughole)
 
   expect lexicon.words() == [word]
@@ -18,10 +19,11 @@ test "a word drifts, and keeps its mood, its old sound and its old meaning" {
 test "a word is corrected, and can be corrected back" {
   var lexicon = Lexicon()
   word = lexicon.coin(:coined, "gulg", :plughole, memory(:giddy)).word
-  expect lexicon.correct(word, "glug", memory(:cross)).change == :corrected("gulg")
+  expect lexicon.change_sound(word, "glug", :correction, memory(:cross)).change
+    == :corrected("gulg")
   expect lexicon.form(word) == "glug" and lexicon.find("gulg") == word
 
-  expect lexicon.correct(word, "gulg", memory(:sad)).change == :corrected("glug")
+  expect lexicon.change_sound(word, "gulg", :correction, memory(:sad)).change == :corrected("glug")
   expect lexicon.form(word) == "gulg" and lexicon.find("glug") == word
   expect lexicon.words() == [word]
   expect lexicon.meanings(word) == [:plughole] and lexicon.mood(word) == :giddy

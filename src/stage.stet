@@ -118,7 +118,7 @@ pub fn Stage.correct(edit self, word: WordId, form: Str, outcome: Str) {
 
   var memory = @witness(outcome)
   memory.scene = @lexicon.birth(word).memory.scene
-  step = @lexicon.correct(word, form, memory)
+  step = @lexicon.change_sound(word, form, :correction, memory)
   @transcript.push(:step(step))
 }
 
@@ -126,7 +126,7 @@ pub fn Stage.mispronounce(edit self, word: WordId, form: Str, outcome: Str) {
   proved require is_free_for(@lexicon.history, form, word)
 
   memory = @witness(outcome)
-  step = @lexicon.mispronounce(word, form, memory)
+  step = @lexicon.change_sound(word, form, :mispronunciation, memory)
   @transcript.push(:step(step))
 }
 
