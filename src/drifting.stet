@@ -37,6 +37,7 @@ fn Attempt.repeat_in(self, choice: Choice) -> Repeat? {
 
 fn Game.hear_slip_answer(edit self, attempt: Attempt, choice: Choice, heard: Heard) {
   proved require identical(@waiting, :slip(attempt))
+  claim keeps_to_the_last_name(self, old self) and leaves_the_mood_to_the_story(self, old self)
   claim if choice.refused.has(attempt.form) { kept_their_sounds(self, old self) }
 
   if attempt.repeat_in(choice) is not none {
@@ -110,6 +111,7 @@ fn Game.begin_stretch(edit self, stretching: Stretching) {
 }
 
 fn Game.hear_stretch(edit self, proposal: Proposal, choice: Choice, heard: Heard) {
+  claim keeps_to_the_last_name(self, old self) and leaves_the_mood_to_the_story(self, old self)
   claim every form in choice.refused {
     form == "" or spares(self, old self, word_said((old @stage).lexicon.history, form))
   }

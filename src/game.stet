@@ -7,7 +7,7 @@ import random
 import unicode
 import ./doubts { Doubt }
 import ./hearing { Heard, may_name, may_say, names_plainly, says_plainly }
-import ./intent { Intent }
+import ./intent { Intent, Said }
 import ./lexicon { Lexicon, Step, WordId, is_free_for, word_said }
 import ./meaning { Meaning }
 import ./mood { Act, Mood, after }
@@ -104,6 +104,8 @@ pub fn Game.standing(self) -> Text {
 }
 
 pub fn Game.respond(edit self, typed: Intent) {
+  proved require if typed is :say(said) { is_heard_rightly(self, said) }
+
   // A splash, a tease or a comfort changes the mood. Only one that settles a mispronunciation lets
   // the story go on, and then a household event may change it again.
   claim if typed is :act(act, _) {
@@ -119,7 +121,7 @@ pub fn Game.respond(edit self, typed: Intent) {
     if typed is :wait { first_new_step(self, old self) is not none }
   }
 
-  claim if typed is :say(name) { takes_a_new_noise(self, old self, name) }
+  claim if typed is :say(said) { takes_a_new_noise(self, old self, said.tokens) }
 
   // A correction changes the sound of the word that the player has just made, and nothing else.
   claim if typed is :correct(form) { only_corrected(self, old self, form) }
@@ -139,15 +141,15 @@ pub fn Game.respond(edit self, typed: Intent) {
   claim if typed is not :act(_, _) { leaves_the_mood_to_the_story(self, old self) }
 
   // The right answer is taken, however it's put, and earns the word unless that has been shown.
-  claim if typed is :say(tokens) { takes_a_right_answer(self, old self, tokens) }
+  claim if typed is :say(said) { takes_a_right_answer(self, old self, said.tokens) }
 
   // No word becomes the player's unless the line has it in, or has its translation when that's
   // wanted.
   claim earns_only_by(self, old self, tokens_of(typed), offers_of(typed))
-  claim if typed is not :say(_) | :choose(_, _) { identical(@tally.yours, old @tally.yours) }
+  claim if typed is not :say(_) { identical(@tally.yours, old @tally.yours) }
 
   // A word that's shown can't be earned, so an answer doesn't show one that wasn't called for.
-  claim if typed is :say(tokens) { shows_only_by(self, old self, tokens) }
+  claim if typed is :say(said) { shows_only_by(self, old self, said.tokens) }
   claim if typed is :ask(word) { shows_no_other(self, old self, word) }
   claim if typed is :forget(asked_about) { forgetting_costs_no_other(self, old self, asked_about) }
 
@@ -163,8 +165,7 @@ pub fn Game.respond(edit self, typed: Intent) {
   claim if typed is :quit { @is_over() }
 
   match typed {
-    :say(tokens) => @listen(tokens)
-    :choose(tokens, offers) => @listen(tokens, offers)
+    :say(said) => @listen(said)
     :act(act, tokens) => @act(act, tokens)
     :correct(form) => @correct(form)
     :wait => @leave_it_to_wren()
@@ -270,18 +271,24 @@ fn Game.prompt(edit self) {
   @stage.aside("The mood is {@stage.mood.name}. {request}")
 }
 
-fn Game.listen(edit self, tokens: [Text], offers: Set<Int> = Set()) {
+fn Game.listen(edit self, said: Said) {
+  proved require is_heard_rightly(self, said)
   claim is_born_in_the_mood(self, old self)
-  claim takes_a_new_noise(self, old self, tokens)
+  claim takes_a_new_noise(self, old self, said.tokens)
   claim keeps_to_the_last_name(self, old self)
-  claim takes_a_right_answer(self, old self, tokens)
-  claim earns_only_by(self, old self, tokens, offers)
-  claim heeds_refusal(self, old self, tokens, offers)
+  claim takes_a_right_answer(self, old self, said.tokens)
+  claim earns_only_by(self, old self, said.tokens, said.offers)
+  claim heeds_refusal(self, old self, said.tokens, said.offers)
   claim leaves_the_mood_to_the_story(self, old self)
-  claim shows_only_by(self, old self, tokens)
+  claim shows_only_by(self, old self, said.tokens)
 
-  choice = @choice_in(tokens, offers)
-  heard = hearing.hear(@stage.lexicon, choice.rest)
+  Said { tokens, choice, heard, .. } = said
+  prove every at in 1..tokens.size {
+    if @waiting is :stretch(_) and refusals.is_refused(tokens, at) and not said.offers.has(at) {
+      choice.refused.has(tokens[at])
+    }
+  }
+
   @note_near_try(tokens, heard)
   match @waiting {
     :name(_) | :translation(_) | :afterward | :nothing => {}

@@ -184,6 +184,11 @@ const plain_doubts = [
 
 // ---- What a line does ----
 
+// The tokens that are said to Wren, if the line is speech.
+fn Game.said_in(self, line: Str) -> List<Text>? {
+  if @understand(line) is :say(said) { said.tokens } else { none }
+}
+
 // Both lines print the same, and leave the rest of the story to go the same way.
 fn Game.expect_alike(self, line: Str, plain: Str) {
   var one = copy self, other = copy self
@@ -264,7 +269,7 @@ fn expect_every_word_has_its_moments(edit game: Game) {
   for step in copy game.stage.lexicon.history {
     // The claims on hearing start from here: the word, typed by itself, is speech and not a
     // command.
-    expect game.understand(step.form) == :say([step.form])
+    expect game.said_in(step.form) == [step.form]
 
     shown = game.stage.transcript.size
     game.respond(game.understand("ask {step.form}"))

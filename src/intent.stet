@@ -1,13 +1,14 @@
 // What a line comes to once `Game.understand` has sorted it, and the commands, which come to the
 // same in any game.
+import ./hearing { Heard }
 import ./lexicon { WordId }
 import ./mood { Act }
+import ./refusals { Choice }
 import ./splitting { Speech }
 import ./vocabulary { without_i, yielding }
 
 pub type Intent =
-  | say(List<Text>)                       // at a naming, just the name
-  | choose(List<Text>, offers: Set<Int>)  // speech at a stretch. See `refusals.offers_in`
+  | say(Said)
   | act(Act, rest: List<Text>)
   | ask(WordId?)  // none, if the question isn't about any word of ours
   | point(List<Text>)
@@ -18,6 +19,14 @@ pub type Intent =
   | words
   | help
   | quit
+
+// What's said to Wren, and what she makes of it.
+pub data Said {
+  tokens: List<Text>,  // at a naming, just the name
+  offers: Set<Int>,    // see `refusals.offers_in`
+  choice: Choice,
+  heard: Heard,  // in the part that isn't refused
+}
 
 // The verbs count at the start of any line, and the rest only on a line of their own.
 pub table command(token: Str) -> Intent? {
@@ -34,8 +43,7 @@ pub table command(token: Str) -> Intent? {
 }
 
 pub fn command_in(speech: Speech) -> Intent? {
-  claim result
-    is not some(:say(_) | :choose(_, _) | :ask(_) | :point(_) | :forget(some(_)) | :correct(_))
+  claim result is not some(:say(_) | :ask(_) | :point(_) | :forget(some(_)) | :correct(_))
 
   if speech.is_silence or yielding.has(speech.tokens.join(" ")) { return :wait }
   said = without_i(speech.tokens)

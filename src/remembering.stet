@@ -182,6 +182,7 @@ fn Game.hear_quiz_answer(edit self, quiz: Quiz, heard: Heard) {
     moved_on(self, old self)
   }
 
+  claim keeps_to_the_last_name(self, old self) and leaves_the_mood_to_the_story(self, old self)
   claim shows_only(self, old self, quiz.meaning)
 
   word = @word_for(quiz.meaning)

@@ -2,7 +2,7 @@
 part of game
 
 fn Game.hear_reply(edit self, talk: Talk, tokens: [Text], heard: Heard) {
-  claim keeps_to_the_last_name(self, old self)
+  claim keeps_to_the_last_name(self, old self) and leaves_the_mood_to_the_story(self, old self)
 
   @forgive_near_misses(heard)
   meant = heard.spoken().flat_map(word => @stage.lexicon.meanings(word).reversed())

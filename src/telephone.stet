@@ -68,6 +68,7 @@ fn Game.translates(self, word: WordId, heard: Heard) -> Bool {
 }
 
 fn Game.hear_translation(edit self, reminiscence: Reminiscence, heard: Heard) {
+  claim keeps_to_the_last_name(self, old self) and leaves_the_mood_to_the_story(self, old self)
   claim moved_on(self, old self)
   claim shows_only(self, old self, reminiscence.meaning)
   claim every word: WordId {
@@ -96,6 +97,7 @@ fn Game.translate_together(edit self, reminiscence: Reminiscence) {
 }
 
 fn Game.hear_rummaging(edit self, heard: Heard) {
+  claim keeps_to_the_last_name(self, old self) and leaves_the_mood_to_the_story(self, old self)
   claim every word: WordId {
     if is_newly_shown(self, old self, word) {
       any meant in heard.english {

@@ -156,13 +156,14 @@ spec fn tokens_of(typed: Intent) -> [Text] {
   claim every token in result { token.size <= Size.max_items() }
 
   match typed {
-    :say(tokens) | :choose(tokens, _) | :point(tokens) | :act(_, tokens) => tokens
+    :say(said) => said.tokens
+    :point(tokens) | :act(_, tokens) => tokens
     :ask(_) | :forget(_) | :correct(_) | :wait | :look | :words | :help | :quit => []
   }
 }
 
 spec fn offers_of(typed: Intent) -> Set<Int> {
-  if typed is :choose(_, offers) { offers } else { Set() }
+  if typed is :say(said) { said.offers } else { Set() }
 }
 
 spec fn same_credit(now: Game, before: Game) -> Bool {
@@ -294,12 +295,27 @@ spec fn spares(now: Game, before: Game, word: WordId?) -> Bool {
   if first_new_step(now, before) is some(step) { step.word != word } else { true }
 }
 
+// Whether what Wren makes of the tokens is what's really in them, as things stand.
+fn is_heard_rightly(game: Game, said: Said) -> Bool {
+  choice = game.choice_in(said.tokens, said.offers)
+  said.choice == choice and said.heard == hearing.hear(game.stage.lexicon, choice.rest)
+}
+
+// Whether just these tokens are said to Wren, with no exception to any refusal among them.
+spec fn gives_her(game: Game, sorted: Intent, tokens: [Text]) -> Bool {
+  sorted is :say(said)
+    and said.tokens == tokens
+    and said.offers.is_empty()
+    and is_heard_rightly(game, said)
+}
+
 // Whether a line with a doubt is taken as an answer if one is plainly there, and only if one may
 // be.
 spec fn is_answer_or_forgetting(game: Game, sorted: Intent, guess: [Text], rest: [Text]) -> Bool {
   match sorted {
-    :say(answer) => may_be_right(game, answer)
-      and (answer == guess or (answer == rest and not is_plainly_right(game, guess)))
+    :say(said) => may_be_right(game, said.tokens)
+      and (gives_her(game, sorted, guess)
+        or (gives_her(game, sorted, rest) and not is_plainly_right(game, guess)))
     :forget(_) => not is_plainly_right(game, guess) and not is_plainly_right(game, rest)
     else => false
   }
@@ -316,8 +332,8 @@ spec fn may_ask_about(game: Game, tokens: [Text], rest: [Text], word: WordId) ->
 // speech can be. None of those shows a word in a conversation, unless she has just used it.
 spec fn is_taken_as_speech(game: Game, sorted: Intent, tokens: [Text]) -> Bool {
   match (game.waiting, sorted) {
-    (:name(_), :say(name)) => name == tokens.last_items(name.size)
-    (_, :say(said)) => said == tokens
+    (:name(_), :say(said)) => gives_her(game, sorted, tokens.last_items(said.tokens.size))
+    (_, :say(_)) => gives_her(game, sorted, tokens)
     (:talk(talk), :ask(some(word))) => has_used(game.stage.lexicon, talk, word)
     (:talk(_), :forget(none)) | (:play | :afterward, :ask(_)) => true
     else => false

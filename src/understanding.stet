@@ -5,7 +5,7 @@ part of game
 pub fn Game.understand(self, line: Str) -> Intent {
   claim (result is :quit) == (intent.command_of(line) is some(:quit))
   claim if result is :correct(form) { @can_correct_to(form) }
-  claim if result is :choose(_, _) { @waiting is :stretch(_) }
+  claim if result is :say(said) { is_heard_rightly(self, said) }
   claim if result is :point(thing) { not is_plainly_right(self, thing) }
 
   speech = splitting.split(line)
@@ -31,7 +31,7 @@ pub fn Game.understand(self, line: Str) -> Intent {
 
   // 7. Anything else is speech.
   if @waiting is :stretch(proposal) {
-    return :choose(speech.tokens, refusals.offers_in(@stage.lexicon, proposal.word, speech))
+    return :say(@said(speech.tokens, refusals.offers_in(@stage.lexicon, proposal.word, speech)))
   }
 
   @as_speech(speech, @gist(speech))
@@ -50,9 +50,9 @@ fn Game.as_doubt(self, speech: Speech, found: [Doubt]) -> Intent {
   }
 
   guess = doubts.guess(@stage.lexicon, speech, found)
-  if @holds_answer(guess) { return :say(guess) }
+  if @holds_answer(guess) { return :say(@said(guess)) }
   rest = @besides(speech, found)
-  if @holds_answer(rest) { return :say(rest) }
+  if @holds_answer(rest) { return :say(@said(rest)) }
 
   // It may ask too, as in "what does glug mean? I forget". English doesn't count here, or "what?
   // sorry, I forget" would give away the word for being sorry.
@@ -81,9 +81,10 @@ fn Game.pointed_at(self, speech: Speech) -> [Text]? {
 }
 
 fn Game.as_pointing(self, thing: [Text]) -> Intent {
-  claim result == :say(thing) or (result == :point(thing) and not is_plainly_right(self, thing))
+  claim gives_her(self, result, thing)
+    or (result == :point(thing) and not is_plainly_right(self, thing))
 
-  if @holds_answer(thing) { :say(thing) } else { :point(thing) }
+  if @holds_answer(thing) { :say(@said(thing)) } else { :point(thing) }
 }
 
 // What the line asks about, if it's a question.
@@ -153,7 +154,7 @@ fn Game.recalled_in(self, speech: Speech) -> Speech? {
 
 // "I remember" offers one of the twins' words, or an answer. With anything else, it asks.
 fn Game.as_recalling(self, recalled: Speech) -> Intent {
-  claim if is_plainly_right(self, recalled.tokens) { result == :say(recalled.tokens) }
+  claim if is_plainly_right(self, recalled.tokens) { gives_her(self, result, recalled.tokens) }
   claim result == @as_question(recalled.tokens)
     or is_taken_as_speech(self, result, @recalled_gist(recalled))
 
@@ -168,28 +169,38 @@ fn Game.recalled_gist(self, recalled: Speech) -> List<Text> {
 }
 
 // `tokens` are those of the speech, as Wren takes them.
-fn Game.as_speech(self, speech: Speech, tokens: List<Text>) -> Intent {
+fn Game.as_speech(self, speech: Speech, tokens: [Text]) -> Intent {
   claim is_taken_as_speech(self, result, tokens)
-  claim if @waiting is :name(_) { result == :say(names.name_in(speech, tokens)) }
+  claim if @waiting is :name(_) { gives_her(self, result, names.name_in(speech, tokens)) }
 
   match @waiting {
-    :name(_) => :say(names.name_in(speech, tokens))
+    :name(_) => :say(@said(names.name_in(speech, tokens)))
 
     // "We aren't sure" is "not sure".
     :talk(_) if doubts.are_in(tokens) => :forget(none)
-    :talk(_) | :play if speech.is_question and @echoed_in(tokens) is some(word) => :ask(word)
 
     // Once the ending is up, a word only asks about itself.
     :afterward => :ask(@subject(tokens))
-    else => :say(tokens)
+    else => {
+      said = @said(tokens)
+      if speech.is_question and said.heard.words is [word] and @can_echo(word) { return :ask(word) }
+      :say(said)
+    }
   }
 }
 
-// "Glug?" asks about the word in free play, or if Wren has just used it. Anywhere else, it's an
-// unsure answer.
-fn Game.echoed_in(self, tokens: [Text]) -> WordId? {
-  [word] = hearing.hear(@stage.lexicon, tokens).words else return none
-  if @waiting is :talk(talk) and not @words_in(talk.cue).has(word) { none } else { word }
+// Whether the word with a question mark asks about it. Anywhere else, it's an unsure answer.
+fn Game.can_echo(self, word: WordId) -> Bool {
+  @waiting is :play or (@waiting is :talk(talk) and @words_in(talk.cue).has(word))
+}
+
+fn Game.said(self, tokens: [Text], offers: Set<Int> = Set()) -> Said {
+  claim is_heard_rightly(self, result)
+    and result.tokens == tokens
+    and identical(result.offers, offers)
+
+  choice = @choice_in(tokens, offers)
+  Said { tokens, offers, heard: hearing.hear(@stage.lexicon, choice.rest), choice }
 }
 
 fn Game.takes_any_word(self) -> Bool { @waiting is :name(_) | :rummage }

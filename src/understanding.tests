@@ -56,21 +56,21 @@ fn with_doubts(answer: Str, pause: Str) -> List<Text> {
 test "each kind of line is sorted as that" {
   game = at_first_quiz()
   expect game.understand(each("I forget", "I don’t know", "sorry, no idea")) == :forget(none)
-  expect game.understand("Blib? I'm not sure. Is it?") == :say(["blib", "is", "it"])
+  expect game.said_in("Blib? I'm not sure. Is it?") == ["blib", "is", "it"]
   expect game.understand("look at the spider") == :point(["at", "the", "spider"])
   expect game.understand(each("ask glug", "What's glug?")) == :ask(game.word_for(:plughole))
-  expect game.understand("I remember glug!") == :say(["glug"])
+  expect game.said_in("I remember glug!") == ["glug"]
 }
 
 test "a sentence that only begins with a command is speech" {
-  expect at_first_quiz().understand("quit it") == :say(["quit", "it"])
-  expect at_first_quiz().understand("Glug-glug?") == :say(["glug", "glug"])
+  expect at_first_quiz().said_in("quit it") == ["quit", "it"]
+  expect at_first_quiz().said_in("Glug-glug?") == ["glug", "glug"]
 }
 
 test "whatever may be a private word can be said" (line: Text) {
   game = at_first_slip()
   for token in splitting.tokens(line) {
-    if not vocabulary.is_english(token) { expect game.understand(token) == :say([token]) }
+    if not vocabulary.is_english(token) { expect game.said_in(token) == [token] }
   }
 }
 
