@@ -200,3 +200,8 @@ test "nor does it if \"no\" and the offer spell another of our words" {
   game.expect_alike("of course not, zing", "no")
   game.expect_alike("of course not, zing, zing", "zing")
 }
+
+test "no word is heard across the pause before an offer" {
+  game = played(["blib", "zing", "blib", "coursenotzing", "blib", "woof"])
+  game.when(now => now.is_stretching_to(:no)).expect_alike("of course not, zing", "zing")
+}

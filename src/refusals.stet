@@ -15,15 +15,18 @@ pub spec fn is_refused(tokens: [Text], at: Int) -> Bool {
       or (at >= 2 and tokens[at - 2] == "dont" and tokens[at - 1] == "say"))
 }
 
+// Whether this token comes after "course not" and a pause.
+pub spec fn may_offer(speech: Speech, at: Int) -> Bool {
+  2 <= at < speech.tokens.size
+    and speech.has_pause_before(at)
+    and speech.tokens[at - 2] == "course"
+    and speech.tokens[at - 1] == "not"
+}
+
 // "Of course not, zing" offers "zing" for a stretch, as "no, zing" does, though it comes after a
 // "not". Returns the position of each such offer. The word that Wren has put forward is never one.
 pub fn offers_in(lexicon: Lexicon, hers: WordId, speech: Speech) -> Set<Int> {
-  claim every at in result {
-    2 <= at < speech.tokens.size
-      and speech.has_pause_before(at)
-      and speech.tokens[at - 2] == "course"
-      and speech.tokens[at - 1] == "not"
-  }
+  claim every at in result { may_offer(speech, at) }
 
   var offers = Set<Int>()
   for at in 0..speech.tokens.size {
@@ -43,7 +46,7 @@ pub fn choice(lexicon: Lexicon, hers: Str, tokens: [Text], offers: Set<Int> = Se
     if is_refused(tokens, at) and not offers.has(at) { result.refused.has(tokens[at]) }
   }
 
-  var found = Choice {}, at = 0
+  var found = Choice {}, at = 0, end = 0
   while at < tokens.size {
     if offers.has(at) and run_on(lexicon, tokens[at..]) is some((sound, size)) {
       found.refused.add(sound)
@@ -51,12 +54,14 @@ pub fn choice(lexicon: Lexicon, hers: Str, tokens: [Text], offers: Set<Int> = Se
       if size > 0 { continue }
     }
 
-    if unsaid_size(lexicon, hers, tokens[at..]) is some(size) {
+    // No word is heard across the pause before an offer.
+    while end <= at or (end < tokens.size and not offers.has(end)) { end += 1 }
+    if unsaid_size(lexicon, hers, tokens[at..end]) is some(size) {
       at += size
       continue
     }
 
-    said = first_word(lexicon, hers, tokens[at..])
+    said = first_word(lexicon, hers, tokens[at..end])
     if offers.has(at) or not follows_a_refusal(tokens, at) { found.rest.extend(said) }
     at += said.size
   }

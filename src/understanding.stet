@@ -8,6 +8,11 @@ pub fn Game.understand(self, line: Str) -> Intent {
   claim if result is :say(said) { is_heard_rightly(self, said) }
   claim if result is :point(thing) { not is_plainly_right(self, thing) }
 
+  // Nothing else is an exception to a refusal.
+  claim if result is :say(said) {
+    every at in said.offers { refusals.may_offer(splitting.split(line), at) }
+  }
+
   speech = splitting.split(line)
 
   // 1. A command, or a line that starts with an act.
