@@ -67,7 +67,7 @@
 - A refusal lasts for its line only. After `not bwib`, an empty line leaves it to her, and the word changes.
 - At a stretch, `of course not zing` refuses "zing". With a comma or another pause before it, the word is your
   offer, unless it's the one that Wren put forward. So `of course not, blib` leaves her waiting if "blib" is
-  hers, though `no, blib` stretches it. A quotation mark isn't a pause.
+  hers, though `no, blib` stretches it. A quotation mark isn't a pause, and no pause counts after "I remember".
 
 ### Conversations
 - "Can't", "cannot", "won't", "isn't", "aren't", "don't" or "doesn't", straight before an English word that

@@ -26,6 +26,35 @@ test "the end of the input is the same as quitting" with scenarios {
   })
 }
 
+test "the example in README.md runs as shown" with scenarios {
+  with_tool(() => {
+    expect output_of("--seed 2", "splash\nblib\nquit\n").ends_with("""
+      She points at it and looks at you. It obviously needs a name.
+
+      (The mood is calm. Make up a word for the soap.)
+
+      You bring both hands down flat. Wren comes up spluttering and delighted.
+
+      (The mood is giddy. Make up a word for the soap.)
+
+      You say "blib". Wren says it back with a giggle coming up through it.
+
+        * "blib" means the soap. It was born giddy.
+
+      The whole bath turns pink. Then it doesn't. Then it does. Through the rainy
+      window, the sign over the chip shop has started blinking, and Wren's mouth
+      falls open.
+
+        Wren: Look! What is it? It's all over the blib!
+
+      (The mood is giddy. Make up a word for the pink sign.)
+
+      Across the road, the sign goes on blinking.
+
+      """)
+  })
+}
+
 test "bytes that aren't text are passed over" with scenarios {
   with_tool(() => {
     expect run_command("", input: [0xff, 'z', 'o', 0x1b]).stdout.contains("\"zo\" means the soap")
